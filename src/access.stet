@@ -1,0 +1,38 @@
+// Who is calling, and what they may do. Each handler takes one of the callers declared here.
+import codec
+import error
+import server/auth
+import server/config
+import server/http { SignedIn }
+import server/verbs { NoDatabase }
+import ./role { Role }
+import ./state { database }
+
+// Admins' tokens come from a setting, and everyone else's from the store.
+pub fn sign_in(admins: config.Tokens, request: http.SignInRequest) -> auth.SignIn<Text> {
+  if auth.verify_token(request.bearer(), admins) is some(proof) {
+    return auth.by_proof(proof, Role.admin.rank)
+  }
+
+  auth.by_hash(request.bearer(), hash => {
+    (id, user) =
+      database.state().users.find(it => it.token_hash, codec.hex(hash)) else return :unknown
+    :found(id, user.role.rank)
+  })
+}
+
+fn permit(by: SignedIn<Text>, allowed: [Role]) {
+  if not allowed.any(role => role.rank == by.role) {
+    fail error.forbidden("your role may not do this", code: "wrong_role")
+  }
+}
+
+pub check Admin { pub by: SignedIn<Text> }
+
+pub Admin is verbs.Caller<Text> {
+  checks = ["not supplier", "not formulator", "not reviewer"]
+  fn admit(take by: SignedIn<Text>, _given: (), edit _tx: NoDatabase) -> Admin {
+    permit(by, [:admin])
+    Admin { by }
+  }
+}
