@@ -6,7 +6,7 @@ import server/config
 import server/http { SignedIn }
 import server/verbs { NoDatabase }
 import ./role { Role }
-import ./state { database }
+import ./state { database, Ingredient, State }
 
 // Admins' tokens come from a setting, and everyone else's from the store.
 pub fn sign_in(admins: config.Tokens, request: http.SignInRequest) -> auth.SignIn<Text> {
@@ -35,4 +35,36 @@ pub Admin is verbs.Caller<Text> {
     permit(by, [:admin])
     Admin { by }
   }
+}
+
+pub check Supplier { pub by: SignedIn<Text> }
+
+pub Supplier is verbs.Caller<Text> {
+  checks = ["not formulator", "not reviewer", "not admin"]
+  fn admit(take by: SignedIn<Text>, _given: (), edit _tx: NoDatabase) -> Supplier {
+    permit(by, [:supplier])
+    Supplier { by }
+  }
+}
+
+// A user of any role.
+pub check AnyUser { pub by: SignedIn<Text> }
+
+pub AnyUser is verbs.Caller<Text> {
+  checks = []
+  fn admit(take by: SignedIn<Text>, _given: (), edit _tx: NoDatabase) -> AnyUser { AnyUser { by } }
+}
+
+// The supplier whose ingredients are the only ones that this caller may see, if they're limited.
+pub fn only_supplier(by: SignedIn<Text>) -> Text? {
+  if by.role == Role.supplier.rank { by.id } else { none }
+}
+
+// Another supplier's ingredient gets 404, as if it didn't exist.
+pub fn ingredient(state: State, by: SignedIn<Text>, id: Str) -> Ingredient {
+  claim if succeeds and by.role == Role.supplier.rank { result.supplier == by.id }
+
+  found = error.found(state.ingredients.get(id))
+  if only_supplier(by) is some(supplier) and supplier != found.supplier { fail error.not_found() }
+  found
 }

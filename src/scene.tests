@@ -1,6 +1,7 @@
 // Helpers for the tests that run the whole server on a simulated network, disk and clock.
 import json
 import server/scenarios { TestClient, as_user }
+import ./food { Nutrient }
 import ./main
 
 const admin_token = "an-admin-token-for-tests"
@@ -17,4 +18,23 @@ pub fn new_user(name: Str, role: Str) -> TestClient {
   reply = admin().post("/users", json.object().put("name", name).put("role", role).finish())
   expect reply.status() == 201
   as_user(name).with_login(reply)
+}
+
+// The members of a declaration in which every nutrient but fat is zero.
+fn declared_members(fat: Str, allergens: [Str]) -> Text {
+  values = Nutrient.all.map(it => "\"{it.name}\":{if it is :fat { fat } else { "0" }}")
+  names = allergens.map(name => json.quote(name))
+  "\"per_100g\":\{{values.join(",")}},\"allergens\":[{names.join(",")}]"
+}
+
+pub fn declaration(fat: Str, allergens: [Str] = []) -> Text {
+  "\{{declared_members(fat, allergens)}}"
+}
+
+// Returns the new ingredient's id.
+pub fn add_ingredient(supplier: TestClient, name: Str, fat: Str, allergens: [Str] = []) -> Text {
+  body = "\{\"name\":{json.quote(name)},{declared_members(fat, allergens)}}"
+  reply = supplier.post("/ingredients", body)
+  expect reply.status() == 201
+  reply.text_at("id")
 }

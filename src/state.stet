@@ -2,6 +2,7 @@
 import error
 import server/saved_state { Tx }
 import server/store
+import ./food { Declaration }
 import ./name { Name }
 import ./role { Role }
 
@@ -16,10 +17,40 @@ pub UserIndexes is store.Indexes<Text, User> {
   }
 }
 
-pub type State { pub users: store.Table<Text, User, store.InMemory, UserIndexes> = store.Table() }
+pub data Ingredient { supplier: Text, name: Name }
+pub data IngredientVersion { declared: Declaration, at: Moment }
+pub data IngredientIndexes { supplier: store.Index<Text> }
+
+pub IngredientIndexes is store.Indexes<Text, Ingredient> {
+  fn add_keys(edit self, _id: Text, ingredient: Ingredient) { @supplier.add(ingredient.supplier) }
+}
+
+// A history's key is an id and a number, which counts from 1. Rows are only ever added to one, so
+// the count of rows under an id is its current version.
+pub type History<Row: Copy + Owned> = store.Table<(Text, Int), Row>
+
+pub type State {
+  pub users: store.Table<Text, User, store.InMemory, UserIndexes> = store.Table(),
+  pub ingredients: store.Table<Text, Ingredient, store.InMemory, IngredientIndexes> = store.Table(),
+  pub ingredient_versions: History<IngredientVersion> = store.Table(),
+}
+
 pub State is store.Tables
 
 pub const database = saved_state.Database<State>.new()
+
+// Returns the number and the row of the latest version of something that exists.
+pub fn latest<Row: Copy + Owned>(history: History<Row>, id: Str) -> (Int, Row) {
+  version = history.count_under(id)
+  (version, history.get((id, version)) else panic("everything is created with a first version"))
+}
+
+// Adds a version, and returns its number.
+pub fn append<Row: Copy + Owned>(edit history: History<Row>, id: Str, take row: Row) -> Int {
+  version = history.count_under(id) + 1
+  history.insert((id, version), row)
+  version
+}
 
 pub State is saved_state.Stored {
   // A token can be revoked while a request that used it is waiting for its turn.
@@ -30,9 +61,21 @@ pub State is saved_state.Stored {
 
   fn rules(before: State, after: State, edit tx: Tx) {
     // A new table won't compile until it's listed here.
-    State { users } = after
+    State { users, ingredients, ingredient_versions } = after
 
     by_admin = users.all_changes(before.users, (_, _, _) => tx.role == Role.admin.rank)
     tx.guard_rule("only an admin changes users", by_admin)
+
+    history_is_kept = ingredients.all_old_rows(before.ingredients, _ => false)
+      and ingredient_versions.all_old_rows(before.ingredient_versions, _ => false)
+    tx.guard_rule("history is never changed or lost", history_is_kept)
+
+    by_its_supplier = ingredient_versions.all_changes(
+      before.ingredient_versions,
+      ((id, _), _, _) => {
+        tx.role == Role.supplier.rank and ingredients.get(id)?.supplier == some(tx.user_id)
+      },
+    )
+    tx.guard_rule("only its supplier revises an ingredient", by_its_supplier)
   }
 }

@@ -1,0 +1,108 @@
+// What a supplier declares about an ingredient.
+import json { Json }
+
+// A nutrient's value, in that nutrient's unit.
+pub type Millionths = Decimal(6)
+pub type Amount = Millionths where 0 <= it <= 100_000
+
+// In the order in which they're printed. `most` is the most that 100 g of anything can hold.
+pub table Nutrient | unit: Str | most: Int {
+  energy           | "kcal"    | 1_000
+  fat              | "g"       | 100
+  saturated_fat    | "g"       | 100
+  trans_fat        | "g"       | 100
+  cholesterol      | "mg"      | 100_000
+  sodium           | "mg"      | 100_000
+  carbohydrate     | "g"       | 100
+  fiber            | "g"       | 100
+  sugars           | "g"       | 100
+  protein          | "g"       | 100
+}
+
+// A value for every nutrient. None has a default, so one that's left out isn't taken for zero.
+pub data PerNutrient<T> {
+  energy: T,
+  fat: T,
+  saturated_fat: T,
+  trans_fat: T,
+  cholesterol: T,
+  sodium: T,
+  carbohydrate: T,
+  fiber: T,
+  sugars: T,
+  protein: T,
+}
+
+pub PerNutrient<T: Json> is Json
+
+pub fn per_nutrient<T: Owned>(value: fn(Nutrient) -> T) -> PerNutrient<T> {
+  PerNutrient {
+    energy: value(:energy),
+    fat: value(:fat),
+    saturated_fat: value(:saturated_fat),
+    trans_fat: value(:trans_fat),
+    cholesterol: value(:cholesterol),
+    sodium: value(:sodium),
+    carbohydrate: value(:carbohydrate),
+    fiber: value(:fiber),
+    sugars: value(:sugars),
+    protein: value(:protein),
+  }
+}
+
+pub fn PerNutrient.get(self, nutrient: Nutrient) -> read T {
+  match nutrient {
+    :energy => @energy
+    :fat => @fat
+    :saturated_fat => @saturated_fat
+    :trans_fat => @trans_fat
+    :cholesterol => @cholesterol
+    :sodium => @sodium
+    :carbohydrate => @carbohydrate
+    :fiber => @fiber
+    :sugars => @sugars
+    :protein => @protein
+  }
+}
+
+// In the order in which they're printed.
+pub type Allergen =
+  | celery
+  | crustaceans
+  | eggs
+  | fish
+  | gluten
+  | lupin
+  | milk
+  | molluscs
+  | mustard
+  | peanuts
+  | sesame
+  | soy
+  | sulphites
+  | tree_nuts
+  | wheat
+
+pub type Per100g = PerNutrient<Amount>
+  where is_possible(it), "100 g can't hold more than 100 g of a nutrient, or 1,000 kcal"
+
+fn is_possible(values: PerNutrient<Amount>) -> Bool {
+  Nutrient.all.all(nutrient => values.get(nutrient) <= Millionths(nutrient.most))
+}
+
+pub data Declaration is Json { per_100g: Per100g, allergens: List<Allergen> }
+
+// Puts the allergens in order, each once, so that declarations which say the same are equal.
+pub fn Declaration.tidied(self) -> Declaration {
+  claim result.per_100g == @per_100g
+  claim every allergen: Allergen { result.allergens.has(allergen) == @allergens.has(allergen) }
+
+  Declaration { ..self, allergens: Allergen.all.filter(allergen => @allergens.has(allergen)) }
+}
+
+test "each nutrient has a field of its own, with its name" {
+  names = per_nutrient(nutrient => Text(nutrient.name))
+  nutrient = each(Nutrient.all)
+  expect names.get(nutrient) == nutrient.name
+  expect json.encode(names).contains("\"{nutrient.name}\":\"{nutrient.name}\"")
+}

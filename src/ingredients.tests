@@ -1,0 +1,54 @@
+import server/scenarios
+import ./scene { add_ingredient, declaration, new_user, with_server }
+
+with scenarios
+
+test "a revision adds a version, and the old one stays readable" {
+  with_server(() => {
+    mill = new_user("Mill", "supplier")
+    path = "/ingredients/{add_ingredient(mill, "Flour", "1.5", ["wheat"])}"
+    revised = mill.put(path, declaration("2", ["wheat", "soy", "wheat"]))
+    expect revised.int_at("version") == 2 and revised.json_at("allergens") == `["soy","wheat"]`
+    expect mill.get(path).json_at("per_100g.fat") == "2.000000"
+    expect mill.get("{path}/versions/1").json_at("per_100g.fat") == "1.500000"
+    expect mill.get("{path}/versions/3").status() == 404
+
+    // Saying the same again isn't a revision.
+    expect mill.put(path, declaration("2.0", ["soy", "wheat"])).int_at("version") == 2
+  })
+}
+
+test "a supplier sees and revises only their own ingredients" {
+  with_server(() => {
+    (mill, dairy) = (new_user("Mill", "supplier"), new_user("Dairy", "supplier"))
+    path = "/ingredients/{add_ingredient(mill, "Flour", "1.5")}"
+    expect dairy.get(path).status() == 404 and dairy.get("{path}/versions/1").status() == 404
+    expect dairy.put(path, declaration("9")).status() == 404
+    expect dairy.get("/ingredients").int_at("items.size") == 0
+    expect mill.get("/ingredients").int_at("items.size") == 1
+
+    formulator = new_user("Fay", "formulator")
+    expect formulator.get("/ingredients").text_at("items.0.name") == "Flour"
+    expect formulator.put(path, declaration("9")).status() == 403
+  })
+}
+
+test "a declaration that's incomplete, impossible or too precise is refused" {
+  with_server(() => {
+    mill = new_user("Mill", "supplier")
+    path = "/ingredients/{add_ingredient(mill, "Oil", "100")}"
+    for body in [
+      declaration("100.000001"),
+      declaration("-1"),
+      declaration("0.0000001"),
+      declaration("1", ["peanut"]),
+      declaration("1").replace(`"sodium":0,`, ""),
+      declaration("1").replace(`,"allergens":[]`, ""),
+      declaration("1").replace(`[]`, "null"),
+    ] {
+      expect mill.put(path, body).status() == 400
+    }
+
+    expect mill.get(path).int_at("version") == 1
+  })
+}
