@@ -47,6 +47,17 @@ pub Supplier is verbs.Caller<Text> {
   }
 }
 
+// Anyone who works for the company.
+pub check Employee { pub by: SignedIn<Text> }
+
+pub Employee is verbs.Caller<Text> {
+  checks = ["not supplier"]
+  fn admit(take by: SignedIn<Text>, _given: (), edit _tx: NoDatabase) -> Employee {
+    permit(by, [:formulator, :reviewer, :admin])
+    Employee { by }
+  }
+}
+
 // A user of any role.
 pub check AnyUser { pub by: SignedIn<Text> }
 

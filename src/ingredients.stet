@@ -17,7 +17,11 @@ pub fn add_routes(edit router: http.Router<Text>) {
   router.read("GET /ingredients", list)
   router.read("GET /ingredients/:id", show)
   router.read("GET /ingredients/:id/versions/:version", show_version)
+
+  // allow(mass-assignment): the supplier states every value
   router.write("POST /ingredients", create)
+
+  // allow(mass-assignment): the supplier states every value
   router.write("PUT /ingredients/:id", revise)
 }
 

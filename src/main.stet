@@ -9,11 +9,13 @@ import server/http
 import server/saved_state
 import ./access
 import ./ingredients
+import ./standards
 import ./state { database }
 import ./users
 
 fn add_routes(edit router: http.Router<Text>) {
   users.add_routes(edit router)
+  standards.add_routes(edit router)
   ingredients.add_routes(edit router)
   router.health("/healthz", () => true)
 }

@@ -38,3 +38,11 @@ pub fn add_ingredient(supplier: TestClient, name: Str, fat: Str, allergens: [Str
   expect reply.status() == 201
   reply.text_at("id")
 }
+
+// Rounding tables that round every nutrient to a multiple of `step`.
+pub fn tables(step: Str) -> Text {
+  members = Nutrient.all.map(it => "\"{it.name}\":\{\"bands\":[\{\"from\":0,\"step\":{step}}]}")
+  "\{{members.join(",")}}"
+}
+
+pub fn serving_size(grams: Str) -> Text { "\{\"description\":\"1 piece\",\"grams\":{grams}}" }

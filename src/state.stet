@@ -2,9 +2,11 @@
 import error
 import server/saved_state { Tx }
 import server/store
-import ./food { Declaration }
+import ./food { Declaration, PerNutrient }
+import ./label { ServingSize }
 import ./name { Name }
 import ./role { Role }
+import ./rounding { RoundingTable }
 
 // A user whose token was revoked has no hash. The row stays, since history names them.
 pub data User { name: Name, role: Role, token_hash: Text? }
@@ -33,6 +35,10 @@ pub type State {
   pub users: store.Table<Text, User, store.InMemory, UserIndexes> = store.Table(),
   pub ingredients: store.Table<Text, Ingredient, store.InMemory, IngredientIndexes> = store.Table(),
   pub ingredient_versions: History<IngredientVersion> = store.Table(),
+  pub serving_sizes: store.Table<Text, ServingSize> = store.Table(),
+
+  // By version, counting from 1.
+  pub rounding_tables: store.Table<Int, PerNutrient<RoundingTable>> = store.Table(),
 }
 
 pub State is store.Tables
@@ -61,13 +67,19 @@ pub State is saved_state.Stored {
 
   fn rules(before: State, after: State, edit tx: Tx) {
     // A new table won't compile until it's listed here.
-    State { users, ingredients, ingredient_versions } = after
+    State { users, ingredients, ingredient_versions, serving_sizes, rounding_tables } = after
 
     by_admin = users.all_changes(before.users, (_, _, _) => tx.role == Role.admin.rank)
-    tx.guard_rule("only an admin changes users", by_admin)
+      and serving_sizes.all_changes(before.serving_sizes, (_, _, _) => tx.role == Role.admin.rank)
+      and rounding_tables.all_changes(
+        before.rounding_tables,
+        (_, _, _) => tx.role == Role.admin.rank,
+      )
+    tx.guard_rule("only an admin changes users and standards", by_admin)
 
     history_is_kept = ingredients.all_old_rows(before.ingredients, _ => false)
       and ingredient_versions.all_old_rows(before.ingredient_versions, _ => false)
+      and rounding_tables.all_old_rows(before.rounding_tables, _ => false)
     tx.guard_rule("history is never changed or lost", history_is_kept)
 
     by_its_supplier = ingredient_versions.all_changes(
