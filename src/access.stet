@@ -47,6 +47,16 @@ pub Supplier is verbs.Caller<Text> {
   }
 }
 
+pub check Formulator { pub by: SignedIn<Text> }
+
+pub Formulator is verbs.Caller<Text> {
+  checks = ["not supplier", "not reviewer", "not admin"]
+  fn admit(take by: SignedIn<Text>, _given: (), edit _tx: NoDatabase) -> Formulator {
+    permit(by, [:formulator])
+    Formulator { by }
+  }
+}
+
 // Anyone who works for the company.
 pub check Employee { pub by: SignedIn<Text> }
 

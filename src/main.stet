@@ -9,6 +9,7 @@ import server/http
 import server/saved_state
 import ./access
 import ./ingredients
+import ./recipes
 import ./standards
 import ./state { database }
 import ./users
@@ -17,6 +18,7 @@ fn add_routes(edit router: http.Router<Text>) {
   users.add_routes(edit router)
   standards.add_routes(edit router)
   ingredients.add_routes(edit router)
+  recipes.add_routes(edit router)
   router.health("/healthz", () => true)
 }
 

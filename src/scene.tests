@@ -1,8 +1,10 @@
 // Helpers for the tests that run the whole server on a simulated network, disk and clock.
 import json
 import server/scenarios { TestClient, as_user }
-import ./food { Nutrient }
+import ./food { Millionths, Nutrient }
 import ./main
+import ./mix { Yield }
+import ./recipe { Line, Recipe }
 
 const admin_token = "an-admin-token-for-tests"
 
@@ -46,3 +48,33 @@ pub fn tables(step: Str) -> Text {
 }
 
 pub fn serving_size(grams: Str) -> Text { "\{\"description\":\"1 piece\",\"grams\":{grams}}" }
+
+pub data Company { supplier: TestClient, formulator: TestClient, reviewer: TestClient }
+
+// A company whose serving is 100 g, and which rounds to whole numbers.
+pub fn new_company() -> Company {
+  expect admin().put("/rounding-tables", tables("1")).status() == 200
+  expect admin().put("/serving-sizes/piece", serving_size("100")).status() == 200
+  Company {
+    supplier: new_user("Mill", "supplier"),
+    formulator: new_user("Fay", "formulator"),
+    reviewer: new_user("Rae", "reviewer"),
+  }
+}
+
+pub fn grams_of(id: Str, grams: Int) -> Line {
+  Line { kind: :ingredient, id, grams: Millionths(grams) }
+}
+
+pub fn nested(id: Str, grams: Int) -> Line { Line { kind: :recipe, id, grams: Millionths(grams) } }
+
+pub fn recipe_body(name: Str, lines: [Line], yield: Yield = 1) -> Text {
+  json.encode(Recipe { name, serving_size: "piece", yield, lines })
+}
+
+// Returns the new recipe's id.
+pub fn Company.add_recipe(self, name: Str, lines: [Line], yield: Yield = 1) -> Text {
+  reply = @formulator.post("/recipes", recipe_body(name, lines, yield))
+  expect reply.status() == 201
+  reply.text_at("id")
+}

@@ -5,6 +5,7 @@ import server/store
 import ./food { Declaration, PerNutrient }
 import ./label { ServingSize }
 import ./name { Name }
+import ./recipe { Line, Recipe }
 import ./role { Role }
 import ./rounding { RoundingTable }
 
@@ -27,6 +28,8 @@ pub IngredientIndexes is store.Indexes<Text, Ingredient> {
   fn add_keys(edit self, _id: Text, ingredient: Ingredient) { @supplier.add(ingredient.supplier) }
 }
 
+pub data RecipeVersion { recipe: Recipe, by: Text, at: Moment }
+
 // A history's key is an id and a number, which counts from 1. Rows are only ever added to one, so
 // the count of rows under an id is its current version.
 pub type History<Row: Copy + Owned> = store.Table<(Text, Int), Row>
@@ -39,6 +42,10 @@ pub type State {
 
   // By version, counting from 1.
   pub rounding_tables: store.Table<Int, PerNutrient<RoundingTable>> = store.Table(),
+
+  // Each recipe as it is now, which is also the last of its versions.
+  pub recipes: store.Table<Text, Recipe> = store.Table(),
+  pub recipe_versions: History<RecipeVersion> = store.Table(),
 }
 
 pub State is store.Tables
@@ -58,6 +65,13 @@ pub fn append<Row: Copy + Owned>(edit history: History<Row>, id: Str, take row: 
   version
 }
 
+pub fn State.has_source(self, line: Line) -> Bool {
+  match line.kind {
+    :ingredient => @ingredients.has(line.id)
+    :recipe => @recipes.has(line.id)
+  }
+}
+
 pub State is saved_state.Stored {
   // A token can be revoked while a request that used it is waiting for its turn.
   fn check_caller(self, user: saved_state.AppUser, _now: Moment) {
@@ -67,7 +81,15 @@ pub State is saved_state.Stored {
 
   fn rules(before: State, after: State, edit tx: Tx) {
     // A new table won't compile until it's listed here.
-    State { users, ingredients, ingredient_versions, serving_sizes, rounding_tables } = after
+    State {
+      users,
+      ingredients,
+      ingredient_versions,
+      serving_sizes,
+      rounding_tables,
+      recipes,
+      recipe_versions,
+    } = after
 
     by_admin = users.all_changes(before.users, (_, _, _) => tx.role == Role.admin.rank)
       and serving_sizes.all_changes(before.serving_sizes, (_, _, _) => tx.role == Role.admin.rank)
@@ -80,6 +102,7 @@ pub State is saved_state.Stored {
     history_is_kept = ingredients.all_old_rows(before.ingredients, _ => false)
       and ingredient_versions.all_old_rows(before.ingredient_versions, _ => false)
       and rounding_tables.all_old_rows(before.rounding_tables, _ => false)
+      and recipe_versions.all_old_rows(before.recipe_versions, _ => false)
     tx.guard_rule("history is never changed or lost", history_is_kept)
 
     by_its_supplier = ingredient_versions.all_changes(
@@ -89,5 +112,22 @@ pub State is saved_state.Stored {
       },
     )
     tx.guard_rule("only its supplier revises an ingredient", by_its_supplier)
+
+    by_formulator = recipes.all_changes(
+      before.recipes,
+      (_, _, _) => tx.role == Role.formulator.rank,
+    )
+      and recipe_versions.all_changes(
+        before.recipe_versions,
+        (_, _, _) => tx.role == Role.formulator.rank,
+      )
+    tx.guard_rule("only a formulator writes recipes", by_formulator)
+
+    is_recorded = recipes.all_changes(before.recipes, (id, _, saved) => {
+      saved is not none
+        and saved == recipe_versions.get((id, recipe_versions.count_under(id)))?.recipe
+    })
+
+    tx.guard_rule("a recipe is the last of its versions", is_recorded)
   }
 }

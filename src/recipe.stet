@@ -1,0 +1,17 @@
+// A recipe, as its formulator writes it.
+import json { Json }
+import ./mix { Grams, Yield }
+import ./name { Name }
+
+pub type Kind = ingredient | recipe
+
+// A line stands for the current version of what it names.
+pub data Line { kind: Kind, id: Text, grams: Grams }
+
+pub type Lines = List<Line> where 1 <= it.size <= 100, "must be 1 to 100 lines"
+
+pub data Recipe is Json { name: Name, serving_size: Name, yield: Yield, lines: Lines }
+
+pub fn Recipe.ids_of(self, kind: Kind) -> List<Text> {
+  @lines.filter(line => line.kind == kind).map(line => line.id)
+}

@@ -1,0 +1,109 @@
+// The routes for recipes and their versions.
+import error
+import json { Json }
+import server/http { Request, Response }
+import server/saved_state { Tx }
+import server/verbs { Verbs }
+import ./access { Employee, Formulator }
+import ./mix { Yield }
+import ./nesting
+import ./paging { Page, Wanted }
+import ./recipe { Line, Recipe }
+import ./state { append, database, RecipeVersion, State }
+
+pub fn add_routes(edit router: http.Router<Text>) {
+  router.read("GET /recipes", list)
+  router.read("GET /recipes/:id", show)
+  router.read("GET /recipes/:id/versions/:version", show_version)
+
+  // allow(mass-assignment): the formulator sets every field
+  router.write("POST /recipes", create)
+
+  // allow(mass-assignment): the formulator sets every field
+  router.write("PUT /recipes/:id", revise)
+}
+
+data RecipeView is Json {
+  id: Text,
+  version: Int,
+  name: Text,
+  serving_size: Text,
+  yield: Yield,
+  lines: List<Line>,
+  by: Text,
+  at: Moment,
+}
+
+fn view(state: State, id: Str, version: Int) -> RecipeView {
+  RecipeVersion { recipe, by, at } = error.found(state.recipe_versions.get((id, version)))
+  Recipe { name, serving_size, yield, lines } = recipe
+  RecipeView { id, version, name, serving_size, yield, lines, by, at }
+}
+
+fn current_view(state: State, id: Str) -> RecipeView {
+  view(state, id, state.recipe_versions.count_under(id))
+}
+
+fn list(_: Employee, request: Request, wanted: Wanted) -> Page<RecipeView> {
+  database.read(request, state => {
+    all = state.recipes.all()
+    paging.of(all.page(wanted.from, wanted.limit, (id, _) => current_view(state, id)))
+  })
+}
+
+fn show(_: Employee, request: Request, id: Str) -> RecipeView {
+  database.read(request, state => current_view(state, id))
+}
+
+fn show_version(_: Employee, request: Request, id: Str, version: Int) -> RecipeView {
+  database.read(request, state => view(state, id, version))
+}
+
+fn create(caller: Formulator, request: Request, sent: Recipe) -> Response {
+  database.write(request, caller.by, (state, tx) => {
+    id = tx.new_id()
+    save(edit state, tx, id, sent)
+    http.json_of(201, current_view(state, id))
+  })
+}
+
+data CircularView is Json { error: Text, message: Text, cycle: List<Text> }
+
+fn revise(caller: Formulator, request: Request, id: Str, sent: Recipe) -> Response {
+  database.write(request, caller.by, (state, tx) => {
+    if sent != error.found(state.recipes.get(id)) {
+      save(edit state, tx, id, sent)
+
+      // A 409 discards the save.
+      if nesting.cooking_order(state, [Text(id)]) is :cycle(cycle) {
+        message = "a recipe can't contain itself"
+        return http.json(409, json.encode(CircularView {
+          error: "circular_recipe",
+          message,
+          cycle,
+        }))
+      }
+    }
+
+    http.json_of(200, current_view(state, id))
+  })
+}
+
+fn save(edit state: State, tx: Tx, id: Str, sent: Recipe) {
+  if not state.serving_sizes.has(sent.serving_size) {
+    fail error.new(422, "there's no such serving size", code: "unknown_serving_size")
+  }
+
+  for at, line in sent.lines {
+    if not state.has_source(line) {
+      fail error.new(422, "lines[{at}] names nothing that exists", code: "unknown_line")
+    }
+  }
+
+  state.recipes.put(id, sent)
+  _ = append(edit state.recipe_versions, id, RecipeVersion {
+    recipe: sent,
+    by: tx.user_id,
+    at: tx.now,
+  })
+}

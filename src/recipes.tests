@@ -1,0 +1,73 @@
+import tasks
+import server/scenarios
+import ./scene { add_ingredient, grams_of, nested, new_company, recipe_body, with_server }
+
+with scenarios
+
+test "a formulator revises a recipe, and its old version stays readable" {
+  with_server(() => {
+    company = new_company()
+    flour = add_ingredient(company.supplier, "Flour", "1")
+    path = "/recipes/{company.add_recipe("Dough", [grams_of(flour, 100)])}"
+    body = recipe_body("Bread", [grams_of(flour, 100)], 0.9)
+    for _ in 0..2 {
+      expect company.formulator.put(path, body).int_at("version") == 2
+    }
+
+    expect company.reviewer.get("/recipes").text_at("items.0.name") == "Bread"
+    expect company.reviewer.get("{path}/versions/1").text_at("name") == "Dough"
+    expect company.reviewer.put(path, body).status() == 403
+    expect company.supplier.get(path).status() == 403
+  })
+}
+
+test "a recipe needs known lines, a known serving size and a yield from above 0 to 1" {
+  with_server(() => {
+    company = new_company()
+    flour = add_ingredient(company.supplier, "Flour", "1")
+    good = recipe_body("Dough", [grams_of(flour, 100)])
+    for (from, to, status) in [
+      (flour[..], "nothing", 422),
+      (`"ingredient"`, `"recipe"`, 422),
+      ("piece", "slice", 422),
+      (`"yield":1.000000`, `"yield":0`, 400),
+      (`"yield":1.000000`, `"yield":1.01`, 400),
+      (`"grams":100.000000`, `"grams":0`, 400),
+    ] {
+      expect company.formulator.post("/recipes", good.replace(from, to)).status() == status
+    }
+
+    expect company.formulator.get("/recipes").int_at("items.size") == 0
+  })
+}
+
+test "a recipe that would contain itself is refused, with the cycle" {
+  with_server(() => {
+    company = new_company()
+    flour = add_ingredient(company.supplier, "Flour", "1")
+    dough = company.add_recipe("Dough", [grams_of(flour, 100)])
+    bread = company.add_recipe("Bread", [nested(dough, 100)])
+    crumbs = company.add_recipe("Crumbs", [nested(bread, 100)])
+    for (inner, length) in [(dough, 1), (crumbs, 3)] {
+      reply = company.formulator.put("/recipes/{dough}", recipe_body("Dough", [nested(inner, 1)]))
+      expect reply.status() == 409 and reply.text_at("error") == "circular_recipe"
+      expect reply.int_at("cycle.size") == length and reply.contains(inner)
+    }
+
+    expect company.formulator.get("/recipes/{dough}").int_at("version") == 1
+  })
+}
+
+test "two formulators can't each make half of a cycle" {
+  with_server(() => {
+    company = new_company()
+    flour = add_ingredient(company.supplier, "Flour", "1")
+    ids = ["A", "B"].map(name => company.add_recipe(name, [grams_of(flour, 1)]))
+    statuses = simulate(only: [], () => tasks.map_index(2, i => {
+      company.formulator.put("/recipes/{ids[i]}", recipe_body("C", [nested(ids[1 - i], 1)]))
+        .status()
+    }))
+
+    expect statuses.has(200) and statuses.has(409)
+  })
+}
