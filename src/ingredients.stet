@@ -7,7 +7,8 @@ import ./access { AnyUser, Supplier }
 import ./food { Allergen, Declaration, Per100g }
 import ./name { Name }
 import ./paging { Page, Wanted }
-import ./state { append, database, latest, Ingredient, IngredientVersion, State }
+import ./recompute
+import ./state { Versioned, append, database, latest, Ingredient, IngredientVersion, State }
 
 // Suppliers are outsiders, so what they can store is limited.
 const max_ingredients_per_supplier = 10_000
@@ -99,7 +100,8 @@ fn revise(caller: Supplier, request: Request, id: Str, sent: Declaration) -> Res
         fail error.conflict("it has too many versions", code: "quota")
       }
 
-      _ = append(edit state.ingredient_versions, id, IngredientVersion { declared, at: tx.now })
+      added = append(edit state.ingredient_versions, id, IngredientVersion { declared, at: tx.now })
+      recompute.reprint(edit state, :ingredient(Versioned { id, version: added }), tx.now)
     }
 
     http.json_of(200, current_view(state, id))

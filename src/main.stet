@@ -9,6 +9,7 @@ import server/http
 import server/saved_state
 import ./access
 import ./ingredients
+import ./labels
 import ./recipes
 import ./standards
 import ./state { database }
@@ -19,6 +20,7 @@ fn add_routes(edit router: http.Router<Text>) {
   standards.add_routes(edit router)
   ingredients.add_routes(edit router)
   recipes.add_routes(edit router)
+  labels.add_routes(edit router)
   router.health("/healthz", () => true)
 }
 

@@ -9,7 +9,8 @@ import ./mix { Yield }
 import ./nesting
 import ./paging { Page, Wanted }
 import ./recipe { Line, Recipe }
-import ./state { append, database, RecipeVersion, State }
+import ./recompute
+import ./state { append, database, RecipeVersion, State, Versioned }
 
 pub fn add_routes(edit router: http.Router<Text>) {
   router.read("GET /recipes", list)
@@ -61,6 +62,7 @@ fn show_version(_: Employee, request: Request, id: Str, version: Int) -> RecipeV
 
 fn create(caller: Formulator, request: Request, sent: Recipe) -> Response {
   database.write(request, caller.by, (state, tx) => {
+    check_references(state, sent)
     id = tx.new_id()
     save(edit state, tx, id, sent)
     http.json_of(201, current_view(state, id))
@@ -72,10 +74,8 @@ data CircularView is Json { error: Text, message: Text, cycle: List<Text> }
 fn revise(caller: Formulator, request: Request, id: Str, sent: Recipe) -> Response {
   database.write(request, caller.by, (state, tx) => {
     if sent != error.found(state.recipes.get(id)) {
-      save(edit state, tx, id, sent)
-
-      // A 409 discards the save.
-      if nesting.cooking_order(state, [Text(id)]) is :cycle(cycle) {
+      check_references(state, sent)
+      if nesting.cycle_made_by(state, id, sent) is some(cycle) {
         message = "a recipe can't contain itself"
         return http.json(409, json.encode(CircularView {
           error: "circular_recipe",
@@ -83,6 +83,8 @@ fn revise(caller: Formulator, request: Request, id: Str, sent: Recipe) -> Respon
           cycle,
         }))
       }
+
+      save(edit state, tx, id, sent)
     }
 
     http.json_of(200, current_view(state, id))
@@ -90,6 +92,17 @@ fn revise(caller: Formulator, request: Request, id: Str, sent: Recipe) -> Respon
 }
 
 fn save(edit state: State, tx: Tx, id: Str, sent: Recipe) {
+  state.recipes.put(id, sent)
+  row = RecipeVersion { recipe: sent, by: tx.user_id, at: tx.now }
+  version = append(edit state.recipe_versions, id, row)
+  recompute.reprint(edit state, :recipe(Versioned { id, version }), tx.now)
+}
+
+fn check_references(state: State, sent: Recipe) {
+  if state.rounding_tables.size() == 0 {
+    fail error.conflict("an admin has to set the rounding tables first", code: "no_rounding_tables")
+  }
+
   if not state.serving_sizes.has(sent.serving_size) {
     fail error.new(422, "there's no such serving size", code: "unknown_serving_size")
   }
@@ -99,11 +112,4 @@ fn save(edit state: State, tx: Tx, id: Str, sent: Recipe) {
       fail error.new(422, "lines[{at}] names nothing that exists", code: "unknown_line")
     }
   }
-
-  state.recipes.put(id, sent)
-  _ = append(edit state.recipe_versions, id, RecipeVersion {
-    recipe: sent,
-    by: tx.user_id,
-    at: tx.now,
-  })
 }

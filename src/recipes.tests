@@ -1,6 +1,9 @@
 import tasks
 import server/scenarios
-import ./scene { add_ingredient, grams_of, nested, new_company, recipe_body, with_server }
+import ./scene {
+  add_ingredient, admin, new_user, serving_size, grams_of, nested, new_company, recipe_body,
+  with_server,
+}
 
 with scenarios
 
@@ -69,5 +72,15 @@ test "two formulators can't each make half of a cycle" {
     }))
 
     expect statuses.has(200) and statuses.has(409)
+  })
+}
+
+test "no recipe is taken until there are rounding tables to print its label by" {
+  with_server(() => {
+    expect admin().put("/serving-sizes/piece", serving_size("30")).status() == 200
+    flour = add_ingredient(new_user("Mill", "supplier"), "Flour", "1")
+    reply =
+      new_user("Fay", "formulator").post("/recipes", recipe_body("Dough", [grams_of(flour, 1)]))
+    expect reply.status() == 409 and reply.text_at("error") == "no_rounding_tables"
   })
 }

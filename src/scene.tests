@@ -1,6 +1,6 @@
 // Helpers for the tests that run the whole server on a simulated network, disk and clock.
 import json
-import server/scenarios { TestClient, as_user }
+import server/scenarios { Reply, TestClient, as_user }
 import ./food { Millionths, Nutrient }
 import ./main
 import ./mix { Yield }
@@ -77,4 +77,22 @@ pub fn Company.add_recipe(self, name: Str, lines: [Line], yield: Yield = 1) -> T
   reply = @formulator.post("/recipes", recipe_body(name, lines, yield))
   expect reply.status() == 201
   reply.text_at("id")
+}
+
+pub fn Company.revise(self, ingredient: Str, fat: Str, allergens: [Str] = []) {
+  expect @supplier.put("/ingredients/{ingredient}", declaration(fat, allergens)).status() == 200
+}
+
+pub fn Company.label(self, id: Str) -> Reply { @reviewer.get("/labels/{id}") }
+
+// Butter is half of the pastry, and the pastry is a tenth of the pie. The salad has neither.
+pub data Menu { butter: Text, apple: Text, pastry: Text, pie: Text, salad: Text }
+
+pub fn Company.add_menu(self) -> Menu {
+  butter = add_ingredient(@supplier, "Butter", "80", ["milk"])
+  flour = add_ingredient(@supplier, "Flour", "0", ["wheat"])
+  apple = add_ingredient(@supplier, "Apple", "0")
+  pastry = @add_recipe("Pastry", [grams_of(flour, 50), grams_of(butter, 50)])
+  pie = @add_recipe("Pie", [nested(pastry, 10), grams_of(apple, 90)], 0.8)
+  Menu { butter, apple, pastry, pie, salad: @add_recipe("Salad", [grams_of(apple, 1)]) }
 }

@@ -9,6 +9,7 @@ import ./label { ServingSize }
 import ./mix { Grams }
 import ./name { Name }
 import ./paging { Page, Wanted }
+import ./recompute
 import ./rounding { RoundingTable }
 import ./state { database, State }
 
@@ -38,8 +39,9 @@ fn list_sizes(_: Employee, request: Request, wanted: Wanted) -> Page<SizeView> {
 }
 
 fn set_size(caller: Admin, request: Request, id: Name, size: ServingSize) -> Response {
-  database.write(request, caller.by, (state, _) => {
+  database.write(request, caller.by, (state, tx) => {
     state.serving_sizes.put(id, size)
+    recompute.reprint(edit state, :serving_size(id), tx.now)
     http.json_of(200, size_view(id, size))
   })
 }
@@ -59,10 +61,11 @@ fn show_tables_version(_: Employee, request: Request, version: Int) -> TablesVie
 }
 
 fn set_tables(caller: Admin, request: Request, tables: PerNutrient<RoundingTable>) -> Response {
-  database.write(request, caller.by, (state, _) => {
+  database.write(request, caller.by, (state, tx) => {
     version = state.rounding_tables.size()
     if state.rounding_tables.get(version) != some(tables) {
       state.rounding_tables.insert(version + 1, tables)
+      recompute.reprint(edit state, :rounding_tables(version + 1), tx.now)
     }
 
     http.json_of(200, tables_view(state, state.rounding_tables.size()))

@@ -3,7 +3,7 @@ import error
 import server/saved_state { Tx }
 import server/store
 import ./food { Declaration, PerNutrient }
-import ./label { ServingSize }
+import ./label { Label, ServingSize }
 import ./name { Name }
 import ./recipe { Line, Recipe }
 import ./role { Role }
@@ -30,6 +30,35 @@ pub IngredientIndexes is store.Indexes<Text, Ingredient> {
 
 pub data RecipeVersion { recipe: Recipe, by: Text, at: Moment }
 
+pub data RecipeIndexes {
+  ingredient: store.Index<Text>,
+  subrecipe: store.Index<Text>,
+  serving_size: store.Index<Text>,
+}
+
+pub RecipeIndexes is store.Indexes<Text, Recipe> {
+  fn add_keys(edit self, _id: Text, recipe: Recipe) {
+    @serving_size.add(recipe.serving_size)
+    for line in recipe.lines {
+      match line.kind {
+        :ingredient => @ingredient.add(line.id)
+        :recipe => @subrecipe.add(line.id)
+      }
+    }
+  }
+}
+
+pub data Versioned { id: Text, version: Int }
+
+// The revision that gave a label a new version.
+pub type Cause =
+  | ingredient(Versioned)
+  | recipe(Versioned)
+  | serving_size(Text)
+  | rounding_tables(Int)
+
+pub data LabelVersion { label: Label, cause: Cause, at: Moment }
+
 // A history's key is an id and a number, which counts from 1. Rows are only ever added to one, so
 // the count of rows under an id is its current version.
 pub type History<Row: Copy + Owned> = store.Table<(Text, Int), Row>
@@ -44,8 +73,9 @@ pub type State {
   pub rounding_tables: store.Table<Int, PerNutrient<RoundingTable>> = store.Table(),
 
   // Each recipe as it is now, which is also the last of its versions.
-  pub recipes: store.Table<Text, Recipe> = store.Table(),
+  pub recipes: store.Table<Text, Recipe, store.InMemory, RecipeIndexes> = store.Table(),
   pub recipe_versions: History<RecipeVersion> = store.Table(),
+  pub labels: History<LabelVersion> = store.Table(),  // by recipe
 }
 
 pub State is store.Tables
@@ -89,6 +119,7 @@ pub State is saved_state.Stored {
       rounding_tables,
       recipes,
       recipe_versions,
+      labels,
     } = after
 
     by_admin = users.all_changes(before.users, (_, _, _) => tx.role == Role.admin.rank)
@@ -103,6 +134,7 @@ pub State is saved_state.Stored {
       and ingredient_versions.all_old_rows(before.ingredient_versions, _ => false)
       and rounding_tables.all_old_rows(before.rounding_tables, _ => false)
       and recipe_versions.all_old_rows(before.recipe_versions, _ => false)
+      and labels.all_old_rows(before.labels, _ => false)
     tx.guard_rule("history is never changed or lost", history_is_kept)
 
     by_its_supplier = ingredient_versions.all_changes(
@@ -129,5 +161,12 @@ pub State is saved_state.Stored {
     })
 
     tx.guard_rule("a recipe is the last of its versions", is_recorded)
+
+    reads_differently = labels.all_changes(before.labels, ((id, version), _, added) => {
+      added?.label != before.labels.get((id, before.labels.count_under(id)))?.label
+        and version == before.labels.count_under(id) + 1
+    })
+
+    tx.guard_rule("a label gets a new version only if it reads differently", reads_differently)
   }
 }

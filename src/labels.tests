@@ -1,0 +1,69 @@
+import server/scenarios
+import ./scene {
+  add_ingredient, admin, Company, grams_of, Menu, nested, new_company, recipe_body, serving_size,
+  tables, with_server,
+}
+
+with scenarios
+
+fn versions(company: Company, menu: Menu) -> List<Int> {
+  [menu.pastry, menu.pie, menu.salad].map(id => company.label(id).int_at("version"))
+}
+
+test "a label covers every nested recipe, and the yield" {
+  with_server(() => {
+    company = new_company()
+    pie = company.label(company.add_menu().pie)
+    expect pie.text_at("label.serving") == "1 piece (100 g)"
+    expect pie.text_at("label.nutrients.fat") == "5 g"
+    expect pie.json_at("label.ingredients") == `["Apple","Butter","Flour"]`
+    expect pie.json_at("label.allergens") == `["milk","wheat"]`
+  })
+}
+
+test "a nested recipe's numbers are used before they're rounded" {
+  with_server(() => {
+    company = new_company()
+    stock =
+      company.add_recipe("Stock", [grams_of(add_ingredient(company.supplier, "Bones", "0.4"), 1)])
+    glaze = company.add_recipe("Glaze", [nested(stock, 1)], 0.1)
+    expect company.label(stock).text_at("label.nutrients.fat") == "0 g"
+    expect company.label(glaze).text_at("label.nutrients.fat") == "4 g"
+  })
+}
+
+test "a supplier's revision gives a new version to just the labels that read differently" {
+  with_server(() => {
+    company = new_company()
+    menu = company.add_menu()
+    company.revise(menu.butter, "80.9", ["milk"])
+    expect versions(company, menu) == [1, 1, 1]
+    company.revise(menu.butter, "87.999999", ["milk"])
+    expect versions(company, menu) == [2, 1, 1]
+    company.revise(menu.butter, "88", ["milk"])  // The pie now has exactly 5.5 g.
+    expect versions(company, menu) == [2, 2, 1]
+    company.revise(menu.butter, "88", ["milk", "soy"])
+    expect versions(company, menu) == [3, 3, 1]
+
+    history = company.reviewer.get("/labels/{menu.pie}/versions")
+    expect history.int_at("items.size") == 3
+    expect history.text_at("items.0.cause.ingredient.id") == menu.butter
+    expect history.int_at("items.0.cause.ingredient.version") == 5
+    expect company.reviewer.get("/labels/{menu.pie}/versions/1").text_at("label.nutrients.fat")
+      == "5 g"
+  })
+}
+
+test "revising a recipe, a serving size or the rounding tables reprints labels too" {
+  with_server(() => {
+    company = new_company()
+    menu = company.add_menu()
+    body = recipe_body("Pastry", [grams_of(menu.butter, 1), grams_of(menu.butter, 2)])
+    expect company.formulator.put("/recipes/{menu.pastry}", body).status() == 200
+    expect versions(company, menu) == [2, 2, 1]
+    expect admin().put("/rounding-tables", tables("20")).status() == 200
+    expect versions(company, menu) == [2, 3, 1]
+    expect admin().put("/serving-sizes/piece", serving_size("50")).status() == 200
+    expect versions(company, menu) == [3, 4, 2]
+  })
+}
