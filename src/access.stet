@@ -57,6 +57,16 @@ pub Formulator is verbs.Caller<Text> {
   }
 }
 
+pub check Reviewer { pub by: SignedIn<Text> }
+
+pub Reviewer is verbs.Caller<Text> {
+  checks = ["not supplier", "not formulator", "not admin"]
+  fn admit(take by: SignedIn<Text>, _given: (), edit _tx: NoDatabase) -> Reviewer {
+    permit(by, [:reviewer])
+    Reviewer { by }
+  }
+}
+
 // Anyone who works for the company.
 pub check Employee { pub by: SignedIn<Text> }
 

@@ -1,15 +1,18 @@
 // The routes that show labels and their versions.
 import error
+import format
 import json { Json }
 import server/http { Request }
 import server/verbs { Verbs }
 import ./access { Employee }
+import ./approval { Status }
 import ./label { Label }
-import ./paging { Page, Wanted }
+import ./paging { Page, PageSize, Wanted }
 import ./state { Cause, database, LabelVersion, State }
 
 // A label has its recipe's id.
 pub fn add_routes(edit router: http.Router<Text>) {
+  router.read("GET /labels", list)
   router.read("GET /labels/:id", show)
   router.read("GET /labels/:id/versions", list_versions)
   router.read("GET /labels/:id/versions/:version", show_version)
@@ -22,8 +25,36 @@ fn view(state: State, id: Str, version: Int) -> LabelView {
   LabelView { id, version, label, cause, at }
 }
 
-fn show(_: Employee, request: Request, id: Str) -> LabelView {
-  database.read(request, state => view(state, id, state.labels.count_under(id)))
+// `decision` is the number of the one in force.
+data CurrentView is Json {
+  current: format.Flat<LabelView>,
+  status: Status,
+  decision: Int?,
+  last_approved_version: Int?,
+}
+
+fn current_view(state: State, id: Str) -> CurrentView {
+  CurrentView {
+    current: format.Flat(view(state, id, state.labels.count_under(id))),
+    status: approval.status(state, id),
+    decision: approval.standing_decision(state, id).map(((number, _)) => number),
+    last_approved_version: approval.last_approved_version(state, id),
+  }
+}
+
+data Search is http.Query { status: Status? = none, from: Text = "", limit: PageSize = 50 }
+
+fn list(_: Employee, request: Request, search: Search) -> Page<CurrentView> {
+  database.read(request, state => {
+    paging.of(state.recipes.all().page(search.from, search.limit, (id, _) => {
+      if search.status is some(status) and status != approval.status(state, id) { return none }
+      current_view(state, id)
+    }))
+  })
+}
+
+fn show(_: Employee, request: Request, id: Str) -> CurrentView {
+  database.read(request, state => current_view(state, id))
 }
 
 fn show_version(_: Employee, request: Request, id: Str, version: Int) -> LabelView {

@@ -1,17 +1,40 @@
 // Which recipes are inside which. Nothing here recurses, so depth is no problem.
 import graph
 import ./recipe { Recipe }
-import ./state { Cause, State }
+import ./state { Basis, Cause, State, Versioned }
 
 pub fn stored_recipe(state: State, id: Str) -> Recipe {
   state.recipes.get(id) else panic("a recipe that's referred to is never removed")
+}
+
+// These recipes, and all that they contain.
+fn with_contents(state: State, ids: [Text]) -> List<Text> {
+  graph.reachable(ids, id => stored_recipe(state, id).ids_of(:recipe)).keys()
+}
+
+// The current version of everything that this recipe's label is computed from.
+pub fn basis(state: State, recipe_id: Str) -> Basis {
+  recipes = with_contents(state, [Text(recipe_id)])
+  var ingredients = Set<Text>()
+  for id in recipes {
+    ingredients.extend(stored_recipe(state, id).ids_of(:ingredient))
+  }
+
+  Basis {
+    ingredients: ingredients.map(id => Versioned {
+      id,
+      version: state.ingredient_versions.count_under(id),
+    }),
+    recipes: recipes.map(id => Versioned { id, version: state.recipe_versions.count_under(id) }),
+    rounding_tables: state.rounding_tables.size(),
+  }
 }
 
 // These recipes and all that they contain, with each after the ones that it's made from. If there's
 // a cycle instead, each of its recipes contains the next, and the last contains the first.
 pub fn cooking_order(state: State, ids: [Text]) -> graph.SortResult<Text> {
   var edges = List<(Text, Text)>()
-  reached = graph.reachable(ids, id => stored_recipe(state, id).ids_of(:recipe)).keys()
+  reached = with_contents(state, ids)
   for id in reached {
     for inner in stored_recipe(state, id).ids_of(:recipe) { edges.push((id, inner)) }
   }

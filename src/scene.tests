@@ -96,3 +96,15 @@ pub fn Company.add_menu(self) -> Menu {
   pie = @add_recipe("Pie", [nested(pastry, 10), grams_of(apple, 90)], 0.8)
   Menu { butter, apple, pastry, pie, salad: @add_recipe("Salad", [grams_of(apple, 1)]) }
 }
+
+pub fn Company.status(self, id: Str) -> Text { @label(id).text_at("status") }
+
+pub fn Company.decide(self, id: Str, version: Int, verdict: Str, replaces: Int? = none) -> Reply {
+  body =
+    json.object().put("label_version", version).put("verdict", verdict).put("replaces", replaces)
+  @reviewer.post("/labels/{id}/decisions", body.finish())
+}
+
+pub fn Company.approve(self, id: Str) {
+  expect @decide(id, @label(id).int_at("version"), "approved").status() == 201
+}

@@ -59,6 +59,21 @@ pub type Cause =
 
 pub data LabelVersion { label: Label, cause: Cause, at: Moment }
 
+// The versions that a label was computed from.
+pub data Basis { ingredients: List<Versioned>, recipes: List<Versioned>, rounding_tables: Int }
+
+pub type Verdict = approved | rejected
+pub type Comment = Text where it.size <= 4_000
+
+pub data Decision {
+  label_version: Int,
+  verdict: Verdict,
+  comment: Comment,
+  reviewer: Text,
+  at: Moment,
+  basis: Basis,
+}
+
 // A history's key is an id and a number, which counts from 1. Rows are only ever added to one, so
 // the count of rows under an id is its current version.
 pub type History<Row: Copy + Owned> = store.Table<(Text, Int), Row>
@@ -76,6 +91,7 @@ pub type State {
   pub recipes: store.Table<Text, Recipe, store.InMemory, RecipeIndexes> = store.Table(),
   pub recipe_versions: History<RecipeVersion> = store.Table(),
   pub labels: History<LabelVersion> = store.Table(),  // by recipe
+  pub decisions: History<Decision> = store.Table(),   // by recipe
 }
 
 pub State is store.Tables
@@ -120,6 +136,7 @@ pub State is saved_state.Stored {
       recipes,
       recipe_versions,
       labels,
+      decisions,
     } = after
 
     by_admin = users.all_changes(before.users, (_, _, _) => tx.role == Role.admin.rank)
@@ -135,6 +152,7 @@ pub State is saved_state.Stored {
       and rounding_tables.all_old_rows(before.rounding_tables, _ => false)
       and recipe_versions.all_old_rows(before.recipe_versions, _ => false)
       and labels.all_old_rows(before.labels, _ => false)
+      and decisions.all_old_rows(before.decisions, _ => false)
     tx.guard_rule("history is never changed or lost", history_is_kept)
 
     by_its_supplier = ingredient_versions.all_changes(
@@ -168,5 +186,17 @@ pub State is saved_state.Stored {
     })
 
     tx.guard_rule("a label gets a new version only if it reads differently", reads_differently)
+
+    by_reviewer = decisions.all_changes(before.decisions, (_, _, added) => {
+      tx.role == Role.reviewer.rank and added?.reviewer == some(tx.user_id)
+    })
+
+    tx.guard_rule("only a reviewer decides, in their own name", by_reviewer)
+
+    on_current_version = decisions.all_changes(before.decisions, ((id, _), _, added) => {
+      added?.label_version == some(labels.count_under(id))
+    })
+
+    tx.guard_rule("a decision is about the label's current version", on_current_version)
   }
 }

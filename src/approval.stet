@@ -1,0 +1,30 @@
+// Where a label stands. No status is stored: it follows from the label's versions and the decisions
+// on them, so an approval can't be left behind on content that has changed.
+import ./state { Decision, State }
+
+pub type Status = pending | approved | rejected
+
+// The decision in force, and its number. That's the last one, if it's about the current version.
+pub fn standing_decision(state: State, id: Str) -> (Int, Decision)? {
+  number = state.decisions.count_under(id)
+  last = try state.decisions.get((id, number))
+  if last.label_version == state.labels.count_under(id) { (number, last) } else { none }
+}
+
+pub fn status(state: State, id: Str) -> Status {
+  (_, decision) = standing_decision(state, id) else return :pending
+  match decision.verdict {
+    :approved => :approved
+    :rejected => :rejected
+  }
+}
+
+// The version that a reviewer will want to compare a reopened label with.
+pub fn last_approved_version(state: State, id: Str) -> Int? {
+  for row in state.decisions.all().under(id).reversed() {
+    decision = row.value()
+    if decision.verdict is :approved { return decision.label_version }
+  }
+
+  none
+}

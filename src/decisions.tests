@@ -1,0 +1,111 @@
+import tasks
+import server/scenarios { kill, start }
+import ./scene { Company, new_company, with_server }
+
+with scenarios
+
+test "just the labels that would read differently lose their approval" {
+  with_server(() => {
+    company = new_company()
+    menu = company.add_menu()
+    ids = [menu.pastry, menu.pie, menu.salad]
+    for id in ids { company.approve(id) }
+
+    company.revise(menu.butter, "84", ["milk"])
+    expect ids.map(id => company.status(id)) == ["pending", "approved", "approved"]
+    queue = company.reviewer.get("/labels?status=pending")
+    expect queue.int_at("items.size") == 1 and queue.text_at("items.0.id") == menu.pastry
+    expect queue.int_at("items.0.last_approved_version") == 1
+
+    // Going back to the old values doesn't bring the approval back.
+    company.revise(menu.butter, "80", ["milk"])
+    expect ids.map(id => company.status(id)) == ["pending", "approved", "approved"]
+  })
+}
+
+test "only a reviewer decides, and only on the version that's current" {
+  with_server(() => {
+    company = new_company()
+    menu = company.add_menu()
+    expect Company { ..company, reviewer: company.formulator }.decide(menu.pie, 1, "approved")
+        .status()
+      == 403
+
+    company.revise(menu.butter, "80", ["milk", "peanuts"])
+    for version in [0, 1, 3] {
+      expect company.decide(menu.pie, version, "approved").text_at("error") == "stale_version"
+    }
+
+    expect company.decide("nothing", 0, "approved").status() == 404
+    expect company.status(menu.pie) == "pending"
+  })
+}
+
+test "a decision is overturned only by a reviewer who names it" {
+  with_server(() => {
+    company = new_company()
+    pie = company.add_menu().pie
+    expect company.decide(pie, 1, "rejected").status() == 201
+    expect company.decide(pie, 1, "approved").text_at("error") == "stale_decision"
+    expect company.status(pie) == "rejected" and company.label(pie).int_at("decision") == 1
+
+    expect company.decide(pie, 1, "approved", replaces: 1).status() == 201
+    expect company.status(pie) == "approved"
+    history = company.reviewer.get("/labels/{pie}/decisions")
+    expect history.json_at("items.0.is_in_force") == "true"
+    expect history.json_at("items.1.is_in_force") == "false"
+  })
+}
+
+test "a past approval keeps its label and its ingredient versions, through a restart" {
+  with_server(() => {
+    company = new_company()
+    menu = company.add_menu()
+    company.revise(menu.butter, "80.5", ["milk"])
+    company.approve(menu.pie)
+    company.revise(menu.butter, "20", ["soy"])
+    kill()
+    start([])
+
+    past = company.formulator.get("/labels/{menu.pie}/decisions/1")
+    expect past.text_at("decision.reviewer_name") == "Rae"
+    expect past.json_at("decision.is_in_force") == "false"
+    expect past.json_at("label.allergens") == `["milk","wheat"]`
+    expect past.int_at("recipes.size") == 2 and past.int_at("ingredients.size") == 3
+    expect past.text_at("ingredients.2.id") == menu.butter
+    expect past.int_at("ingredients.2.version") == 2
+    expect past.json_at("ingredients.2.per_100g.fat") == "80.500000"
+  })
+}
+
+test "an approval that races a revision never covers the new content" {
+  with_server(() => {
+    company = new_company()
+    menu = company.add_menu()
+    simulate(only: [], () => {
+      _ = tasks.map_index(2, i => {
+        if i == 0 {
+          company.revise(menu.butter, "80", ["milk", "peanuts"])
+        } else {
+          _ = company.decide(menu.pie, 1, "approved")
+        }
+      })
+    })
+
+    expect company.status(menu.pie) == "pending" and company.label(menu.pie).contains("peanuts")
+  })
+}
+
+test "of two reviewers who decide at once, one is told of the other" {
+  with_server(() => {
+    company = new_company()
+    pie = company.add_menu().pie
+    verdicts = ["approved", "rejected"]
+    statuses = simulate(
+      only: [],
+      () => tasks.map_index(2, i => company.decide(pie, 1, verdicts[i]).status()),
+    )
+    expect statuses.has(409)
+      and company.status(pie) == verdicts[statuses.find(201) else panic("neither won")]
+  })
+}
