@@ -6,6 +6,7 @@ import server/http { Request }
 import server/verbs { Verbs }
 import ./access { Employee }
 import ./approval { Status }
+import ./difference { Difference }
 import ./label { Label }
 import ./paging { Page, PageSize, Wanted }
 import ./state { Cause, database, LabelVersion, State }
@@ -16,6 +17,7 @@ pub fn add_routes(edit router: http.Router<Text>) {
   router.read("GET /labels/:id", show)
   router.read("GET /labels/:id/versions", list_versions)
   router.read("GET /labels/:id/versions/:version", show_version)
+  router.read("GET /labels/:id/compare", compare)
 }
 
 data LabelView is Json { id: Text, version: Int, label: Label, cause: Cause, at: Moment }
@@ -68,5 +70,22 @@ fn list_versions(_: Employee, request: Request, id: Str, wanted: Wanted) -> Page
     paging.of(
       versions.page(wanted.from, wanted.limit, ((_, version), _) => view(state, id, version))
     )
+  })
+}
+
+// `to` is the current version, if it's left out.
+data Versions is http.Query { from: Int, to: Int? = none }
+
+data Comparison is Json { from: Int, to: Int, difference: Difference }
+
+fn compare(_: Employee, request: Request, id: Str, versions: Versions) -> Comparison {
+  database.read(request, state => {
+    from = view(state, id, versions.from)
+    to = view(state, id, versions.to else state.labels.count_under(id))
+    Comparison {
+      from: from.version,
+      to: to.version,
+      difference: difference.between(from.label, to.label),
+    }
   })
 }

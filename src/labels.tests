@@ -67,3 +67,26 @@ test "revising a recipe, a serving size or the rounding tables reprints labels t
     expect versions(company, menu) == [3, 4, 2]
   })
 }
+
+test "a comparison has what differs between two versions, and nothing else" {
+  with_server(() => {
+    company = new_company()
+    menu = company.add_menu()
+    company.revise(menu.butter, "60", ["soy"])
+    body = recipe_body("Crust", [grams_of(menu.butter, 1)])
+    expect company.formulator.put("/recipes/{menu.pastry}", body).status() == 200
+    expect admin().put("/serving-sizes/piece", serving_size("50")).status() == 200
+
+    path = "/labels/{menu.pastry}/compare"
+    expect company.reviewer.get("{path}?from=1&to=2").json_at("difference")
+      == `{"nutrients":[{"nutrient":"fat","from":"40 g","to":"30 g"}],`
+        + `"allergens_added":["soy"],"allergens_removed":["milk"]}`
+
+    since = company.reviewer.get("{path}?from=2")
+    expect since.int_at("to") == 4 and since.int_at("difference.nutrients.size") == 0
+    expect since.json_at("difference.name") == `{"from":"Pastry","to":"Crust"}`
+    expect since.text_at("difference.serving.to") == "1 piece (50 g)"
+    expect since.json_at("difference.ingredients") == `{"from":["Butter","Flour"],"to":["Butter"]}`
+    expect company.reviewer.get("{path}?from=5").status() == 404
+  })
+}
