@@ -11,6 +11,7 @@ import ./access
 import ./decisions
 import ./ingredients
 import ./labels
+import ./preview
 import ./recipes
 import ./standards
 import ./state { database }
@@ -23,6 +24,7 @@ fn add_routes(edit router: http.Router<Text>) {
   recipes.add_routes(edit router)
   labels.add_routes(edit router)
   decisions.add_routes(edit router)
+  preview.add_routes(edit router)
   router.health("/healthz", () => true)
 }
 
