@@ -19,12 +19,17 @@ import ./users
 
 fn add_routes(edit router: http.Router<Text>) {
   users.add_routes(edit router)
-  standards.add_routes(edit router)
-  ingredients.add_routes(edit router)
-  recipes.add_routes(edit router)
   labels.add_routes(edit router)
   decisions.add_routes(edit router)
-  preview.add_routes(edit router)
+
+  // One request to these may recompute every label.
+  router.with(http.Options { cpu: 30s, memory: 1 << 30, time_limit: 60s }, group => {
+    standards.add_routes(edit group)
+    ingredients.add_routes(edit group)
+    recipes.add_routes(edit group)
+    preview.add_routes(edit group)
+  })
+
   router.health("/healthz", () => true)
 }
 

@@ -39,7 +39,8 @@ fn reach(state: State, ingredient: Str, declared: Declaration) -> Reach {
   reached = nesting.reached_by(draft, :ingredient(Versioned { id: ingredient, version }))
 
   var found = Reach {}
-  for id, printed in recompute.labels_of(draft, reached) {
+  for id, computed in recompute.labels_of(draft, reached) {
+    printed = computed.label
     (_, current) = latest(state.labels, id)
     if printed == current.label {
       found.unchanged.push(Unchanged { id, name: printed.name })

@@ -5,10 +5,13 @@ import ./mix { Mix, Part }
 import ./nesting
 import ./recipe { Line }
 import ./state { append, Cause, LabelVersion, latest, State }
+import ./workload
+
+pub data Computed { label: Label, workload: Int }
 
 // The label that each of these recipes should have now. A recipe that several share is cooked once.
-pub fn labels_of(state: State, ids: [Text]) -> Map<Text, Label> {
-  var labels = Map<Text, Label>()
+pub fn labels_of(state: State, ids: [Text]) -> Map<Text, Computed> {
+  var labels = Map<Text, Computed>()
   if ids.is_empty() { return labels }
 
   tables = state.rounding_tables.get(state.rounding_tables.size())
@@ -17,26 +20,45 @@ pub fn labels_of(state: State, ids: [Text]) -> Map<Text, Label> {
   wanted = Set.of(ids)
   var kitchen = Kitchen {}
   for id in order {
+    for inner in nesting.stored_recipe(state, id).ids_of(:recipe) {
+      kitchen.uses_left.increment(inner)
+    }
+  }
+
+  for id in order {
     recipe = nesting.stored_recipe(state, id)
     parts = recipe.lines.map(line => Part { grams: line.grams, mix: kitchen.mix_for(state, line) })
     made = mix.cook(parts, recipe.yield)
     if wanted.has(id) {
       size = state.serving_sizes.get(recipe.serving_size) else panic("a size is never removed")
-      labels[id] = label.print(recipe.name, made, size, tables)
+      labels[id] = Computed {
+        label: label.print(recipe.name, made, size, tables),
+        workload: workload.of_recipe(parts, made),
+      }
     }
 
-    kitchen.cooked[id] = Frozen.of(made)
+    if kitchen.uses_left.has(id) { kitchen.cooked[id] = Frozen.of(made) }
   }
 
   labels
 }
 
-// The mixes that have been made so far, by id.
-type Kitchen { raw: Map<Text, Frozen<Mix>> = Map(), cooked: Map<Text, Frozen<Mix>> = Map() }
+// The mixes that have been made so far, by id. A cooked one is dropped after its last use, since
+// those of deeply nested recipes are large.
+type Kitchen {
+  raw: Map<Text, Frozen<Mix>> = Map(),
+  cooked: Map<Text, Frozen<Mix>> = Map(),
+  uses_left: Map<Text, Int> = Map(),
+}
 
 fn Kitchen.mix_for(edit self, state: State, line: Line) -> Frozen<Mix> {
   match line.kind {
-    :recipe => @cooked.get(line.id) else panic("a recipe is cooked after those inside it")
+    :recipe => {
+      edit left = @uses_left.get(line.id) else panic("every use was counted")
+      left -= 1
+      found = if left == 0 { @cooked.swap_remove(line.id) } else { @cooked.get(line.id) }
+      found else panic("a recipe is cooked after those inside it")
+    }
     :ingredient => @raw.get_or_insert_by(line.id, () => Frozen.of(raw_mix(state, line.id)))
   }
 }
@@ -50,9 +72,18 @@ fn raw_mix(state: State, id: Str) -> Mix {
 // Gives each label that `cause` has changed a new version, and leaves the others as they are. Call
 // it in the change that saves the revision.
 pub fn reprint(edit state: State, cause: Cause, now: Moment) {
-  for id, printed in labels_of(state, nesting.reached_by(state, cause)) {
+  for id, computed in labels_of(state, nesting.reached_by(state, cause)) {
+    printed = computed.label
+    record_workload(edit state, id, computed.workload)
     if state.labels.get((id, state.labels.count_under(id)))?.label != some(printed) {
       _ = append(edit state.labels, id, LabelVersion { label: printed, cause, at: now })
     }
   }
+}
+
+fn record_workload(edit state: State, id: Str, amount: Int) {
+  recorded = state.workloads.get(id) else 0  // A new recipe has none.
+  if amount == recorded { return }
+  state.workloads.put(id, amount)
+  state.total_workload += amount - recorded
 }

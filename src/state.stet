@@ -8,6 +8,7 @@ import ./name { Name }
 import ./recipe { Line, Recipe }
 import ./role { Role }
 import ./rounding { RoundingTable }
+import ./workload
 
 // A user whose token was revoked has no hash. The row stays, since history names them.
 pub data User { name: Name, role: Role, token_hash: Text? }
@@ -92,6 +93,10 @@ pub type State {
   pub recipe_versions: History<RecipeVersion> = store.Table(),
   pub labels: History<LabelVersion> = store.Table(),  // by recipe
   pub decisions: History<Decision> = store.Table(),   // by recipe
+
+  // What it takes to recompute each recipe's label, and all of them.
+  pub workloads: store.Table<Text, Int> = store.Table(),
+  pub total_workload: Int = 0,
 }
 
 pub State is store.Tables
@@ -137,6 +142,8 @@ pub State is saved_state.Stored {
       recipe_versions,
       labels,
       decisions,
+      workloads,
+      total_workload,
     } = after
 
     by_admin = users.all_changes(before.users, (_, _, _) => tx.role == Role.admin.rank)
@@ -198,5 +205,16 @@ pub State is saved_state.Stored {
     })
 
     tx.guard_rule("a decision is about the label's current version", on_current_version)
+
+    adds_up = workloads.total_change(before.workloads, amount => amount)
+      == i128(total_workload) - i128(before.total_workload)
+    tx.guard_rule("the workloads add up", adds_up)
+
+    // A formulator's request can break this one, and then gets 409 with the message.
+    tx.guard_rule(
+      "one change can recompute every label",
+      total_workload <= workload.limit or total_workload <= before.total_workload,
+      message: "There would be too many recipes, or too deeply nested, to recompute together.",
+    )
   }
 }

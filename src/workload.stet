@@ -1,0 +1,41 @@
+// The limit on all recipes together. A revision recomputes every label that it reaches in one
+// change, which has limits on its time and its size. So a recipe is refused if it would take the
+// total past what one change can do. Otherwise it would be a supplier's revision that failed,
+// later, and labels would stay approved without a new allergen.
+//
+// A recipe's workload doesn't depend on suppliers' values or on the company's standards, so only
+// writing a recipe can raise it. The unit is about one product of two 64-bit words.
+import ./mix { Mix, Part }
+
+// A few seconds of computing, or nearly the 64 MiB that one change may write.
+pub const limit = 5_000_000_000
+
+const per_saved_byte = 80
+
+// What handling any number costs, as a number of words.
+const overhead = 8
+
+pub fn of_recipe(parts: [Part], made: Mix) -> Int {
+  // The ingredients, the nutrients, and finding the common denominator.
+  numbers = made.ingredients.size + 30
+  length = longest_number(made)
+
+  // Each part's numbers are multiplied by a factor that brings them up to the result's length.
+  mixing = parts.sum(part => {
+    own = min(part.mix.denominator.limbs.size, length)
+    numbers * (own + overhead) * (length - own + overhead)
+  })
+
+  // Low yields make the printed amounts long, by up to 20 digits a word for each of ten nutrients.
+  printed_words = length - made.denominator.limbs.size
+  var label_bytes = 1_000 + 200 * printed_words
+  for name, _ in made.ingredients { label_bytes += name.size + 2 }
+
+  mixing + label_bytes * per_saved_byte
+}
+
+fn longest_number(made: Mix) -> Int {
+  var words = made.denominator.limbs.size
+  for _, weight in made.ingredients { words = max(words, weight.limbs.size) }
+  words
+}

@@ -1,0 +1,174 @@
+#!/usr/bin/env python3
+"""Runs the built server at full size, and checks its labels against Python's exact fractions."""
+import http.client
+import json
+import os
+import random
+import subprocess
+import tempfile
+import time
+from fractions import Fraction
+
+UNITS = {"energy": "kcal", "fat": "g", "saturated_fat": "g", "trans_fat": "g", "cholesterol": "mg",
+         "sodium": "mg", "carbohydrate": "g", "fiber": "g", "sugars": "g", "protein": "g"}
+ADMIN = "an-admin-token-for-scripts"
+SERVING_GRAMS = 30
+
+
+class Company:
+    """A server, and a copy of what was sent to it."""
+
+    def __enter__(self):
+        self.folder = tempfile.TemporaryDirectory()
+        self.ingredients, self.recipes = {}, {}
+        self.start()
+        return self
+
+    def __exit__(self, *_):
+        self.kill()
+        self.folder.cleanup()
+
+    def start(self):
+        env = {**os.environ, "ADMIN_TOKENS": f"root:{ADMIN}", "DATA": self.folder.name}
+        self.server = subprocess.Popen([os.environ["PROGRAM"]], env=env, stdout=subprocess.PIPE,
+                                       stderr=subprocess.DEVNULL)
+        assert self.server.stdout.readline(), "the server didn't start"
+
+    def kill(self):
+        self.server.kill()
+        self.server.wait()
+
+    def send(self, token, method, path, body=None):
+        connection = http.client.HTTPConnection("127.0.0.1", int(os.environ["PORT"]), timeout=120)
+        headers = {"authorization": f"Bearer {token}", "content-type": "application/json"}
+        connection.request(method, path, None if body is None else json.dumps(body), headers)
+        response = connection.getresponse()
+        reply = json.loads(response.read())
+        connection.close()
+        return response.status, reply
+
+    def call(self, *request):
+        status, reply = self.send(*request)
+        assert status in (200, 201), (status, reply)
+        return reply
+
+    def set_up(self):
+        self.supplier, self.formulator, self.reviewer = (
+            self.call(ADMIN, "POST", "/users", {"name": role, "role": role})["token"]
+            for role in ("supplier", "formulator", "reviewer"))
+        table = {"bands": [{"from": 0, "step": 0.01}]}
+        self.call(ADMIN, "PUT", "/rounding-tables", {nutrient: table for nutrient in UNITS})
+        self.call(ADMIN, "PUT", "/serving-sizes/bar", {"description": "1 bar", "grams": SERVING_GRAMS})
+
+    def add_ingredient(self, name):
+        values = {nutrient: random.randrange(50_000_000) / 1_000_000 for nutrient in UNITS}
+        body = {"name": name, "per_100g": values, "allergens": []}
+        id = self.call(self.supplier, "POST", "/ingredients", body)["id"]
+        self.ingredients[id] = body
+        return id
+
+    def recipe(self, ids):
+        lines = [{"kind": "recipe" if id in self.recipes else "ingredient", "id": id,
+                  "grams": random.randrange(100, 50_000) / 100} for id in ids]
+        cooked = random.randrange(950, 1001) / 1000
+        return {"name": "Bar", "serving_size": "bar", "yield": cooked, "lines": lines}
+
+    def add_recipe(self, ids):
+        body = self.recipe(ids)
+        id = self.call(self.formulator, "POST", "/recipes", body)["id"]
+        self.recipes[id] = body
+        return id
+
+    def label(self, id):
+        return self.call(self.reviewer, "GET", f"/labels/{id}")
+
+    def check_label(self, id):
+        """Takes a serving apart from the top down. A recipe is newer than those inside it."""
+        grams = {id: Fraction(SERVING_GRAMS)}
+        for recipe_id, recipe in reversed(self.recipes.items()):
+            if recipe_id in grams:
+                made = sum(exact(line["grams"]) for line in recipe["lines"]) * exact(recipe["yield"])
+                batches = grams.pop(recipe_id) / made
+                for line in recipe["lines"]:
+                    grams[line["id"]] = grams.get(line["id"], 0) + batches * exact(line["grams"])
+
+        label = self.label(id)["label"]
+        used = [(weight, self.ingredients[it]) for it, weight in grams.items()]
+        used.sort(key=lambda entry: (-entry[0], entry[1]["name"]))
+        assert label["ingredients"] == [it["name"] for _, it in used]
+        for nutrient, unit in UNITS.items():
+            amount = sum(weight * exact(it["per_100g"][nutrient]) / 100 for weight, it in used)
+            number, printed_unit = label["nutrients"][nutrient].split()
+            assert printed_unit == unit
+            assert Fraction(number) == Fraction(int(amount * 100 + Fraction(1, 2)), 100)
+
+    def check_revision(self, ingredient, top):
+        """Adds an allergen to an ingredient that's in every recipe, and then kills the server."""
+        decision = {"label_version": 1, "verdict": "approved"}
+        self.call(self.reviewer, "POST", f"/labels/{top}/decisions", decision)
+        values = self.ingredients[ingredient]["per_100g"]
+        values["fat"] = 99.999999
+        revision = {"per_100g": values, "allergens": ["sesame"]}
+        preview = self.call(self.reviewer, "POST", f"/ingredients/{ingredient}/preview", revision)
+        assert {label["id"] for label in preview["changed"]} == set(self.recipes)
+
+        started = time.monotonic()
+        self.call(self.supplier, "PUT", f"/ingredients/{ingredient}", revision)
+        print(f"{len(self.recipes)} labels were reprinted in {time.monotonic() - started:.2f} s")
+        self.kill()
+        self.start()
+
+        reopened, cursor = 0, ""
+        while cursor is not None:
+            page = self.call(self.reviewer, "GET", f"/labels?status=pending&limit=200&from={cursor}")
+            assert all(it["label"]["allergens"] == ["sesame"] for it in page["items"])
+            reopened, cursor = reopened + len(page["items"]), page["next"]
+
+        assert reopened == len(self.recipes)
+        past = self.call(self.reviewer, "GET", f"/labels/{top}/decisions/1")
+        assert past["label"]["allergens"] == [] and {it["version"] for it in past["ingredients"]} == {1}
+        self.check_label(top)
+
+
+def exact(number):
+    return Fraction(str(number))
+
+
+def wide(company):
+    salt, *others = [company.add_ingredient(f"ingredient {i}") for i in range(500)]
+    bases = [company.add_recipe([salt] + random.sample(others, 8)) for _ in range(500)]
+    for count in (1_000, 3_500):
+        bases = [company.add_recipe(random.sample(bases, 2) + random.sample(others, 6))
+                 for _ in range(count)]
+    company.check_revision(salt, bases[-1])
+
+
+def deep(company):
+    ingredients = [company.add_ingredient(f"ingredient {i}") for i in range(5)]
+    top = company.add_recipe(ingredients)
+    for level in range(1_000):
+        top = company.add_recipe([top, ingredients[level % 5]])
+    company.check_revision(ingredients[0], top)
+
+
+def at_the_limit(company):
+    """The longest labels, until recipes are refused. A supplier's revision still has to fit."""
+    ingredients = [company.add_ingredient(f"{i:x<199}.") for i in range(100)]
+    base = company.add_recipe(ingredients)
+    for _ in range(10_000):
+        body = company.recipe([base])
+        status, reply = company.send(company.formulator, "POST", "/recipes", body)
+        if status != 201:
+            break
+        company.recipes[reply["id"]] = body
+
+    assert status == 409 and "too many recipes" in reply["message"], (status, reply)
+    company.check_revision(ingredients[0], list(company.recipes)[-1])
+
+
+if __name__ == "__main__":
+    random.seed(1)
+    for scene in (wide, deep, at_the_limit):
+        with Company() as company:
+            company.set_up()
+            scene(company)
