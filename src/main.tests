@@ -1,0 +1,66 @@
+// Tests that cover every route, or the whole server through faults.
+import server/access_test { Customer }
+import server/request_search
+import server/scenarios
+import ./scene {
+  add_ingredient, admin, declaration, grams_of, nested, new_company, new_user, recipe_body,
+  with_server,
+}
+
+test "whatever fails, a revision and the approvals that it ends are saved together" with scenarios {
+  with_server(() => {
+    company = new_company()
+    menu = company.add_menu()
+    for id in [menu.pastry, menu.pie] { company.approve(id) }
+    path = "/ingredients/{menu.butter}"
+    revision = declaration("80", ["milk", "peanuts"])
+    reply = simulate(() => company.supplier.put(path, revision))
+
+    is_saved = company.supplier.get(path).contains("peanuts")
+    if reply.end is :status(200) { expect is_saved }
+    for id in [menu.pastry, menu.pie] {
+      expect company.label(id).contains("peanuts") == is_saved
+      expect company.status(id) == if is_saved { "pending" } else { "approved" }
+    }
+
+    // A supplier who got no reply sends it again.
+    expect company.supplier.put(path, revision).int_at("version") == 2
+    expect company.label(menu.pie).int_at("version") == 2
+  })
+}
+
+// Suppliers are kept apart from each other, and from all that's the company's.
+fn set_up_supplier(name: Str) -> Customer {
+  company = new_company()
+  supplier = new_user(name, "supplier")
+  flour = add_ingredient(supplier, "{name} flour", "1")
+  bread = company.add_recipe("{name} bread", [grams_of(flour, 1)])
+  toast = company.add_recipe("{name} toast", [nested(bread, 1)])
+  decision = `{"label_version":1,"verdict":"approved","comment":"Checked"}`
+  expect company.reviewer.post("/labels/{bread}/decisions", decision).status() == 201
+  expect supplier.put("/ingredients/{flour}", declaration("2")).status() == 200
+  body = recipe_body("{name} loaf", [grams_of(flour, 2), nested(bread, 1)])
+  expect company.formulator.put("/recipes/{toast}", body).status() == 200
+  Customer {
+    people: [supplier],
+    staff: [admin(), company.formulator, company.reviewer],
+    staff_only: [
+      "/users/*",
+      "/serving-sizes/*",
+      "/rounding-tables/*",
+      "/recipes/*",
+      "/labels/*",
+      "/ingredients/:id/preview",
+    ],
+  }
+}
+
+test "no route shows a supplier anything but their own ingredients" with scenarios {
+  set_time_limit(5m)
+  access_test.run(with_server, set_up_supplier)
+}
+
+test "no sequence of requests breaks a rule" (seed: request_search.Seed) with scenarios {
+  set_time_limit(5m)
+  request_search.run(with_server, seed, set_up_supplier)
+}
