@@ -18,13 +18,35 @@ pub type Mix {
 }
   claim not @denominator.is_zero()
 
+// One of a mix's numbers.
+pub type Measure = nutrient(Nutrient) | ingredient(Text)
+
+pub spec fn Mix.numerator(self, measure: Measure) -> Int {
+  match measure {
+    :nutrient(nutrient) => @nutrients.get(nutrient).value()
+    :ingredient(name) => weight_of(@ingredients, name)
+  }
+}
+
+spec fn weight_of(weights: Map<Text, Nat>, name: Str) -> Int {
+  if weights.get(name) is some(grams) { grams.value() } else { 0 }
+}
+
 fn nat(n: Int) -> Nat {
   require n >= 0
+  claim result.value() == n
 
   Nat.from_u64(u64(n))
 }
 
 pub fn of_ingredient(name: Str, declared: Declaration) -> Mix {
+  claim result.denominator.value() == 1 and result.numerator(:ingredient(name)) == 1
+  claim every it: Nutrient {
+    result.numerator(:nutrient(it)) == declared.per_100g.get(it).units
+  }
+
+  claim result.allergens == declared.allergens
+
   Mix {
     denominator: nat(1),
     nutrients: per_nutrient(nutrient => nat(declared.per_100g.get(nutrient).units)),
@@ -36,11 +58,16 @@ pub fn of_ingredient(name: Str, declared: Declaration) -> Mix {
 // Returns the smallest x and y for which a * x == b * y. Multiplying denominators together instead
 // would double their length at each level where two recipes share a third.
 fn cofactors(a: Nat, b: Nat) -> (Nat, Nat) {
+  claim a.value() * result.0.value() == b.value() * result.1.value()
+  claim if a.value() > 0 and b.value() > 0 { result.0.value() > 0 and result.1.value() > 0 }
+
   divisor = a.gcd(b)
   (exact_quotient(b, divisor), exact_quotient(a, divisor))
 }
 
 fn exact_quotient(n: Nat, divisor: Nat) -> Nat {
+  claim result.value() * divisor.value() == n.value()
+
   division = n.div_rem(divisor) else panic("a denominator's divisor is above zero")
   if not division.remainder.is_zero() { panic("a common divisor leaves no remainder") }
   division.quotient
@@ -48,6 +75,11 @@ fn exact_quotient(n: Nat, divisor: Nat) -> Nat {
 
 // Multiplies every number by `up / down`.
 fn Mix.scale(edit self, up: Nat, down: Nat) {
+  proved require down.value() > 0
+  claim @denominator.value() == (old self).denominator.value() * down.value()
+  claim every it: Measure { @numerator(it) == (old self).numerator(it) * up.value() }
+  claim @allergens == old @allergens
+
   @denominator = @denominator.mul(down)
   if up.to_u64() == some(1) { return }
   @nutrients = per_nutrient(nutrient => @nutrients.get(nutrient).mul(up))
@@ -56,27 +88,117 @@ fn Mix.scale(edit self, up: Nat, down: Nat) {
 
 // Adds `weight` times each of `other`'s numbers.
 fn Mix.add(edit self, weight: Nat, other: Mix) {
-  (own_factor, other_factor) = cofactors(@denominator, other.denominator)
-  @scale(own_factor, own_factor)
-  factor = other_factor.mul(weight)
-  @nutrients = per_nutrient(it => @nutrients.get(it).add(other.nutrients.get(it).mul(factor)))
-  for name, grams in other.ingredients {
-    edit total = @ingredients.get_or_insert(name, Nat.zero())
-    total = total.add(grams.mul(factor))
+  claim every it: Measure {
+    @numerator(it) * (old self).denominator.value() * other.denominator.value()
+      == (
+        (old self).numerator(it) * other.denominator.value()
+          + weight.value() * other.numerator(it) * (old self).denominator.value()
+      ) * @denominator.value()
   }
 
+  claim every it: Allergen {
+    @allergens.has(it) == ((old @allergens).has(it) or other.allergens.has(it))
+  }
+
+  spec before = self
+  (own_factor, other_factor) = cofactors(@denominator, other.denominator)
+  @scale(own_factor, own_factor)
+  @add_numerators(other_factor.mul(weight), other)
   @allergens = Allergen.all.filter(it => @allergens.has(it) or other.allergens.has(it))
+  prove every it: Measure {
+    @numerator(it) * before.denominator.value() * other.denominator.value()
+      == (
+        before.numerator(it) * other.denominator.value()
+          + weight.value() * other.numerator(it) * before.denominator.value()
+      ) * @denominator.value()
+  } by {
+    common_denominator(
+      before.numerator(it),
+      before.denominator.value(),
+      own_factor.value(),
+      weight.value(),
+      other.numerator(it),
+      other.denominator.value(),
+      other_factor.value(),
+    )
+  }
+}
+
+// With d * x == e * y as the denominator, a/d + w * b/e has the numerator a * x + w * b * y.
+proof fn common_denominator(a: Int, d: Int, x: Int, w: Int, b: Int, e: Int, y: Int) {
+  require d * x == e * y
+  claim (a * x + b * (y * w)) * d * e == (a * e + w * b * d) * (d * x)
+}
+
+fn Mix.add_numerators(edit self, factor: Nat, other: Mix) {
+  claim every it: Measure {
+    @numerator(it) == (old self).numerator(it) + other.numerator(it) * factor.value()
+  }
+
+  claim @denominator == old @denominator and @allergens == old @allergens
+
+  @nutrients = per_nutrient(it => @nutrients.get(it).add(other.nutrients.get(it).mul(factor)))
+  add_weights(edit @ingredients, factor, other.ingredients)
+}
+
+fn add_weights(edit totals: Map<Text, Nat>, factor: Nat, added: Map<Text, Nat>) {
+  claim every it: Text {
+    weight_of(totals, it) == weight_of(old totals, it) + weight_of(added, it) * factor.value()
+  }
+
+  for name, grams in added {
+    invariant every it: Text {
+      weight_of(totals, it)
+        == weight_of(old totals, it)
+          + if _rest.has(it) { 0 } else { weight_of(added, it) * factor.value() }
+    }
+
+    edit total = totals.get_or_insert(name, Nat.zero())
+    total = total.add(grams.mul(factor))
+  }
 }
 
 pub data Part { grams: Grams, mix: Frozen<Mix> }
+
+// The sum over the parts of grams times measure is `sum_numerator / sum_denominator`. Fractions are
+// added here as at school.
+spec fn sum_numerator(parts: [Part], measure: Measure) -> Int {
+  last = parts.last() else return 0
+  earlier = parts[..parts.size - 1]
+  sum_numerator(earlier, measure) * last.mix.denominator.value()
+    + last.grams.units * last.mix.numerator(measure) * sum_denominator(earlier)
+}
+
+spec fn sum_denominator(parts: [Part]) -> Int {
+  last = parts.last() else return 1
+  sum_denominator(parts[..parts.size - 1]) * last.mix.denominator.value()
+}
 
 // Mixes the parts and cooks them. Only water is lost, so all that went in is left in less weight.
 pub fn cook(parts: [Part], yield: Yield) -> Mix {
   require not parts.is_empty()
 
+  // Each number is exactly that sum, divided by the weight that's left: all the grams times the
+  // yield.
+  claim every it: Measure {
+    result.numerator(it) * sum_denominator(parts) * parts.sum(part => part.grams.units)
+        * yield.units
+      == sum_numerator(parts, it) * 1_000_000 * result.denominator.value()
+  }
+
+  // No allergen is lost, and none is made up.
+  claim every it: Allergen {
+    result.allergens.has(it) == parts.any(part => part.mix.allergens.has(it))
+  }
+
   // Weights are counted in the largest unit that they share, which keeps the fractions short.
   var unit = 0
-  for part in parts { unit = unit.gcd(part.grams.units) }
+  for at, part in parts {
+    invariant unit >= 0 and (unit > 0) == (at > 0)
+    invariant every i in 0..at { parts[i].grams.units % unit == 0 }
+
+    unit = unit.gcd(part.grams.units)
+  }
 
   var total = 0
   var bowl = Mix {
@@ -86,9 +208,39 @@ pub fn cook(parts: [Part], yield: Yield) -> Mix {
     allergens: [],
   }
 
-  for part in parts {
+  for at, part in parts {
+    invariant total * unit == parts[..at].sum(it => it.grams.units)
+    invariant every it: Measure {
+      bowl.numerator(it) * unit * sum_denominator(parts[..at])
+        == sum_numerator(parts[..at], it) * bowl.denominator.value()
+    }
+
+    invariant every it: Allergen {
+      bowl.allergens.has(it) == parts[..at].any(done => done.mix.allergens.has(it))
+    }
+
     weight = part.grams.units / unit
+    spec before = bowl
     bowl.add(nat(weight), part.mix)
+    prove parts[..at + 1][..at] == parts[..at]
+    prove every it: Measure {
+      bowl.numerator(it) * unit * sum_denominator(parts[..at + 1])
+        == sum_numerator(parts[..at + 1], it) * bowl.denominator.value()
+    } by {
+      one_more_part(
+        before.numerator(it),
+        before.denominator.value(),
+        bowl.numerator(it),
+        bowl.denominator.value(),
+        sum_numerator(parts[..at], it),
+        sum_denominator(parts[..at]),
+        part.mix.numerator(it),
+        part.mix.denominator.value(),
+        weight,
+        unit,
+      )
+    }
+
     total += weight
   }
 
@@ -97,8 +249,31 @@ pub fn cook(parts: [Part], yield: Yield) -> Mix {
   bowl
 }
 
+// The bowl goes from a/d to n/m by adding w * b/e, and counts in units of u. If it equaled the sum
+// s/t before, it equals the next sum.
+proof fn one_more_part(
+  a: Int,
+  d: Int,
+  n: Int,
+  m: Int,
+  s: Int,
+  t: Int,
+  b: Int,
+  e: Int,
+  w: Int,
+  u: Int,
+) {
+  require d > 0, a * u * t == s * d, n * d * e == (a * e + w * b * d) * m
+  claim n * u * (t * e) == (s * e + w * u * b * t) * m
+
+  prove d * (n * u * (t * e)) == d * ((s * e + w * u * b * t) * m)
+}
+
 // How much of a nutrient there is in a serving of this weight.
 pub fn Mix.in_serving(self, nutrient: Nutrient, serving: Grams) -> Exact {
+  claim result.numerator.value() == @numerator(:nutrient(nutrient)) * serving.units
+  claim result.denominator.value() == @denominator.value() * 100 * 1_000_000
+
   Exact {
     numerator: @nutrients.get(nutrient).mul(nat(serving.units)),
     denominator: @denominator.mul(nat(100_000_000)),  // 100 g, in millionths
