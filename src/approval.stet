@@ -12,6 +12,12 @@ pub fn standing_decision(state: State, id: Str) -> (Int, Decision)? {
 }
 
 pub fn status(state: State, id: Str) -> Status {
+  // A label is approved exactly when the last decision on it approved the version that it has now.
+  claim (result is :approved)
+    == (state.decisions.row((id, state.decisions.count_under(id))) is some(last)
+      and last.verdict is :approved
+      and last.label_version == state.labels.count_under(id))
+
   (_, decision) = standing_decision(state, id) else return :pending
   match decision.verdict {
     :approved => :approved

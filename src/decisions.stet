@@ -2,6 +2,7 @@
 import error
 import json { Json }
 import server/http { Request, Response }
+import server/saved_state { Tx }
 import server/verbs { Verbs }
 import ./access { Employee, Reviewer }
 import ./approval
@@ -82,27 +83,37 @@ data NewDecision is Json {
 fn decide(caller: Reviewer, request: Request, id: Str, new: NewDecision) -> Response {
   database.write(request, caller.by, (state, tx) => {
     if not state.recipes.has(id) { fail error.not_found() }
-    if new.label_version != state.labels.count_under(id) {
-      fail error.conflict("that isn't the label's current version", code: "stale_version")
-    }
-
-    if new.replaces != approval.standing_decision(state, id).map(((number, _)) => number) {
-      fail error.conflict(
-        "`replaces` has to name the decision in force, if there is one",
-        code: "stale_decision",
-      )
-    }
-
-    decision = Decision {
-      label_version: new.label_version,
-      verdict: new.verdict,
-      comment: new.comment,
-      reviewer: tx.user_id,
-      at: tx.now,
-      basis: nesting.basis(state, id),
-    }
-
+    decision = admit_decision(state, tx, id, new)
     number = append(edit state.decisions, id, decision)
     http.json_of(201, summary(state, id, number, decision))
   })
+}
+
+fn admit_decision(state: State, tx: Tx, id: Str, new: NewDecision) -> Decision {
+  // What's recorded is the reviewer's verdict on the version that they saw, and that's current.
+  claim if succeeds {
+    result.verdict == new.verdict
+      and result.label_version == new.label_version
+      and result.label_version == state.labels.count_under(id)
+  }
+
+  if new.label_version != state.labels.count_under(id) {
+    fail error.conflict("that isn't the label's current version", code: "stale_version")
+  }
+
+  if new.replaces != approval.standing_decision(state, id).map(((number, _)) => number) {
+    fail error.conflict(
+      "`replaces` has to name the decision in force, if there is one",
+      code: "stale_decision",
+    )
+  }
+
+  Decision {
+    label_version: new.label_version,
+    verdict: new.verdict,
+    comment: new.comment,
+    reviewer: tx.user_id,
+    at: tx.now,
+    basis: nesting.basis(state, id),
+  }
 }

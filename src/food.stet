@@ -96,6 +96,9 @@ pub data Declaration is Json { per_100g: Per100g, allergens: List<Allergen> }
 pub fn Declaration.tidied(self) -> Declaration {
   claim result.per_100g == @per_100g
   claim every allergen: Allergen { result.allergens.has(allergen) == @allergens.has(allergen) }
+  claim every i in 1..result.allergens.size {
+    Int(result.allergens[i - 1]) < Int(result.allergens[i])
+  }
 
   Declaration { ..self, allergens: Allergen.all.filter(allergen => @allergens.has(allergen)) }
 }

@@ -38,6 +38,7 @@ fn set_up_supplier(name: Str) -> Customer {
   toast = company.add_recipe("{name} toast", [nested(bread, 1)])
   decision = `{"label_version":1,"verdict":"approved","comment":"Checked"}`
   expect company.reviewer.post("/labels/{bread}/decisions", decision).status() == 201
+  expect company.decide(toast, 1, "rejected").status() == 201
   expect supplier.put("/ingredients/{flour}", declaration("2")).status() == 200
   body = recipe_body("{name} loaf", [grams_of(flour, 2), nested(bread, 1)])
   expect company.formulator.put("/recipes/{toast}", body).status() == 200

@@ -1,5 +1,6 @@
 // Works out labels from what's stored. Every label is computed afresh from the suppliers' values,
 // so there's no cached number to go stale.
+import ./approval
 import ./label { Label }
 import ./mix { Mix, Part }
 import ./nesting
@@ -73,11 +74,31 @@ fn raw_mix(state: State, id: Str) -> Mix {
 // it in the change that saves the revision.
 pub fn reprint(edit state: State, cause: Cause, now: Moment) {
   for id, computed in labels_of(state, nesting.reached_by(state, cause)) {
-    printed = computed.label
     record_workload(edit state, id, computed.workload)
-    if state.labels.get((id, state.labels.count_under(id)))?.label != some(printed) {
-      _ = append(edit state.labels, id, LabelVersion { label: printed, cause, at: now })
-    }
+    save_label(edit state, id, LabelVersion { label: computed.label, cause, at: now })
+  }
+}
+
+spec fn current_label(state: State, id: Str) -> Label? {
+  state.labels.row((id, state.labels.count_in(:under(id))))?.label
+}
+
+fn save_label(edit state: State, id: Str, take row: LabelVersion) {
+  claim current_label(state, id) == some((old row).label)
+
+  // An approved label stays approved exactly when it reads the same.
+  claim if approval.status(old state, id) is :approved {
+    (approval.status(state, id) is :approved)
+      == (current_label(old state, id) == some((old row).label))
+  }
+
+  // No other label is touched.
+  claim every key: (Text, Int) {
+    if key.0 != id { state.labels.row(key) == (old state).labels.row(key) }
+  }
+
+  if state.labels.get((id, state.labels.count_under(id)))?.label != some(row.label) {
+    _ = append(edit state.labels, id, row)
   }
 }
 

@@ -130,6 +130,8 @@ pub State is saved_state.Stored {
     if @users.get(user.id)?.token_hash != some(hash) { fail error.new(401, code: "token_revoked") }
   }
 
+  // Every rule is checked at each change. Those with a `proved require` are also proved of every
+  // route. The ones about roles aren't, since a proof doesn't link `tx.role` to a route's caller.
   fn rules(before: State, after: State, edit tx: Tx) {
     // A new table won't compile until it's listed here.
     State {
@@ -146,12 +148,10 @@ pub State is saved_state.Stored {
       total_workload,
     } = after
 
-    by_admin = users.all_changes(before.users, (_, _, _) => tx.role == Role.admin.rank)
-      and serving_sizes.all_changes(before.serving_sizes, (_, _, _) => tx.role == Role.admin.rank)
-      and rounding_tables.all_changes(
-        before.rounding_tables,
-        (_, _, _) => tx.role == Role.admin.rank,
-      )
+    is_admin = tx.role == Role.admin.rank
+    by_admin = users.all_changes(before.users, (_, _, _) => is_admin)
+      and serving_sizes.all_changes(before.serving_sizes, (_, _, _) => is_admin)
+      and rounding_tables.all_changes(before.rounding_tables, (_, _, _) => is_admin)
     tx.guard_rule("only an admin changes users and standards", by_admin)
 
     history_is_kept = ingredients.all_old_rows(before.ingredients, _ => false)
@@ -160,7 +160,8 @@ pub State is saved_state.Stored {
       and recipe_versions.all_old_rows(before.recipe_versions, _ => false)
       and labels.all_old_rows(before.labels, _ => false)
       and decisions.all_old_rows(before.decisions, _ => false)
-    tx.guard_rule("history is never changed or lost", history_is_kept)
+    kept_history = tx.keeps_rule("history is never changed or lost", history_is_kept)
+    proved require kept_history
 
     by_its_supplier = ingredient_versions.all_changes(
       before.ingredient_versions,
@@ -170,14 +171,9 @@ pub State is saved_state.Stored {
     )
     tx.guard_rule("only its supplier revises an ingredient", by_its_supplier)
 
-    by_formulator = recipes.all_changes(
-      before.recipes,
-      (_, _, _) => tx.role == Role.formulator.rank,
-    )
-      and recipe_versions.all_changes(
-        before.recipe_versions,
-        (_, _, _) => tx.role == Role.formulator.rank,
-      )
+    is_formulator = tx.role == Role.formulator.rank
+    by_formulator = recipes.all_changes(before.recipes, (_, _, _) => is_formulator)
+      and recipe_versions.all_changes(before.recipe_versions, (_, _, _) => is_formulator)
     tx.guard_rule("only a formulator writes recipes", by_formulator)
 
     is_recorded = recipes.all_changes(before.recipes, (id, _, saved) => {
@@ -185,7 +181,8 @@ pub State is saved_state.Stored {
         and saved == recipe_versions.get((id, recipe_versions.count_under(id)))?.recipe
     })
 
-    tx.guard_rule("a recipe is the last of its versions", is_recorded)
+    kept_is_recorded = tx.keeps_rule("a recipe is the last of its versions", is_recorded)
+    proved require kept_is_recorded
 
     reads_differently = labels.all_changes(before.labels, ((id, version), _, added) => {
       added?.label != before.labels.get((id, before.labels.count_under(id)))?.label
@@ -204,11 +201,14 @@ pub State is saved_state.Stored {
       added?.label_version == some(labels.count_under(id))
     })
 
-    tx.guard_rule("a decision is about the label's current version", on_current_version)
+    kept_on_current_version =
+      tx.keeps_rule("a decision is about the label's current version", on_current_version)
+    proved require kept_on_current_version
 
     adds_up = workloads.total_change(before.workloads, amount => amount)
       == i128(total_workload) - i128(before.total_workload)
-    tx.guard_rule("the workloads add up", adds_up)
+    kept_adds_up = tx.keeps_rule("the workloads add up", adds_up)
+    proved require kept_adds_up
 
     // A formulator's request can break this one, and then gets 409 with the message.
     tx.guard_rule(
