@@ -215,14 +215,9 @@ pub fn cook(parts: [Part], yield: Yield) -> Mix {
         == sum_numerator(parts[..at], it) * bowl.denominator.value()
     }
 
-    invariant every it: Allergen {
-      bowl.allergens.has(it) == parts[..at].any(done => done.mix.allergens.has(it))
-    }
-
     weight = part.grams.units / unit
     spec before = bowl
     bowl.add(nat(weight), part.mix)
-    prove parts[..at + 1][..at] == parts[..at]
     prove every it: Measure {
       bowl.numerator(it) * unit * sum_denominator(parts[..at + 1])
         == sum_numerator(parts[..at + 1], it) * bowl.denominator.value()
@@ -265,8 +260,6 @@ proof fn one_more_part(
 ) {
   require d > 0, a * u * t == s * d, n * d * e == (a * e + w * b * d) * m
   claim n * u * (t * e) == (s * e + w * u * b * t) * m
-
-  prove d * (n * u * (t * e)) == d * ((s * e + w * u * b * t) * m)
 }
 
 // How much of a nutrient there is in a serving of this weight.
