@@ -28,9 +28,12 @@ test "a recipe needs known lines, a known serving size and a yield from above 0 
   with_server(() => {
     company = new_company()
     flour = add_ingredient(company.supplier, "Flour", "1")
+    long_id = "x".repeat(20_000)
+    expect company.label(long_id).status() == 414
     good = recipe_body("Dough", [grams_of(flour, 100)])
     for (from, to, status) in [
       (flour[..], "nothing", 422),
+      (flour[..], long_id[..], 422),
       (`"ingredient"`, `"recipe"`, 422),
       ("piece", "slice", 422),
       (`"yield":1.000000`, `"yield":0`, 400),

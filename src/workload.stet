@@ -26,9 +26,10 @@ pub fn of_recipe(parts: [Part], made: Mix) -> Int {
     numbers * (own + overhead) * (length - own + overhead)
   })
 
-  // Low yields make the printed amounts long, by up to 20 digits a word for each of ten nutrients.
+  // A label's row is under 1,500 bytes, besides its ingredients. But low yields make the printed
+  // amounts long, by up to 20 digits a word for each of ten nutrients.
   printed_words = length - made.denominator.limbs.size
-  var label_bytes = 1_000 + 200 * printed_words
+  var label_bytes = 1_500 + 200 * printed_words
   for name, _ in made.ingredients { label_bytes += name.size + 2 }
 
   mixing + label_bytes * per_saved_byte

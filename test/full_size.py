@@ -33,19 +33,18 @@ class Company:
         self.server = subprocess.Popen([os.environ["PROGRAM"]], env=env, stdout=subprocess.PIPE,
                                        stderr=subprocess.DEVNULL)
         assert self.server.stdout.readline(), "the server didn't start"
+        self.connection = http.client.HTTPConnection("127.0.0.1", int(os.environ["PORT"]), timeout=120)
 
     def kill(self):
+        self.connection.close()
         self.server.kill()
         self.server.wait()
 
     def send(self, token, method, path, body=None):
-        connection = http.client.HTTPConnection("127.0.0.1", int(os.environ["PORT"]), timeout=120)
         headers = {"authorization": f"Bearer {token}", "content-type": "application/json"}
-        connection.request(method, path, None if body is None else json.dumps(body), headers)
-        response = connection.getresponse()
-        reply = json.loads(response.read())
-        connection.close()
-        return response.status, reply
+        self.connection.request(method, path, None if body is None else json.dumps(body), headers)
+        response = self.connection.getresponse()
+        return response.status, json.loads(response.read())
 
     def call(self, *request):
         status, reply = self.send(*request)
@@ -78,6 +77,18 @@ class Company:
         id = self.call(self.formulator, "POST", "/recipes", body)["id"]
         self.recipes[id] = body
         return id
+
+    def fill(self, next_recipe):
+        """Adds recipes until the workload limit refuses one, and returns the last that was taken."""
+        for _ in range(100_000):
+            body = next_recipe()
+            status, reply = self.send(self.formulator, "POST", "/recipes", body)
+            if status != 201:
+                break
+            self.recipes[reply["id"]] = body
+
+        assert status == 409 and "too many recipes" in reply["message"], (status, reply)
+        return list(self.recipes)[-1]
 
     def label(self, id):
         return self.call(self.reviewer, "GET", f"/labels/{id}")
@@ -155,15 +166,7 @@ def at_the_limit(company):
     """The longest labels, until recipes are refused. A supplier's revision still has to fit."""
     ingredients = [company.add_ingredient(f"{i:x<199}.") for i in range(100)]
     base = company.add_recipe(ingredients)
-    for _ in range(10_000):
-        body = company.recipe([base])
-        status, reply = company.send(company.formulator, "POST", "/recipes", body)
-        if status != 201:
-            break
-        company.recipes[reply["id"]] = body
-
-    assert status == 409 and "too many recipes" in reply["message"], (status, reply)
-    company.check_revision(ingredients[0], list(company.recipes)[-1])
+    company.check_revision(ingredients[0], company.fill(lambda: company.recipe([base])))
 
 
 if __name__ == "__main__":
