@@ -14,3 +14,16 @@
 5. Past approvals, and the ingredient versions behind them, are never changed or lost.
 6. Only its supplier revises an ingredient, only formulators write recipes, and only reviewers decide. A supplier sees nothing but their own ingredients.
 7. No recipe contains itself.
+
+## Other rules that a user would notice
+- Every recipe has a label, and so a serving size, even if it's only used inside others. No recipe is taken until the rounding tables are set.
+- A line always stands for the current version of its ingredient or recipe.
+- Revising a recipe, a serving size or the rounding tables reopens labels by the same rule as a supplier's revision. A rejected label goes back to pending in the same way.
+- A decision records the versions that were current when it was made. Later revisions that leave the label alone don't change that record.
+- A `PUT` that says the same as the current version adds no version. Otherwise the later of two `PUT`s wins, and both are kept.
+- Ingredients whose names differ at most in case are printed once, by their combined weight. Equal weights are in order of name.
+- An ingredient can't be renamed, and nothing can be deleted. Revoking a token keeps its user.
+- A supplier isn't told which labels their revision reached, and can't preview one, since that would give away recipes.
+- A number that's sent may have six decimal places, and one with more is refused. A yield is above 0 and at most 1. 100 g can't have more than 100 g of one nutrient, or 1,000 kcal, but a computed label isn't held to that.
+- A recipe has up to 100 lines. A supplier has up to 10,000 ingredients, and each up to 10,000 versions.
+- Depth has no limit of its own, but all recipes together have a workload limit, so that any revision can be saved in one change. It's some 20,000 ordinary recipes, or a chain of over 1,000 that each add an ingredient. A recipe that would pass it gets 409, or 422 if it alone takes over 30 s.

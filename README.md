@@ -1,3 +1,85 @@
 # Recipe label approval
 
-An HTTP service that computes food labels from nested recipes, and records reviewers' approvals. SPEC.md describes it.
+An HTTP service that computes food labels from nested recipes and records reviewers' approvals. When a supplier revises an ingredient, just the labels that would read differently lose their approval.
+
+## Running it
+
+    stet build
+    ADMIN_TOKENS=root:change-this-long-token tmp/main
+
+It listens on 127.0.0.1:8080 and saves in data/. `HOST`, `PORT` and `DATA` change those. `ADMIN_TOKENS` is a list of `name:token` pairs, with commas between them. In another shell:
+
+```sh
+call() { curl -s -X "$2" "127.0.0.1:8080$3" -H "Authorization: Bearer $1" ${4:+--json "$4"}; echo; }
+field() { python3 -c "import json, sys; print(json.load(sys.stdin)['$1'])"; }
+nutrients() { printf '{"fat":%s' "$1"
+  for n in energy saturated_fat trans_fat cholesterol sodium carbohydrate fiber sugars protein
+  do printf ',"%s":%s' $n "$2"; done; printf '}'; }
+
+admin=change-this-long-token
+supplier=$(call $admin POST /users '{"name":"Dairy","role":"supplier"}' | field token)
+formulator=$(call $admin POST /users '{"name":"Fay","role":"formulator"}' | field token)
+reviewer=$(call $admin POST /users '{"name":"Rae","role":"reviewer"}' | field token)
+table='{"zero_below":0.5,"bands":[{"from":0,"step":0.5},{"from":5,"step":1}]}'
+call $admin PUT /rounding-tables "$(nutrients "$table" "$table")"
+call $admin PUT /serving-sizes/spoon '{"description":"1 tbsp","grams":14}'
+
+butter=$(call $supplier POST /ingredients \
+  '{"name":"Butter","allergens":["milk"],"per_100g":'"$(nutrients 81 0)"'}' | field id)
+ghee=$(call $formulator POST /recipes '{"name":"Ghee","serving_size":"spoon","yield":0.84,
+  "lines":[{"kind":"ingredient","id":"'$butter'","grams":500}]}' | field id)
+call $reviewer POST /labels/$ghee/decisions '{"label_version":1,"verdict":"approved"}'
+
+# The label says 14 g of fat. It still does at 82, and says 13 g at 80.
+for fat in 82 80; do
+  call $supplier PUT /ingredients/$butter '{"allergens":["milk"],"per_100g":'"$(nutrients $fat 0)"'}'
+  call $reviewer GET /labels/$ghee | field status   # approved, and then pending
+done
+call $reviewer GET "/labels/$ghee/compare?from=1"
+call $reviewer GET /labels/$ghee/decisions/1
+```
+
+## Routes
+*Employees* are formulators, reviewers and admins. A list takes `limit` and `from`, and returns `items` and `next`, which is the following page's `from`. A write may have an `Idempotency-Key`. An error has an `error` code and a `message`.
+
+| Route | Who | What |
+|-|-|-|
+| `POST /users`, `GET /users` | admin | `name` and `role`. A new user's `token` is shown once |
+| `POST`, `DELETE /users/:id/token` | admin | Replaces or revokes a token |
+| `PUT /serving-sizes/:id` | admin | `description` and `grams`, under an id that the admin chooses |
+| `PUT /rounding-tables` | admin | A table for each nutrient |
+| `GET /serving-sizes`, `/rounding-tables`, `/rounding-tables/versions/:n` | employees | |
+| `POST /ingredients` | supplier | `name`, `per_100g` and `allergens` |
+| `PUT /ingredients/:id` | its supplier | A revision: `per_100g` and `allergens` |
+| `GET /ingredients`, `/ingredients/:id`, `/ingredients/:id/versions/:n` | employees, and its supplier | |
+| `POST /ingredients/:id/preview` | employees | Takes a revision, saves nothing, and lists the labels that would be `changed` (how, and whether each `loses_approval`) and `unchanged` |
+| `POST /recipes`, `PUT /recipes/:id` | formulator | `name`, `serving_size`, `yield` and `lines`, each with a `kind` (`ingredient` or `recipe`), `id` and `grams`. A circular recipe gets 409 with its `cycle` |
+| `GET /recipes`, `/recipes/:id`, `/recipes/:id/versions/:n` | employees | |
+| `GET /labels`, `/labels/:id` | employees | The current label, by its recipe's id, and its `status`: `pending`, `approved` or `rejected`. `/labels?status=pending` is the review queue |
+| `GET /labels/:id/versions`, `/labels/:id/versions/:n` | employees | Each version, with the revision that was its `cause` |
+| `GET /labels/:id/compare?from=1&to=2` | employees | What differs. `to` defaults to the current version |
+| `POST /labels/:id/decisions` | reviewer | `label_version`, `verdict` (`approved` or `rejected`) and maybe a `comment`. Any version but the current one gets 409. To overturn the decision in force, give its number as `replaces` |
+| `GET /labels/:id/decisions`, `/labels/:id/decisions/:n` | employees | Past decisions. A single one comes with its label and the ingredient versions behind it |
+| `GET /healthz` | anyone | |
+
+- **Nutrients:** `energy` in kcal, `cholesterol` and `sodium` in mg, and `fat`, `saturated_fat`, `trans_fat`, `carbohydrate`, `fiber`, `sugars` and `protein` in g.
+- **Allergens:** `celery`, `crustaceans`, `eggs`, `fish`, `gluten`, `lupin`, `milk`, `molluscs`, `mustard`, `peanuts`, `sesame`, `soy`, `sulphites`, `tree_nuts` and `wheat`.
+- **A rounding table:** a value under `zero_below` prints as 0, and any other under `less_than` prints as in "less than 1 g". Both are optional. The rest go to the nearest multiple of their band's `step`, and a tie goes up. A band runs from its `from` up to the next band's, and the first is from 0.
+
+## What's proved, and what isn't
+Proved, for calls that return, and trusting Stet's libraries:
+- Cooking one recipe gives exactly the weighted average of its parts divided by its yield, for every nutrient and every ingredient's weight. It has exactly its parts' allergens, and the label prints those. That a common divisor really divides is checked on every call.
+- An amount is rounded as its table says, and "less than" is never chosen falsely.
+- When a recomputed label is saved, an approved one stays approved exactly when it reads the same.
+- A decision is accepted only for the version that the reviewer named, while that's the current one. A label counts as approved exactly when the last decision approved its current version.
+- No route changes or removes a past decision, or a past version of an ingredient, a recipe, a label or the rounding tables.
+- A comparison lists every allergen that was added.
+
+Checked on every change, which saves nothing if it fails: each role writes only what's its own, a label gets a new version only if it reads differently, and the recipes stay within the workload limit (NOTES.md).
+
+Only tested:
+- Finding the labels that a revision reaches, feeding each recipe the right parts, ordering the ingredients, refusing cycles, previews, and which versions a decision records. Random histories are compared with a plain model.
+- Turning a rounded amount into text, and the rest of a comparison.
+- That a supplier can read only their own ingredients.
+- That a revision and its labels are saved together, through crashes, disk faults and races.
+- Size. test/full_size.py checks 5,000 recipes, and nesting 1,000 deep, against Python's fractions. A revision that changes all 5,000 labels takes about 0.2 s. slow/limits.py fills the server to its limit, where one takes under 2 s.
