@@ -14,6 +14,16 @@ test "an admin sets the serving sizes, and employees read them" {
   })
 }
 
+test "only an admin sets the rounding tables" {
+  with_server(() => {
+    for role in ["supplier", "formulator", "reviewer"] {
+      expect new_user("Ann", role).put("/rounding-tables", tables("1")).status() == 403
+    }
+
+    expect admin().get("/rounding-tables").status() == 404
+  })
+}
+
 test "every version of the rounding tables is kept" {
   with_server(() => {
     expect admin().get("/rounding-tables").status() == 404

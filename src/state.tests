@@ -2,6 +2,7 @@
 // would notice if a rule were weakened or removed.
 import ./food { Amount, per_nutrient }
 import ./recipe
+import ./rounding { Band }
 
 fn version_of_flour() -> IngredientVersion {
   declared = Declaration { per_100g: per_nutrient<Amount>(_ => 1), allergens: [] }
@@ -30,9 +31,15 @@ fn approve_bread(edit state: State, label_version: Int) {
   _ = append(edit state.decisions, "bread", row)
 }
 
+fn set_tables(edit state: State, version: Int, step: rounding.Step) {
+  rules = RoundingTable { bands: [Band { from: 0, step }] }
+  state.rounding_tables.put(version, per_nutrient(_ => rules))
+}
+
 // Returns the rule that this edit breaks, or "". It starts from an approved loaf of Mill's flour.
 fn broken_rule(user_id: Str, role: Role, make_edit: fn(edit State)) -> Text {
   var before = State {}
+  set_tables(edit before, 1, 1)
   before.ingredients.insert("flour", Ingredient { supplier: "mill", name: "Flour" })
   _ = append(edit before.ingredient_versions, "flour", version_of_flour())
   write_bread(edit before, "Bread")
@@ -57,6 +64,7 @@ test "each role changes only what's its own" {
   expect (broken_rule("root", role, it => it.users.put("bo", user)) == "") == (role is :admin)
   expect (broken_rule("root", role, it => it.serving_sizes.put("slice", size)) == "")
     == (role is :admin)
+  expect (broken_rule("root", role, it => set_tables(edit it, 2, 5)) == "") == (role is :admin)
   expect (broken_rule("mill", role, revise_flour) == "") == (role is :supplier)
   expect (broken_rule("fay", role, it => write_bread(edit it, "Bun")) == "")
     == (role is :formulator)
@@ -79,6 +87,12 @@ test "history is never changed or lost" {
   expect broken_rule("fay", :formulator, it => {
     _ = it.labels.update(("bread", 2), row => { row.label.name = "Cake" })
   }).contains(rule)
+}
+
+test "not even an admin changes or removes a past version of the rounding tables" {
+  rule = "history is never"
+  expect broken_rule("root", :admin, it => set_tables(edit it, 1, 5)).contains(rule)
+  expect broken_rule("root", :admin, it => it.rounding_tables.remove(1)).contains(rule)
 }
 
 test "a recipe is the last of its versions" {
