@@ -1,6 +1,6 @@
 import tasks
 import server/scenarios { kill, start }
-import ./scene { Company, new_company, with_server }
+import ./scene { admin, Company, grams_of, nested, new_company, recipe_body, tables, with_server }
 
 with scenarios
 
@@ -75,6 +75,40 @@ test "a past approval keeps its label and its ingredient versions, through a res
     expect past.text_at("ingredients.2.id") == menu.butter
     expect past.int_at("ingredients.2.version") == 2
     expect past.json_at("ingredients.2.per_100g.fat") == "80.500000"
+  })
+}
+
+test "a decision records the recipes and rounding tables of its own time" {
+  with_server(() => {
+    company = new_company()
+    menu = company.add_menu()
+    company.approve(menu.pie)
+
+    // None of these changes the pie's label, so the versions come from the time of the decision,
+    // and not from when the label was printed.
+    for grams in [20, 30] {
+      body = recipe_body("Pie", [nested(menu.pastry, grams), grams_of(menu.apple, 9 * grams)], 0.8)
+      expect company.formulator.put("/recipes/{menu.pie}", body).status() == 200
+    }
+
+    lines = [grams_of(menu.flour, 1), grams_of(menu.butter, 1)]
+    expect company.formulator.put("/recipes/{menu.pastry}", recipe_body("Crust", lines)).status()
+      == 200
+    for step in ["0.5", "5", "2.5"] {
+      expect admin().put("/rounding-tables", tables(step)).status() == 200
+    }
+
+    expect company.decide(menu.pie, 1, "rejected", replaces: 1).status() == 201
+    expect admin().put("/rounding-tables", tables("2")).status() == 200
+
+    for (number, pie, pastry, tables_version) in [(1, 1, 1, 1), (2, 3, 2, 4)] {
+      past = company.reviewer.get("/labels/{menu.pie}/decisions/{number}")
+      expect past.int_at("rounding_tables_version") == tables_version
+      expect past.int_at("recipes.size") == 2
+      expect past.text_at("recipes.0.id") == menu.pie and past.int_at("recipes.0.version") == pie
+      expect past.text_at("recipes.1.id") == menu.pastry
+      expect past.int_at("recipes.1.version") == pastry
+    }
   })
 }
 

@@ -68,6 +68,32 @@ test "revising a recipe, a serving size or the rounding tables reprints labels t
   })
 }
 
+test "a label follows the serving size that its recipe has now, and no other" {
+  with_server(() => {
+    company = new_company()
+    menu = company.add_menu()
+    expect admin().put("/serving-sizes/sheet", serving_size("200")).status() == 200
+    expect versions(company, menu) == [1, 1, 1]
+
+    body = recipe_body("Pastry", [grams_of(menu.butter, 1)])
+    expect company.formulator.put("/recipes/{menu.pastry}", body).status() == 200
+    for id in [menu.pastry, menu.pie] { company.approve(id) }
+
+    // The pie contains the pastry, but has a serving size of its own.
+    moved = recipe_body("Pastry", [grams_of(menu.butter, 1)], size: "sheet")
+    expect company.formulator.put("/recipes/{menu.pastry}", moved).status() == 200
+    expect company.label(menu.pastry).text_at("label.nutrients.fat") == "160 g"
+    expect company.status(menu.pastry) == "pending" and company.status(menu.pie) == "approved"
+    expect versions(company, menu) == [3, 2, 1]
+
+    expect admin().put("/serving-sizes/sheet", serving_size("300")).status() == 200
+    expect company.label(menu.pastry).text_at("label.nutrients.fat") == "240 g"
+    expect versions(company, menu) == [4, 2, 1]
+    expect admin().put("/serving-sizes/piece", serving_size("50")).status() == 200
+    expect versions(company, menu) == [4, 3, 2]
+  })
+}
+
 test "a comparison has what differs between two versions, and nothing else" {
   with_server(() => {
     company = new_company()

@@ -68,8 +68,8 @@ pub fn grams_of(id: Str, grams: Int) -> Line {
 
 pub fn nested(id: Str, grams: Int) -> Line { Line { kind: :recipe, id, grams: Millionths(grams) } }
 
-pub fn recipe_body(name: Str, lines: [Line], yield: Yield = 1) -> Text {
-  json.encode(Recipe { name, serving_size: "piece", yield, lines })
+pub fn recipe_body(name: Str, lines: [Line], yield: Yield = 1, size: Str = "piece") -> Text {
+  json.encode(Recipe { name, serving_size: size, yield, lines })
 }
 
 // Returns the new recipe's id.
@@ -86,7 +86,7 @@ pub fn Company.revise(self, ingredient: Str, fat: Str, allergens: [Str] = []) {
 pub fn Company.label(self, id: Str) -> Reply { @reviewer.get("/labels/{id}") }
 
 // Butter is half of the pastry, and the pastry is a tenth of the pie. The salad has neither.
-pub data Menu { butter: Text, apple: Text, pastry: Text, pie: Text, salad: Text }
+pub data Menu { butter: Text, flour: Text, apple: Text, pastry: Text, pie: Text, salad: Text }
 
 pub fn Company.add_menu(self) -> Menu {
   butter = add_ingredient(@supplier, "Butter", "80", ["milk"])
@@ -94,7 +94,7 @@ pub fn Company.add_menu(self) -> Menu {
   apple = add_ingredient(@supplier, "Apple", "0")
   pastry = @add_recipe("Pastry", [grams_of(flour, 50), grams_of(butter, 50)])
   pie = @add_recipe("Pie", [nested(pastry, 10), grams_of(apple, 90)], 0.8)
-  Menu { butter, apple, pastry, pie, salad: @add_recipe("Salad", [grams_of(apple, 1)]) }
+  Menu { butter, flour, apple, pastry, pie, salad: @add_recipe("Salad", [grams_of(apple, 1)]) }
 }
 
 pub fn Company.status(self, id: Str) -> Text { @label(id).text_at("status") }
