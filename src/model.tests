@@ -27,15 +27,59 @@ fn Fraction.rounded(self) -> Nat {
   raised.top.div_rem(raised.bottom)?.quotient else panic("a fraction's bottom isn't zero")
 }
 
-// Fat is in tenths of a gram in 100 g.
-pub data Food { name: Text, fat: Int, allergens: List<Text> }
+// Each nutrient's name and unit. The lists below have an item for each, in this order.
+pub const nutrients: List<(Text, Text)> = [
+  ("energy", "kcal"),
+  ("fat", "g"),
+  ("saturated_fat", "g"),
+  ("trans_fat", "g"),
+  ("cholesterol", "mg"),
+  ("sodium", "mg"),
+  ("carbohydrate", "g"),
+  ("fiber", "g"),
+  ("sugars", "g"),
+  ("protein", "g"),
+]
 
-// A line is the position of a food or a dish, and its grams.
-pub data Dish { foods: List<(Int, Int)>, dishes: List<(Int, Int)>, yield_percent: Int }
+// The values are in tenths of a unit in 100 g.
+pub data Food { name: Text, values: List<Int>, allergens: List<Text> }
 
-pub data Printed { grams: Int, fat: Text, ingredients: List<Text>, allergens: List<Text> }
+// A line is the position of a food or a dish, and its grams. `size` is a serving size's position.
+pub data Dish {
+  name: Text,
+  size: Int,
+  foods: List<(Int, Int)>,
+  dishes: List<(Int, Int)>,
+  yield_percent: Int,
+}
 
-pub data Model { foods: List<Food>, dishes: List<Dish>, serving_grams: Int, step: Int }
+// A rounding table, in whole units. From `coarse_from` up, the step is `coarse_step`.
+pub data Table { zero_below: Int, less_than: Int, step: Int }
+pub const coarse_from = 20
+pub const coarse_step = 5
+
+fn Table.print(self, amount: Fraction, unit: Str) -> Text {
+  if amount.is_below(fraction(@zero_below, 1)) { return "0 {unit}" }
+  if amount.is_below(fraction(@less_than, 1)) { return "less than {@less_than} {unit}" }
+  step = if amount.is_below(fraction(coarse_from, 1)) { @step } else { coarse_step }
+  steps = amount.times(fraction(1, step)).rounded()
+  "{steps.mul(Nat.from_u64(u64(step)))} {unit}"
+}
+
+pub data Printed {
+  name: Text,
+  grams: Int,
+  nutrients: List<Text>,
+  ingredients: List<Text>,
+  allergens: List<Text>,
+}
+
+pub data Model {
+  foods: List<Food>,
+  dishes: List<Dish>,
+  serving_grams: List<Int>,
+  tables: List<Table>,
+}
 
 // The grams of each food that go into this weight of a dish, with an item for each path.
 fn Model.paths(self, at: Int, weight: Fraction) -> List<(Int, Fraction)> {
@@ -58,21 +102,28 @@ pub fn Model.foods_in(self, at: Int) -> List<Int> {
 }
 
 pub fn Model.printed(self, at: Int) -> Printed {
-  var fat = fraction(0, 1), weights = Map<Text, Fraction>(), allergens = Set<Text>()
-  for (position, grams) in @paths(at, fraction(@serving_grams, 1)) {
+  serving = @serving_grams[@dishes[at].size]
+  var amounts = List.filled(nutrients.size, fraction(0, 1))
+  var weights = Map<Text, Fraction>(), names = Set<Text>(), allergens = Set<Text>()
+  for (position, grams) in @paths(at, fraction(serving, 1)) {
     food = @foods[position]
-    fat = fat.plus(grams.times(fraction(food.fat, 1_000)))
-    weights[food.name] = grams.plus(weights.get(food.name) else fraction(0, 1))
+    for i, value in food.values { amounts[i] = amounts[i].plus(grams.times(fraction(value, 1_000))) }
+    key = food.name.lower_ascii()
+    weights[key] = grams.plus(weights.get(key) else fraction(0, 1))
+    names.add(food.name)
     allergens.extend(food.allergens)
   }
 
   var listed = weights.entry_list().sorted_by(entry => entry.key[..])
   listed.sort_with((a, b) => b.value.is_below(a.value))
-  steps = fat.times(fraction(1, @step)).rounded()
+  spellings = names.keys().sorted()
   Printed {
-    grams: @serving_grams,
-    fat: "{steps.mul(Nat.from_u64(u64(@step)))} g",
-    ingredients: listed.map(entry => entry.key),
+    name: @dishes[at].name,
+    grams: serving,
+    nutrients: List.filled_by(nutrients.size, i => @tables[i].print(amounts[i], nutrients[i].1)),
+    ingredients: listed.map(entry => {
+      spellings.first_where(name => name.lower_ascii() == entry.key) else panic("it was added")
+    }),
     allergens: allergens.keys().sorted(),
   }
 }

@@ -3,24 +3,27 @@ import json
 import random
 import server/scenarios
 import ./food { Millionths }
-import ./model { Dish, Food, Model, Printed }
+import ./model { coarse_from, coarse_step, Dish, Food, Model, nutrients, Printed, Table }
 import ./scene {
-  add_ingredient, admin, Company, declaration, grams_of, nested, new_company, recipe_body,
-  serving_size, tables, with_server,
+  admin, Company, grams_of, nested, new_company, recipe_body, serving_size, with_server,
 }
 
-const food_names: List<Text> = ["Oil", "Salt", "Salt", "Water"]
+const food_names: List<Text> = ["Oil", "Salt", "Salt", "salt", "Water"]
+const size_ids: List<Text> = ["piece", "slice"]
 const dish_count = 5
 
 // What the model expects of a label.
-data Expected { printed: Printed, version: Int = 1, is_approved: Bool = false }
+data Expected { printed: Printed, version: Int = 1, status: Text = "pending" }
+
+// What's expected of a dish. `records` has each decision, as it read when it was made.
+data Tracked { id: Text, version: Int = 1, label: Expected, records: List<Text> = [] }
 
 data World {
   company: Company,
-  model: Model = Model { foods: [], dishes: [], serving_grams: 100, step: 1 },
+  model: Model,
   food_ids: List<Text> = [],
-  dish_ids: List<Text> = [],
-  expected: List<Expected> = [],
+  dishes: List<Tracked> = [],
+  tables_version: Int = 1,
 }
 
 // Few grams and round yields make ties likely, both in rounding and in the order of ingredients.
@@ -28,123 +31,213 @@ fn random_dish(edit rng: random.Rng, among: Int) -> Dish {
   inner_count = if among == 0 { 0 } else { rng.below(3) }
   food_count = if inner_count == 0 { 1 + rng.below(3) } else { rng.below(2) }
   Dish {
+    name: "Dish",
+    size: rng.below(size_ids.size),
     foods: List.filled_by(food_count, _ => (rng.below(food_names.size), 1 + rng.below(4))),
     dishes: List.filled_by(inner_count, _ => (rng.below(among), 1 + rng.below(4))),
     yield_percent: [100, 100, 50, 80, 93][rng.below(5)],
   }
 }
 
+fn random_table(edit rng: random.Rng) -> Table {
+  Table { zero_below: rng.below(3), less_than: [0, 0, 5][rng.below(3)], step: 1 + rng.below(2) }
+}
+
+// A JSON object with a member for each nutrient.
+fn by_nutrient(values: [Text]) -> Text {
+  members = List.filled_by(nutrients.size, i => "\"{nutrients[i].0}\":{values[i]}")
+  "\{{members.join(",")}}"
+}
+
+fn declared_members(food: Food) -> Text {
+  values = by_nutrient(food.values.map(tenths => "{tenths / 10}.{tenths % 10}"))
+  "\"per_100g\":{values},\"allergens\":{json.encode(food.allergens)}"
+}
+
 fn World.body_of(self, dish: Dish) -> Text {
   lines = dish.foods.map(((at, grams)) => grams_of(@food_ids[at], grams))
-    + dish.dishes.map(((at, grams)) => nested(@dish_ids[at], grams))
-  recipe_body("Dish", lines, Millionths.units(dish.yield_percent * 10_000))
+    + dish.dishes.map(((at, grams)) => nested(@dishes[at].id, grams))
+  recipe_body(dish.name, lines, Millionths.units(dish.yield_percent * 10_000), size_ids[dish.size])
+}
+
+fn World.send_tables(self) {
+  body = by_nutrient(@model.tables.map(it => {
+    bands = "[\{\"from\":0,\"step\":{it.step}},\{\"from\":{coarse_from},\"step\":{coarse_step}}]"
+    "\{\"zero_below\":{it.zero_below},\"less_than\":{it.less_than},\"bands\":{bands}}"
+  }))
+
+  expect admin().put("/rounding-tables", body).int_at("version") == @tables_version
+}
+
+fn World.send_size(self, at: Int) {
+  body = serving_size("{@model.serving_grams[at]}")
+  expect admin().put("/serving-sizes/{size_ids[at]}", body).status() == 200
 }
 
 fn new_world(edit rng: random.Rng) -> World {
-  var world = World { company: new_company() }
+  tables = List.filled_by(nutrients.size, _ => random_table(edit rng))
+  model = Model { foods: [], dishes: [], serving_grams: [100, 30], tables }
+  var world = World { company: new_company(), model, tables_version: 2 }
+  world.send_tables()
+  world.send_size(1)
   for name in food_names {
-    world.food_ids.push(add_ingredient(world.company.supplier, name, "10"))
-    world.model.foods.push(Food { name, fat: 100, allergens: [] })
+    food = Food {
+      name,
+      values: List.filled_by(nutrients.size, _ => 50 * rng.below(6)),
+      allergens: [],
+    }
+
+    body = "\{\"name\":\"{name}\",{declared_members(food)}}"
+    world.food_ids.push(world.company.supplier.post("/ingredients", body).text_at("id"))
+    world.model.foods.push(food)
   }
 
   for at in 0..dish_count {
     dish = random_dish(edit rng, at)
-    world.dish_ids.push(
-      world.company.formulator.post("/recipes", world.body_of(dish)).text_at("id")
-    )
+    id = world.company.formulator.post("/recipes", world.body_of(dish)).text_at("id")
     world.model.dishes.push(dish)
-    world.expected.push(Expected { printed: world.model.printed(at) })
+    world.dishes.push(Tracked { id, label: Expected { printed: world.model.printed(at) } })
   }
 
   world
 }
 
 fn World.revise_food(edit self, edit rng: random.Rng) {
-  at = rng.below(food_names.size)
+  (at, nutrient) = (rng.below(food_names.size), rng.below(nutrients.size))
   edit food = @model.foods[at]
   match rng.below(4) {
     0 => food.allergens = ["eggs", "milk"].filter(_ => rng.below(2) == 0).map(it => Text(it))
-    1 => food.fat = rng.below(1_001)
-    else => food.fat = (food.fat + rng.below(12)) % 1_001
+    1 => food.values[nutrient] = rng.below(1_001)
+    else => food.values[nutrient] = (food.values[nutrient] + rng.below(12)) % 1_001
   }
 
-  body = declaration("{food.fat / 10}.{food.fat % 10}", food.allergens.map(it => it[..]))
+  body = "\{{declared_members(food)}}"
   path = "/ingredients/{@food_ids[at]}"
   preview = @company.reviewer.post("{path}/preview", body)
   dishes = List.filled_by(dish_count, dish => dish)
-  changed = dishes.filter(dish => @model.printed(dish) != @expected[dish].printed)
-  previewed = List.filled_by(preview.int_at("changed.size"), i => preview.text_at("changed.{i}.id"))
-  expect previewed.sorted() == changed.map(dish => @dish_ids[dish]).sorted()
+  changed = dishes.filter(dish => @model.printed(dish) != @dishes[dish].label.printed)
+  previewed = List.filled_by(preview.int_at("changed.size"), i => {
+    (preview.text_at("changed.{i}.id"), preview.json_at("changed.{i}.loses_approval") == "true")
+  })
+
+  expect previewed.sorted()
+    == changed.map(dish => (@dishes[dish].id, @dishes[dish].label.status == "approved")).sorted()
   expect changed.size + preview.int_at("unchanged.size")
     == dishes.count(dish => @model.foods_in(dish).has(at))
   expect @company.supplier.put(path, body).status() == 200
 }
 
+// Renames a dish, moves it to another serving size, or makes it in a new way.
 fn World.revise_dish(edit self, edit rng: random.Rng) {
-  (at, dish) = (rng.below(dish_count), random_dish(edit rng, dish_count))
+  at = rng.below(dish_count)
+  current = @model.dishes[at]
+  dish = match rng.below(5) {
+    0 => Dish { ..current, name: ["Dish", "Stew"][rng.below(2)] }
+    1 => Dish { ..current, size: (current.size + 1) % size_ids.size }
+    else => random_dish(edit rng, dish_count)
+  }
+
   is_circular = dish.dishes.any(line => @model.contains(line.0, at))
-  reply = @company.formulator.put("/recipes/{@dish_ids[at]}", @body_of(dish))
+  reply = @company.formulator.put("/recipes/{@dishes[at].id}", @body_of(dish))
   expect reply.status() == if is_circular { 409 } else { 200 }
-  if not is_circular { @model.dishes[at] = dish }
+  if not is_circular and dish != current {
+    @model.dishes[at] = dish
+    @dishes[at].version += 1
+  }
 }
 
 fn World.revise_standards(edit self, edit rng: random.Rng) {
   if rng.below(2) == 0 {
-    @model.step = 1 + rng.below(2)
-    expect admin().put("/rounding-tables", tables("{@model.step}")).status() == 200
+    (at, table) = (rng.below(nutrients.size), random_table(edit rng))
+    if table != @model.tables[at] { @tables_version += 1 }
+    @model.tables[at] = table
+    @send_tables()
   } else {
-    @model.serving_grams = [30, 100][rng.below(2)]
-    expect admin().put("/serving-sizes/piece", serving_size("{@model.serving_grams}")).status()
-      == 200
+    at = rng.below(size_ids.size)
+    @model.serving_grams[at] = [30, 100][rng.below(2)]
+    @send_size(at)
   }
 }
 
-fn World.approve(edit self, at: Int) {
-  if @expected[at].is_approved { return }
-  number = @company.decide(@dish_ids[at], @expected[at].version, "approved").int_at("number")
-  @expected[at].is_approved = true
+// Approves or rejects a label, over any decision that's in force.
+fn World.decide(edit self, at: Int, verdict: Str) {
+  Tracked { id, label, records, .. } = @dishes[at]
+  replaces = if label.status == "pending" { none } else { some(records.size) }
+  number = @company.decide(id, label.version, verdict, replaces).int_at("number")
+  expect number == records.size + 1
 
-  record = @company.reviewer.get("/labels/{@dish_ids[at]}/decisions/{number}")
+  record = @company.reviewer.get("/labels/{id}/decisions/{number}")
+  expect record.text_at("decision.verdict") == verdict
+  expect record.json_at("label") == @company.label(id).json_at("label")
+  expect record.int_at("rounding_tables_version") == @tables_version
+
   behind = List.filled_by(record.int_at("ingredients.size"), i => record.json_at("ingredients.{i}"))
   current =
     @model.foods_in(at).map(food => @company.reviewer.get("/ingredients/{@food_ids[food]}").body)
   expect behind.sorted() == current.sorted()
+
+  recipes = List.filled_by(record.int_at("recipes.size"), i => {
+    (record.text_at("recipes.{i}.id"), record.int_at("recipes.{i}.version"))
+  })
+
+  inside = List.filled_by(dish_count, dish => dish).filter(dish => @model.contains(at, dish))
+  expect recipes.sorted() == inside.map(dish => (@dishes[dish].id, @dishes[dish].version)).sorted()
+
+  @dishes[at].label.status = verdict
+  @dishes[at].records.push(record.body)
 }
 
 fn World.check_labels(edit self) {
-  for at, id in @dish_ids {
+  for at, edit dish in @dishes {
     printed = @model.printed(at)
-    if printed != @expected[at].printed {
-      @expected[at] = Expected { printed, version: @expected[at].version + 1 }
+    if printed != dish.label.printed {
+      dish.label = Expected { printed, version: dish.label.version + 1 }
     }
 
-    shown = @company.label(id)
+    shown = @company.label(dish.id)
+    expect shown.text_at("label.name") == printed.name
     expect shown.text_at("label.serving") == "1 piece ({printed.grams} g)"
-    expect shown.text_at("label.nutrients.fat") == printed.fat
+    expect nutrients.map(((name, _)) => shown.text_at("label.nutrients.{name}"))
+      == printed.nutrients
     expect shown.json_at("label.ingredients") == json.encode(printed.ingredients)
     expect shown.json_at("label.allergens") == json.encode(printed.allergens)
-    expect shown.int_at("version") == @expected[at].version
-    expect shown.text_at("status") == if @expected[at].is_approved { "approved" } else { "pending" }
+    expect shown.int_at("version") == dish.label.version
+    expect shown.text_at("status") == dish.label.status
   }
 }
 
-test "labels, approvals and previews agree with the model" (seed: u64) with scenarios {
+// Every decision reads as it did, except that only a label's last one may still be in force.
+fn World.check_past_decisions(self) {
+  for dish in @dishes {
+    for at, record in dish.records {
+      is_in_force = at + 1 == dish.records.size and dish.label.status != "pending"
+      expect @company.reviewer.get("/labels/{dish.id}/decisions/{at + 1}").body
+        == record.replace(`"is_in_force":true`, "\"is_in_force\":{is_in_force}")
+    }
+  }
+}
+
+test "labels, decisions and previews agree with the model" (seed: u64) with scenarios {
   set_time_limit(120s)
   with_server(() => {
     var rng = random.new(seed)
     var world = new_world(edit rng)
     world.check_labels()
     for _ in 0..25 {
-      match rng.below(10) {
+      match rng.below(11) {
         0..=3 => world.revise_food(edit rng)
-        4..=5 => world.revise_dish(edit rng)
-        6 => world.revise_standards(edit rng)
+        4..=6 => world.revise_dish(edit rng)
+        7 => world.revise_standards(edit rng)
         else => for at in 0..dish_count {
-          if rng.below(2) == 0 { world.approve(at) }
+          if rng.below(2) == 0 {
+            world.decide(at, ["approved", "approved", "rejected"][rng.below(3)])
+          }
         }
       }
 
       world.check_labels()
     }
+
+    world.check_past_decisions()
   })
 }
