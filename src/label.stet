@@ -1,8 +1,8 @@
 // What's printed on a label.
 import big { Nat }
 import json { Json }
-import unicode
-import ./food { Allergen, per_nutrient, PerNutrient }
+import unicode { name_key }
+import ./food { Allergen, Nutrient, per_nutrient, PerNutrient }
 import ./mix { Grams, Mix }
 import ./name { Name }
 import ./rounding { RoundingTable }
@@ -19,7 +19,14 @@ pub data Label is Json {
 }
 
 pub fn print(name: Str, made: Mix, size: ServingSize, tables: PerNutrient<RoundingTable>) -> Label {
-  claim result.allergens == made.allergens
+  claim result.name == name and result.allergens == made.allergens
+  claim lists_ingredients(result.ingredients, made.ingredients)
+
+  // Each nutrient is the exact amount in one serving, rounded by its own table, in its own unit.
+  claim every it: Nutrient {
+    result.nutrients.get(it)
+      == rounding.round(made.in_serving(it, size.grams), tables.get(it)).text(it.unit)
+  }
 
   Label {
     name,
@@ -33,23 +40,75 @@ pub fn print(name: Str, made: Mix, size: ServingSize, tables: PerNutrient<Roundi
   }
 }
 
+// The weight of all the names that have this key.
+spec fn combined_weight(weights: [MapEntry<Text, Nat>], key: Str) -> Int {
+  weights.sum(it => if name_key(it.key) == key { it.value.value() } else { 0 })
+}
+
+pub spec fn lists_ingredients(listed: [Text], weights: Map<Text, Nat>) -> Bool {
+  // None is left out, and none is made up.
+  (every name, _ in weights {
+    any shown in listed { name_key(shown) == name_key(name) }
+  })
+    and (every shown in listed { weights.has(shown) })
+    // None comes twice, and none comes before a heavier one.
+    and every later in 0..listed.size {
+      every earlier in 0..later {
+        comes_before(name_key(listed[earlier]), name_key(listed[later]), weights)
+      }
+    }
+}
+
+spec fn comes_before(a: Str, b: Str, weights: Map<Text, Nat>) -> Bool {
+  (of_a, of_b) =
+    (combined_weight(weights.entry_list(), a), combined_weight(weights.entry_list(), b))
+  a != b and (of_a > of_b or (of_a == of_b and a < b))
+}
+
 data Entry { name: Text, weight: Nat }
 
-// Heaviest first, and ties by name. Names that differ only in case, such as two suppliers' sugar,
-// make one entry, or else splitting an ingredient would move it down the list.
+// Heaviest first, and ties by name.
 fn ingredient_list(made: Mix) -> List<Text> {
-  var entries = Map<Text, Entry>()
-  for name, weight in made.ingredients {
-    edit entry = entries.get_or_insert(unicode.name_key(name), Entry { name, weight: Nat.zero() })
-    entry.weight = entry.weight.add(weight)
-    if name < entry.name { entry.name = name }
-  }
+  claim lists_ingredients(result, made.ingredients)
 
-  var listed = entries.entry_list()
+  var listed = combine(made.ingredients).entry_list()
   listed.sort_with((a, b) => {
     order = a.value.weight.compare(b.value.weight)
     order > 0 or (order == 0 and a.key < b.key)
   })
 
   listed.map(entry => entry.value.name)
+}
+
+// Names that differ only in case, such as two suppliers' sugar, make one entry, or else splitting
+// an ingredient would move it down the list.
+fn combine(weights: Map<Text, Nat>) -> Map<Text, Entry> {
+  claim every name, _ in weights { result.has(name_key(name)) }
+  claim every key, entry in result {
+    weights.has(entry.name)
+      and name_key(entry.name) == key
+      and entry.weight.value() == combined_weight(weights.entry_list(), key)
+  }
+
+  var entries = Map<Text, Entry>()
+  spec var done = 0
+  for name, weight in weights {
+    invariant done + _rest.size() == weights.size
+    invariant every i in 0..done { entries.has(name_key(weights.entry_list()[i].key)) }
+    invariant every key, entry in entries {
+      weights.has(entry.name) and name_key(entry.name) == key
+    }
+
+    invariant every key: Text {
+      combined_weight(weights.entry_list()[..done], key)
+        == if entries.get(key) is some(entry) { entry.weight.value() } else { 0 }
+    }
+
+    edit entry = entries.get_or_insert(name_key(name), Entry { name, weight: Nat.zero() })
+    entry.weight = entry.weight.add(weight)
+    if name < entry.name { entry.name = name }
+    spec done += 1
+  }
+
+  entries
 }

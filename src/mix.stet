@@ -46,6 +46,7 @@ pub fn of_ingredient(name: Str, declared: Declaration) -> Mix {
   }
 
   claim result.allergens == declared.allergens
+  claim every it: Text { result.ingredients.has(it) == (it == name) }
 
   Mix {
     denominator: nat(1),
@@ -79,6 +80,7 @@ fn Mix.scale(edit self, up: Nat, down: Nat) {
   claim @denominator.value() == (old self).denominator.value() * down.value()
   claim every it: Measure { @numerator(it) == (old self).numerator(it) * up.value() }
   claim @allergens == old @allergens
+  claim every it: Text { @ingredients.has(it) == (old @ingredients).has(it) }
 
   @denominator = @denominator.mul(down)
   if up.to_u64() == some(1) { return }
@@ -98,6 +100,10 @@ fn Mix.add(edit self, weight: Nat, other: Mix) {
 
   claim every it: Allergen {
     @allergens.has(it) == ((old @allergens).has(it) or other.allergens.has(it))
+  }
+
+  claim every it: Text {
+    @ingredients.has(it) == ((old @ingredients).has(it) or other.ingredients.has(it))
   }
 
   spec before = self
@@ -136,6 +142,9 @@ fn Mix.add_numerators(edit self, factor: Nat, other: Mix) {
   }
 
   claim @denominator == old @denominator and @allergens == old @allergens
+  claim every it: Text {
+    @ingredients.has(it) == ((old @ingredients).has(it) or other.ingredients.has(it))
+  }
 
   @nutrients = per_nutrient(it => @nutrients.get(it).add(other.nutrients.get(it).mul(factor)))
   add_weights(edit @ingredients, factor, other.ingredients)
@@ -146,7 +155,13 @@ fn add_weights(edit totals: Map<Text, Nat>, factor: Nat, added: Map<Text, Nat>) 
     weight_of(totals, it) == weight_of(old totals, it) + weight_of(added, it) * factor.value()
   }
 
+  claim every it: Text { totals.has(it) == ((old totals).has(it) or added.has(it)) }
+
   for name, grams in added {
+    invariant every it: Text {
+      totals.has(it) == ((old totals).has(it) or (added.has(it) and not _rest.has(it)))
+    }
+
     invariant every it: Text {
       weight_of(totals, it)
         == weight_of(old totals, it)
@@ -189,6 +204,11 @@ pub fn cook(parts: [Part], yield: Yield) -> Mix {
   // No allergen is lost, and none is made up.
   claim every it: Allergen {
     result.allergens.has(it) == parts.any(part => part.mix.allergens.has(it))
+  }
+
+  // Nor is any ingredient, however little there is of it.
+  claim every it: Text {
+    result.ingredients.has(it) == parts.any(part => part.mix.ingredients.has(it))
   }
 
   // Weights are counted in the largest unit that they share, which keeps the fractions short.

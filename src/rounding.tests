@@ -41,6 +41,12 @@ test "the finest step and the largest values are printed in full" {
   expect printed(10_000_000_000_000_000_000, 1, finest) == "10000000000000000000 g"
 }
 
+test "a printed number reads back as the amount that it stands for" (amount: Amount) {
+  about = Rounded.about(Nat.from_u64(u64(amount.units))).text("mg")
+  expect json.try_decode<Amount>(about.trim_suffix(" mg")) == some(amount)
+  expect Rounded.less_than(amount).text("mg") == "less than {about}"
+}
+
 test "a table with a gap, an overlap or a zero step can't be read" {
   bands = each(
     `[]`,
