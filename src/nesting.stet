@@ -1,20 +1,71 @@
 // Which recipes are inside which. Nothing here recurses, so depth is no problem.
 import graph
 import ./recipe { Recipe }
-import ./state { Basis, Cause, State, Versioned }
+import ./state { Basis, Cause, Recipes, State, Versioned }
 
 pub fn stored_recipe(state: State, id: Str) -> Recipe {
   state.recipes.get(id) else panic("a recipe that's referred to is never removed")
 }
 
-// These recipes, and all that they contain.
-fn with_contents(state: State, ids: [Text]) -> List<Text> {
-  graph.reachable(ids, id => stored_recipe(state, id).ids_of(:recipe)).keys()
+// From a recipe to the ones that are inside it, or to the ones that it's inside.
+pub type Way = inward | outward
+
+pub spec fn is_next(recipes: Recipes, way: Way, from: Str, to: Str) -> Bool {
+  match way {
+    :inward => recipes.row(from) is some(recipe) and recipe.has_line(:recipe, to)
+    :outward => recipes.row(to) is some(recipe) and recipe.has_line(:recipe, from)
+  }
+}
+
+fn next_recipes(state: State, way: Way, from: Str) -> List<Text> {
+  claim every to: Text { result.has(to) == is_next(state.recipes, way, from, to) }
+
+  match way {
+    :inward => stored_recipe(state, from).ids_of(:recipe)
+    :outward => state.recipes.all_with_key(it => it.subrecipe, from).keys()
+  }
+}
+
+// Whether going this way from any of these recipes only leads to another of them.
+pub spec fn is_closed(recipes: Recipes, way: Way, ids: [Text]) -> Bool {
+  every from in ids {
+    every to: Text {
+      if is_next(recipes, way, from, to) { ids.has(to) }
+    }
+  }
+}
+
+// These recipes and all that they lead to, nearest first. This isn't `graph.reachable`, whose
+// claims can't be used with a step that reads the store.
+fn walk(state: State, way: Way, starts: [Text]) -> List<Text> {
+  claim every id in starts { result.has(id) }
+  claim is_closed(state.recipes, way, result)
+
+  var seen = Set.of(starts)
+  var found = seen.keys(), done = 0
+  while done < found.size {
+    invariant 0 <= done <= found.size
+    invariant every id: Text { seen.has(id) == found.has(id) }
+    invariant every id in starts { seen.has(id) }
+    invariant every i in 0..done {
+      every to: Text {
+        if is_next(state.recipes, way, found[i], to) { seen.has(to) }
+      }
+    }
+
+    for id in next_recipes(state, way, found[done]) {
+      if seen.add(id) { found.push(id) }
+    }
+
+    done += 1
+  }
+
+  found
 }
 
 // The current version of everything that this recipe's label is computed from.
 pub fn basis(state: State, recipe_id: Str) -> Basis {
-  recipes = with_contents(state, [Text(recipe_id)])
+  recipes = walk(state, :inward, [Text(recipe_id)])
   var ingredients = Set<Text>()
   for id in recipes {
     ingredients.extend(stored_recipe(state, id).ids_of(:ingredient))
@@ -34,7 +85,7 @@ pub fn basis(state: State, recipe_id: Str) -> Basis {
 // a cycle instead, each of its recipes contains the next, and the last contains the first.
 pub fn cooking_order(state: State, ids: [Text]) -> graph.SortResult<Text> {
   var edges = List<(Text, Text)>()
-  reached = with_contents(state, ids)
+  reached = walk(state, :inward, ids)
   for id in reached {
     for inner in stored_recipe(state, id).ids_of(:recipe) { edges.push((id, inner)) }
   }
@@ -51,21 +102,36 @@ pub fn cycle_made_by(state: State, id: Str, revised: Recipe) -> List<Text>? {
   if cooking_order(draft, [Text(id)]) is :cycle(cycle) { cycle } else { none }
 }
 
+// Whether `reached` has every recipe whose label may depend on what was revised.
+pub spec fn misses_none(recipes: Recipes, cause: Cause, reached: [Text]) -> Bool {
+  match cause {
+    :ingredient(revised) => is_closed(recipes, :outward, reached) and every id: Text {
+      if recipes.row(id) is some(recipe) and recipe.has_line(:ingredient, revised.id) {
+        reached.has(id)
+      }
+    }
+    :recipe(revised) => is_closed(recipes, :outward, reached) and reached.has(revised.id)
+    :serving_size(size) => every id: Text {
+      if recipes.row(id) is some(recipe) and recipe.serving_size == size { reached.has(id) }
+    }
+    :rounding_tables(_) => every id: Text {
+      if recipes.row(id) is not none { reached.has(id) }
+    }
+  }
+}
+
 // The recipes whose labels depend on what was revised.
 pub fn reached_by(state: State, cause: Cause) -> List<Text> {
+  claim misses_none(state.recipes, cause, result)
+
   match cause {
     :ingredient(revised) => {
-      with_users(state, state.recipes.all_with_key(it => it.ingredient, revised.id).keys())
+      walk(state, :outward, state.recipes.all_with_key(it => it.ingredient, revised.id).keys())
     }
-    :recipe(revised) => with_users(state, [revised.id])
+    :recipe(revised) => walk(state, :outward, [revised.id])
 
     // A recipe's serving size has no bearing on the recipes that contain it.
     :serving_size(id) => state.recipes.all_with_key(it => it.serving_size, id).keys()
     :rounding_tables(_) => state.recipes.all().keys()
   }
-}
-
-// These recipes, and all that contain one of them.
-fn with_users(state: State, ids: [Text]) -> List<Text> {
-  graph.reachable(ids, id => state.recipes.all_with_key(it => it.subrecipe, id).keys()).keys()
 }

@@ -12,6 +12,12 @@ pub type Lines = List<Line> where 1 <= it.size <= 100, "must be 1 to 100 lines"
 
 pub data Recipe is Json { name: Name, serving_size: Name, yield: Yield, lines: Lines }
 
+pub spec fn Recipe.has_line(self, kind: Kind, id: Str) -> Bool {
+  any line in @lines { line.kind == kind and line.id == id }
+}
+
 pub fn Recipe.ids_of(self, kind: Kind) -> List<Text> {
+  claim every id: Text { result.has(id) == @has_line(kind, id) }
+
   @lines.filter(line => line.kind == kind).map(line => line.id)
 }

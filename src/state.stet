@@ -39,6 +39,18 @@ pub data RecipeIndexes {
 
 pub RecipeIndexes is store.Indexes<Text, Recipe> {
   fn add_keys(edit self, _id: Text, recipe: Recipe) {
+    claim every id: Text {
+      @ingredient.has(id) == ((old @ingredient).has(id) or recipe.has_line(:ingredient, id))
+    }
+
+    claim every id: Text {
+      @subrecipe.has(id) == ((old @subrecipe).has(id) or recipe.has_line(:recipe, id))
+    }
+
+    claim every id: Text {
+      @serving_size.has(id) == ((old @serving_size).has(id) or recipe.serving_size == id)
+    }
+
     @serving_size.add(recipe.serving_size)
     for line in recipe.lines {
       match line.kind {
@@ -48,6 +60,8 @@ pub RecipeIndexes is store.Indexes<Text, Recipe> {
     }
   }
 }
+
+pub type Recipes = store.Table<Text, Recipe, store.InMemory, RecipeIndexes>
 
 pub data Versioned { id: Text, version: Int }
 
