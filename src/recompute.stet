@@ -1,10 +1,11 @@
 // Works out labels from what's stored. Every label is computed afresh from the suppliers' values,
 // so there's no cached number to go stale.
 import ./approval
+import ./freshness { Sources, sources }
 import ./label { Label }
 import ./mix { Mix, Part }
 import ./nesting
-import ./recipe { Line }
+import ./recipe { Line, Lines }
 import ./state { append, Cause, LabelVersion, latest, State }
 import ./workload
 
@@ -12,6 +13,9 @@ pub data Computed { label: Label, workload: Int }
 
 // The label that each of these recipes should have now. A recipe that several share is cooked once.
 pub fn labels_of(state: State, ids: [Text]) -> Map<Text, Computed> {
+  claim every id in ids { result.has(id) }
+  claim every id, computed in result { sources(state).gives(id, computed.label) }
+
   var labels = Map<Text, Computed>()
   if ids.is_empty() { return labels }
 
@@ -26,21 +30,31 @@ pub fn labels_of(state: State, ids: [Text]) -> Map<Text, Computed> {
     }
   }
 
-  for id in order {
+  for depth, id in order {
+    invariant kitchen.agrees_with(sources(state), depth)
+    invariant every done, computed in labels { sources(state).gives(done, computed.label) }
+
     recipe = nesting.stored_recipe(state, id)
-    parts = recipe.lines.map(line => Part { grams: line.grams, mix: kitchen.mix_for(state, line) })
-    made = mix.cook(parts, recipe.yield)
+    parts = kitchen.parts_for(state, recipe.lines, proof_only(depth))
+    made = Frozen.of(mix.cook(parts, recipe.yield))
+    prove identical(sources(state).recipe_mix(id, depth + 1), some(made))
     if wanted.has(id) {
       size = state.serving_sizes.get(recipe.serving_size) else panic("a size is never removed")
-      labels[id] = Computed {
-        label: label.print(recipe.name, made, size, tables),
-        workload: workload.of_recipe(parts, made),
-      }
+      printed = label.print(recipe.name, made, size, tables)
+      prove sources(state).label(id, depth + 1) == some(printed)
+      labels[id] = Computed { label: printed, workload: workload.of_recipe(parts, made) }
     }
 
-    if kitchen.uses_left.has(id) { kitchen.cooked[id] = Frozen.of(made) }
+    prove every inner, cooked in kitchen.cooked {
+      identical(sources(state).recipe_mix(inner, depth + 1), some(cooked))
+    } by {
+      freshness.deeper_is_same(sources(state), inner, depth, depth + 1)
+    }
+
+    if kitchen.uses_left.has(id) { kitchen.cooked[id] = made }
   }
 
+  if not ids.all(id => labels.has(id)) { panic("the cooking order has every recipe") }
   labels
 }
 
@@ -52,7 +66,34 @@ type Kitchen {
   uses_left: Map<Text, Int> = Map(),
 }
 
-fn Kitchen.mix_for(edit self, state: State, line: Line) -> Frozen<Mix> {
+// Whether each mix is the one that cooking from scratch would give.
+spec fn Kitchen.agrees_with(self, from: Sources, depth: Int) -> Bool {
+  (every id, made in @raw { identical(from.raw_mix(id), some(made)) })
+    and every id, made in @cooked { identical(from.recipe_mix(id, depth), some(made)) }
+}
+
+fn Kitchen.parts_for(edit self, state: State, lines: Lines, depth: ProofOnly<Int>) -> List<Part> {
+  proved require @agrees_with(sources(state), depth)
+  claim @agrees_with(sources(state), depth)
+  claim sources(state).parts(lines, depth) is some(parts) and identical(parts, result)
+
+  var parts = List<Part>()
+  for at, line in lines {
+    invariant @agrees_with(sources(state), depth)
+    invariant sources(state).parts(lines[..at], depth) is some(earlier)
+      and identical(earlier, parts)
+
+    parts.push(Part { grams: line.grams, mix: @mix_for(state, line, depth) })
+  }
+
+  parts
+}
+
+fn Kitchen.mix_for(edit self, state: State, line: Line, depth: ProofOnly<Int>) -> Frozen<Mix> {
+  proved require @agrees_with(sources(state), depth)
+  claim @agrees_with(sources(state), depth)
+  claim identical(sources(state).line_mix(line, depth), some(result))
+
   match line.kind {
     :recipe => {
       edit left = @uses_left.get(line.id) else panic("every use was counted")
@@ -60,14 +101,16 @@ fn Kitchen.mix_for(edit self, state: State, line: Line) -> Frozen<Mix> {
       found = if left == 0 { @cooked.swap_remove(line.id) } else { @cooked.get(line.id) }
       found else panic("a recipe is cooked after those inside it")
     }
-    :ingredient => @raw.get_or_insert_by(line.id, () => Frozen.of(raw_mix(state, line.id)))
+    :ingredient => @raw.get_or_insert_by(line.id, () => raw_mix(state, line.id))
   }
 }
 
-fn raw_mix(state: State, id: Str) -> Mix {
+fn raw_mix(state: State, id: Str) -> Frozen<Mix> {
+  claim identical(sources(state).raw_mix(id), some(result))
+
   ingredient = state.ingredients.get(id) else panic("an ingredient is never removed")
   (_, current) = latest(state.ingredient_versions, id)
-  mix.of_ingredient(ingredient.name, current.declared)
+  Frozen.of(mix.of_ingredient(ingredient.name, current.declared))
 }
 
 // Gives each label that `cause` has changed a new version, and leaves the others as they are. Call
