@@ -1,13 +1,17 @@
 // What it means for a label to be up to date. Nothing here runs: it's the slow, plain definition
 // that recompute.stet is proved to agree with, and that `State.rules` holds every route to.
+part freshness_lemmas
+
 import server/store
 import ./food { Declaration, PerNutrient }
 import ./label { Label, ServingSize }
 import ./mix { Mix, Part, Yield }
+import ./nesting
 import ./recipe { Line, Recipe }
 import ./rounding { RoundingTable }
 import ./state {
-  History, Ingredient, IngredientIndexes, IngredientVersion, LabelVersion, Recipes, State,
+  Cause, History, Ingredient, IngredientIndexes, IngredientVersion, LabelVersion, last_row, Recipes,
+  State,
 }
 
 // All that labels are computed from.
@@ -24,30 +28,20 @@ pub spec fn sources(state: State) -> Sources {
   Sources { ingredients, ingredient_versions, recipes, serving_sizes, rounding_tables }
 }
 
-// To a proof, these three are none if the call doesn't return.
-pub fn declared_mix(name: Str, declared: Declaration) -> Frozen<Mix>? {
-  Frozen.of(mix.of_ingredient(name, declared))
+// The sources as they are now, for a proof to compare with after a revision. It copies nothing.
+pub fn snapshot(state: State) -> ProofOnly<Sources> {
+  claim identical(result, sources(state))
+
+  proof_only(sources(state))
 }
 
-pub fn cooked_mix(parts: [Part], yield: Yield) -> Frozen<Mix>? {
-  if parts.is_empty() { return none }
-  Frozen.of(mix.cook(parts, yield))
-}
-
-pub fn printed(
-  name: Str,
-  made: Mix,
-  size: ServingSize,
-  tables: PerNutrient<RoundingTable>,
-) -> Label? {
-  label.print(name, made, size, tables)
-}
-
-// An ingredient, as its supplier last declared it.
+// An ingredient, as its supplier last declared it. Here and below, `returns` gives a call that
+// panics the value none, since a store's rule can only use a definition that always has one.
 pub spec fn Sources.raw_mix(self, id: Str) -> Frozen<Mix>? {
   ingredient = try @ingredients.row(id)
-  current = try @ingredient_versions.row((id, @ingredient_versions.count_under(id)))
-  declared_mix(ingredient.name, current.declared)
+  current = try last_row(@ingredient_versions, id)
+  if mix.of_ingredient(ingredient.name, current.declared) returns made { return Frozen.of(made) }
+  none
 }
 
 // A recipe, cooked from scratch. It's none if something is missing, or is nested over `depth` deep.
@@ -56,7 +50,9 @@ pub spec fn Sources.recipe_mix(self, id: Str, depth: Int) -> Frozen<Mix>? {
 
   if depth <= 0 { return none }
   recipe = try @recipes.row(id)
-  cooked_mix(try @parts(recipe.lines, depth - 1), recipe.yield)
+  parts = try @parts(recipe.lines, depth - 1)
+  if mix.cook(parts, recipe.yield) returns made { return Frozen.of(made) }
+  none
 }
 
 pub spec fn Sources.parts(self, lines: [Line], depth: Int) -> [Part]? {
@@ -83,27 +79,53 @@ pub spec fn Sources.line_mix(self, line: Line, depth: Int) -> Frozen<Mix>? {
 }
 
 pub spec fn Sources.label(self, id: Str, depth: Int) -> Label? {
+  opaque
   recipe = try @recipes.row(id)
   made = try @recipe_mix(id, depth)
   size = try @serving_sizes.row(recipe.serving_size)
   tables = try @rounding_tables.row(@rounding_tables.size())
-  printed(recipe.name, made, size, tables)
+  if label.print(recipe.name, made, size, tables) returns printed { return printed }
+  none
 }
 
+// Whether computing this recipe's label from scratch gives `shown`.
 pub spec fn Sources.gives(self, id: Str, shown: Label) -> Bool {
-  any depth: Int { @label(id, depth) == some(shown) }
+  opaque
+  any depth: Int { identical(@label(id, depth), some(shown)) }
 }
 
-pub proof fn deeper_is_same(from: Sources, id: Str, depth: Int, deeper: Int) {
-  require depth <= deeper, from.recipe_mix(id, depth) is not none
-  claim identical(from.recipe_mix(id, deeper), from.recipe_mix(id, depth))
-  decreases depth
+pub spec fn current_label(labels: History<LabelVersion>, id: Str) -> Label? {
+  last_row(labels, id)?.label
+}
 
-  if from.recipes.row(id) is some(recipe) {
-    prove every line in recipe.lines {
-      identical(from.line_mix(line, deeper - 1), from.line_mix(line, depth - 1))
-    } by {
-      if line.kind is :recipe { deeper_is_same(from, line.id, depth - 1, deeper - 1) }
-    }
+pub spec fn Sources.is_shown_by(self, labels: History<LabelVersion>, id: Str) -> Bool {
+  current_label(labels, id) is some(shown) and @gives(id, shown)
+}
+
+// Every recipe has a label, which is the one that it would be given now.
+pub spec fn is_up_to_date(labels: History<LabelVersion>, from: Sources) -> Bool {
+  opaque
+  every id: Text {
+    if from.recipes.row(id) is not none { from.is_shown_by(labels, id) }
   }
+}
+
+pub proof fn new_state_is_up_to_date() { claim is_up_to_date(State {}.labels, sources(State {})) }
+
+// Whether nothing but `cause` was revised since `before`. Ingredients may have been added.
+pub spec fn Sources.differs_only_by(self, before: Sources, cause: Cause?) -> Bool {
+  (every id: Text {
+    before.raw_mix(id) is none
+      or identical(@raw_mix(id), before.raw_mix(id))
+      or (cause is some(:ingredient(revised)) and revised.id == id)
+  })
+    and (every id: Text {
+      identical(@recipes.row(id), before.recipes.row(id))
+        or (cause is some(:recipe(revised)) and revised.id == id)
+    })
+    and (every id: Text {
+      identical(@serving_sizes.row(id), before.serving_sizes.row(id))
+        or (cause is some(:serving_size(revised)) and revised == id)
+    })
+    and (identical(@rounding_tables, before.rounding_tables) or cause is some(:rounding_tables(_)))
 }

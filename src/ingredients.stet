@@ -5,6 +5,7 @@ import server/http { Request, Response }
 import server/verbs { Verbs }
 import ./access { AnyUser, Supplier }
 import ./food { Allergen, Declaration, Per100g }
+import ./freshness { sources }
 import ./name { Name }
 import ./paging { Page, Wanted }
 import ./recompute
@@ -84,8 +85,10 @@ fn create(caller: Supplier, request: Request, new: NewIngredient) -> Response {
     }
 
     id = tx.new_id()
+    spec before = sources(state)
     state.ingredients.insert(id, Ingredient { supplier: tx.user_id, name: new.name })
     _ = append(edit state.ingredient_versions, id, IngredientVersion { declared, at: tx.now })
+    proof freshness.unreached_labels_stand(state.labels, before, sources(state), none, [])
     http.json_of(201, current_view(state, id))
   })
 }
@@ -100,8 +103,9 @@ fn revise(caller: Supplier, request: Request, id: Str, sent: Declaration) -> Res
         fail error.conflict("it has too many versions", code: "quota")
       }
 
+      before = freshness.snapshot(state)
       added = append(edit state.ingredient_versions, id, IngredientVersion { declared, at: tx.now })
-      recompute.reprint(edit state, :ingredient(Versioned { id, version: added }), tx.now)
+      recompute.reprint(edit state, before, :ingredient(Versioned { id, version: added }), tx.now)
     }
 
     http.json_of(200, current_view(state, id))

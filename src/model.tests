@@ -107,7 +107,10 @@ pub fn Model.printed(self, at: Int) -> Printed {
   var weights = Map<Text, Fraction>(), names = Set<Text>(), allergens = Set<Text>()
   for (position, grams) in @paths(at, fraction(serving, 1)) {
     food = @foods[position]
-    for i, value in food.values { amounts[i] = amounts[i].plus(grams.times(fraction(value, 1_000))) }
+    for i, value in food.values {
+      amounts[i] = amounts[i].plus(grams.times(fraction(value, 1_000)))
+    }
+
     key = food.name.lower_ascii()
     weights[key] = grams.plus(weights.get(key) else fraction(0, 1))
     names.add(food.name)

@@ -5,6 +5,7 @@ import server/http { Request, Response }
 import server/saved_state { Tx }
 import server/verbs { Verbs }
 import ./access { Employee, Formulator }
+import ./freshness
 import ./mix { Yield }
 import ./nesting
 import ./paging { Page, Wanted }
@@ -92,10 +93,11 @@ fn revise(caller: Formulator, request: Request, id: Str, sent: Recipe) -> Respon
 }
 
 fn save(edit state: State, tx: Tx, id: Str, sent: Recipe) {
+  before = freshness.snapshot(state)
   state.recipes.put(id, sent)
   row = RecipeVersion { recipe: sent, by: tx.user_id, at: tx.now }
   version = append(edit state.recipe_versions, id, row)
-  recompute.reprint(edit state, :recipe(Versioned { id, version }), tx.now)
+  recompute.reprint(edit state, before, :recipe(Versioned { id, version }), tx.now)
 }
 
 fn check_references(state: State, sent: Recipe) {

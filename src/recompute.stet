@@ -1,7 +1,7 @@
 // Works out labels from what's stored. Every label is computed afresh from the suppliers' values,
 // so there's no cached number to go stale.
 import ./approval
-import ./freshness { Sources, sources }
+import ./freshness { current_label, is_up_to_date, Sources, sources }
 import ./label { Label }
 import ./mix { Mix, Part }
 import ./nesting
@@ -114,30 +114,46 @@ fn raw_mix(state: State, id: Str) -> Frozen<Mix> {
 }
 
 // Gives each label that `cause` has changed a new version, and leaves the others as they are. Call
-// it in the change that saves the revision.
-pub fn reprint(edit state: State, cause: Cause, now: Moment) {
-  for id, computed in labels_of(state, nesting.reached_by(state, cause)) {
+// it in the change that saves the revision, with the sources as they were `before` that.
+pub fn reprint(edit state: State, before: ProofOnly<Sources>, cause: Cause, now: Moment) {
+  proved require sources(state).differs_only_by(before, cause)
+  claim if is_up_to_date(old state.labels, before) { is_up_to_date(state.labels, sources(state)) }
+
+  reached = nesting.reached_by(state, cause)
+  proof freshness.unreached_labels_stand(state.labels, before, sources(state), cause, reached)
+  recomputed = labels_of(state, reached)
+  for id, computed in recomputed {
+    invariant identical(sources(state), sources(old state))
+    invariant every it: Text {
+      current_label(state.labels, it)
+        == if recomputed.get(it) is some(done) and not _rest.has(it) {
+          some(done.label)
+        } else {
+          current_label(old state.labels, it)
+        }
+    }
+
     record_workload(edit state, id, computed.workload)
     save_label(edit state, id, LabelVersion { label: computed.label, cause, at: now })
   }
 }
 
-spec fn current_label(state: State, id: Str) -> Label? {
-  state.labels.row((id, state.labels.count_in(:under(id))))?.label
-}
-
 fn save_label(edit state: State, id: Str, take row: LabelVersion) {
-  claim current_label(state, id) == some((old row).label)
+  claim current_label(state.labels, id) == some((old row).label)
 
   // An approved label stays approved exactly when it reads the same.
   claim if approval.status(old state, id) is :approved {
     (approval.status(state, id) is :approved)
-      == (current_label(old state, id) == some((old row).label))
+      == (current_label(old state.labels, id) == some((old row).label))
   }
 
   // No other label is touched.
   claim every key: (Text, Int) {
     if key.0 != id { state.labels.row(key) == (old state).labels.row(key) }
+  }
+
+  claim every other: Text {
+    other == id or current_label(state.labels, other) == current_label(old state.labels, other)
   }
 
   if state.labels.get((id, state.labels.count_under(id)))?.label != some(row.label) {

@@ -5,6 +5,7 @@ import server/http { Request, Response }
 import server/verbs { Verbs }
 import ./access { Admin, Employee }
 import ./food { PerNutrient }
+import ./freshness
 import ./label { ServingSize }
 import ./mix { Grams }
 import ./name { Name }
@@ -40,8 +41,9 @@ fn list_sizes(_: Employee, request: Request, wanted: Wanted) -> Page<SizeView> {
 
 fn set_size(caller: Admin, request: Request, id: Name, size: ServingSize) -> Response {
   database.write(request, caller.by, (state, tx) => {
+    before = freshness.snapshot(state)
     state.serving_sizes.put(id, size)
-    recompute.reprint(edit state, :serving_size(id), tx.now)
+    recompute.reprint(edit state, before, :serving_size(id), tx.now)
     http.json_of(200, size_view(id, size))
   })
 }
@@ -64,8 +66,9 @@ fn set_tables(caller: Admin, request: Request, tables: PerNutrient<RoundingTable
   database.write(request, caller.by, (state, tx) => {
     version = state.rounding_tables.size()
     if state.rounding_tables.get(version) != some(tables) {
+      before = freshness.snapshot(state)
       state.rounding_tables.insert(version + 1, tables)
-      recompute.reprint(edit state, :rounding_tables(version + 1), tx.now)
+      recompute.reprint(edit state, before, :rounding_tables(version + 1), tx.now)
     }
 
     http.json_of(200, tables_view(state, state.rounding_tables.size()))

@@ -3,6 +3,7 @@ import error
 import server/saved_state { Tx }
 import server/store
 import ./food { Declaration, PerNutrient }
+import ./freshness { is_up_to_date, sources }
 import ./label { Label, ServingSize }
 import ./name { Name }
 import ./recipe { Line, Recipe }
@@ -117,6 +118,11 @@ pub State is store.Tables
 
 pub const database = saved_state.Database<State>.new()
 
+pub spec fn last_row<Row: Copy + Owned>(history: History<Row>, id: Str) -> Row? {
+  version = history.count_in(:under(id))
+  if version > Int.max_value() { none } else { history.row((id, version)) }
+}
+
 // Returns the number and the row of the latest version of something that exists.
 pub fn latest<Row: Copy + Owned>(history: History<Row>, id: Str) -> (Int, Row) {
   version = history.count_under(id)
@@ -125,6 +131,11 @@ pub fn latest<Row: Copy + Owned>(history: History<Row>, id: Str) -> (Int, Row) {
 
 // Adds a version, and returns its number.
 pub fn append<Row: Copy + Owned>(edit history: History<Row>, id: Str, take row: Row) -> Int {
+  claim identical(last_row(history, id), some(old row))
+  claim every other: Text {
+    other == id or identical(last_row(history, other), last_row(old history, other))
+  }
+
   version = history.count_under(id) + 1
   history.insert((id, version), row)
   version
@@ -230,5 +241,13 @@ pub State is saved_state.Stored {
       total_workload <= workload.limit or total_workload <= before.total_workload,
       message: "There would be too many recipes, or too deeply nested, to recompute together.",
     )
+
+    // No label is ever out of date. This one is only proved, since checking it would mean computing
+    // the labels twice. A new server starts out so, and package.stet lets no route skip the proof.
+    if not tx.skips_proof {
+      proved require if is_up_to_date(before.labels, sources(before)) {
+        is_up_to_date(labels, sources(after))
+      }
+    }
   }
 }

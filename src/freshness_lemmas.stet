@@ -1,0 +1,91 @@
+// Why recomputing just the labels that a revision reaches is enough.
+part of freshness
+
+// A label that a revision doesn't reach is still up to date.
+pub proof fn unreached_labels_stand(
+  labels: History<LabelVersion>,
+  before: Sources,
+  after: Sources,
+  cause: Cause?,
+  reached: [Text],
+) {
+  require after.differs_only_by(before, cause)
+  require if cause is some(it) { nesting.misses_none(after.recipes, it, reached) }
+  claim if is_up_to_date(labels, before) {
+    every id: Text {
+      if after.recipes.row(id) is not none and not reached.has(id) { after.is_shown_by(labels, id) }
+    }
+  }
+
+  prove every id: Text {
+    if not reached.has(id) and before.is_shown_by(labels, id) { after.is_shown_by(labels, id) }
+  } by {
+    if current_label(labels, id) is some(shown) {
+      unreached_label_is_same(before, after, cause, reached, id, shown)
+    }
+  }
+}
+
+proof fn unreached_label_is_same(
+  before: Sources,
+  after: Sources,
+  cause: Cause?,
+  reached: [Text],
+  id: Str,
+  shown: Label,
+) {
+  require after.differs_only_by(before, cause)
+  require if cause is some(it) { nesting.misses_none(after.recipes, it, reached) }
+  require not reached.has(id), before.gives(id, shown)
+  claim after.gives(id, shown)
+
+  prove every depth: Int {
+    if identical(before.label(id, depth), some(shown)) { after.gives(id, shown) }
+  } by {
+    unreached_mix_is_same(before, after, cause, reached, id, depth)
+    prove identical(after.label(id, depth), before.label(id, depth))
+  }
+}
+
+proof fn unreached_mix_is_same(
+  before: Sources,
+  after: Sources,
+  cause: Cause?,
+  reached: [Text],
+  id: Str,
+  depth: Int,
+) {
+  require after.differs_only_by(before, cause)
+  require if cause is some(it) { nesting.misses_none(after.recipes, it, reached) }
+  require before.recipe_mix(id, depth) is not none
+  require not (reached.has(id) and cause is some(:ingredient(_) | :recipe(_)))
+  claim identical(after.recipe_mix(id, depth), before.recipe_mix(id, depth))
+  decreases depth
+
+  if before.recipes.row(id) is some(recipe) {
+    prove identical(after.recipes.row(id), some(recipe))
+    prove every line in recipe.lines {
+      identical(after.line_mix(line, depth - 1), before.line_mix(line, depth - 1))
+    } by {
+      if line.kind is :recipe {
+        prove nesting.is_next(after.recipes, :outward, line.id, id)
+        unreached_mix_is_same(before, after, cause, reached, line.id, depth - 1)
+      }
+    }
+  }
+}
+
+// A limit on the depth makes no difference, once it's high enough.
+pub proof fn deeper_is_same(from: Sources, id: Str, depth: Int, deeper: Int) {
+  require depth <= deeper, from.recipe_mix(id, depth) is not none
+  claim identical(from.recipe_mix(id, deeper), from.recipe_mix(id, depth))
+  decreases depth
+
+  if from.recipes.row(id) is some(recipe) {
+    prove every line in recipe.lines {
+      identical(from.line_mix(line, deeper - 1), from.line_mix(line, depth - 1))
+    } by {
+      if line.kind is :recipe { deeper_is_same(from, line.id, depth - 1, deeper - 1) }
+    }
+  }
+}
