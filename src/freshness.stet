@@ -3,11 +3,11 @@
 part freshness_lemmas
 
 import server/store
-import ./food { Declaration, PerNutrient }
+import ./food { PerNutrient }
 import ./label { Label, ServingSize }
 import ./mix { Mix, Part, Yield }
 import ./nesting
-import ./recipe { Line, Recipe }
+import ./recipe { Kind, Line, Recipe }
 import ./rounding { RoundingTable }
 import ./state {
   Cause, History, Ingredient, IngredientIndexes, IngredientVersion, LabelVersion, last_row, Recipes,
@@ -111,6 +111,65 @@ pub spec fn is_up_to_date(labels: History<LabelVersion>, from: Sources) -> Bool 
 }
 
 pub proof fn new_state_is_up_to_date() { claim is_up_to_date(State {}.labels, sources(State {})) }
+
+// Whether `outer` has a line for this ingredient or recipe, itself or up to `levels` further down.
+pub spec fn Sources.contains(self, outer: Str, kind: Kind, id: Str, levels: Int) -> Bool {
+  decreases levels
+
+  recipe = @recipes.row(outer) else return false
+  recipe.has_line(kind, id)
+    or (levels > 0 and any line in recipe.lines {
+      line.kind is :recipe and @contains(line.id, kind, id, levels - 1)
+    })
+}
+
+// Whether the label names this ingredient, and has every allergen that its supplier now declares.
+pub spec fn Sources.is_on_label(self, ingredient: Str, shown: Label) -> Bool {
+  @ingredients.row(ingredient) is some(food)
+    and last_row(@ingredient_versions, ingredient) is some(current)
+    and label.names(shown.ingredients, food.name)
+    and every allergen in current.declared.allergens { shown.allergens.has(allergen) }
+}
+
+// The harm that must never happen, in terms that owe nothing to how labels are computed.
+pub proof fn label_hides_nothing(
+  labels: History<LabelVersion>,
+  from: Sources,
+  id: Str,
+  ingredient: Str,
+  levels: Int,
+) {
+  require is_up_to_date(labels, from), from.contains(id, :ingredient, ingredient, levels)
+  claim current_label(labels, id) is some(shown) and from.is_on_label(ingredient, shown)
+
+  if current_label(labels, id) is some(shown) {
+    prove from.gives(id, shown)
+    prove every depth: Int {
+      if identical(from.label(id, depth), some(shown)) { from.is_on_label(ingredient, shown) }
+    } by {
+      mix_has_ingredient(from, id, ingredient, levels, depth)
+      prove from.recipe_mix(id, depth) is some(made)
+        and label.lists_ingredients(shown.ingredients, made.ingredients)
+    }
+  }
+}
+
+pub proof fn no_recipe_contains_itself(
+  labels: History<LabelVersion>,
+  from: Sources,
+  id: Str,
+  levels: Int,
+) {
+  require is_up_to_date(labels, from)
+  claim not from.contains(id, :recipe, id, levels)
+
+  if from.contains(id, :recipe, id, levels) {
+    prove from.is_shown_by(labels, id)
+    prove every depth: Int { from.label(id, depth) is none } by {
+      cycle_has_no_mix(from, id, levels, depth)
+    }
+  }
+}
 
 // Whether nothing but `cause` was revised since `before`. Ingredients may have been added.
 pub spec fn Sources.differs_only_by(self, before: Sources, cause: Cause?) -> Bool {

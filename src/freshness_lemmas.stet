@@ -1,4 +1,4 @@
-// Why recomputing just the labels that a revision reaches is enough.
+// The inductions on depth that freshness.stet and recompute.stet rest on.
 part of freshness
 
 // A label that a revision doesn't reach is still up to date.
@@ -87,5 +87,67 @@ pub proof fn deeper_is_same(from: Sources, id: Str, depth: Int, deeper: Int) {
     } by {
       if line.kind is :recipe { deeper_is_same(from, line.id, depth - 1, deeper - 1) }
     }
+  }
+}
+
+spec fn Sources.is_in_mix(self, ingredient: Str, made: Mix) -> Bool {
+  @ingredients.row(ingredient) is some(food)
+    and last_row(@ingredient_versions, ingredient) is some(current)
+    and made.ingredients.has(food.name)
+    and every allergen in current.declared.allergens { made.allergens.has(allergen) }
+}
+
+proof fn mix_has_ingredient(from: Sources, id: Str, ingredient: Str, levels: Int, depth: Int) {
+  require from.contains(id, :ingredient, ingredient, levels)
+  claim if from.recipe_mix(id, depth) is some(made) { from.is_in_mix(ingredient, made) }
+  decreases depth
+
+  if from.recipes.row(id) is some(recipe)
+      and from.recipe_mix(id, depth) is some(made)
+      and from.parts(recipe.lines, depth - 1) is some(parts) {
+    prove every at, line in recipe.lines {
+      if (line.kind is :ingredient and line.id == ingredient)
+          or (line.kind is :recipe
+            and levels > 0
+            and from.contains(line.id, :ingredient, ingredient, levels - 1)) {
+        from.is_in_mix(ingredient, made)
+      }
+    } by {
+      if line.kind is :recipe {
+        mix_has_ingredient(from, line.id, ingredient, levels - 1, depth - 1)
+      }
+
+      prove from.is_in_mix(ingredient, parts[at].mix)
+    }
+  }
+}
+
+proof fn inner_is_shallower(from: Sources, outer: Str, inner: Str, levels: Int, depth: Int) {
+  require from.contains(outer, :recipe, inner, levels), from.recipe_mix(outer, depth) is not none
+  claim from.recipe_mix(inner, depth - 1) is not none
+  decreases depth
+
+  if from.recipes.row(outer) is some(recipe) {
+    prove every line in recipe.lines {
+      if line.kind is :recipe
+          and levels > 0
+          and from.contains(line.id, :recipe, inner, levels - 1) {
+        from.recipe_mix(inner, depth - 1) is not none
+      }
+    } by {
+      inner_is_shallower(from, line.id, inner, levels - 1, depth - 1)
+      deeper_is_same(from, inner, depth - 2, depth - 1)
+    }
+  }
+}
+
+proof fn cycle_has_no_mix(from: Sources, id: Str, levels: Int, depth: Int) {
+  require from.contains(id, :recipe, id, levels)
+  claim from.recipe_mix(id, depth) is none
+  decreases depth
+
+  if from.recipe_mix(id, depth) is not none {
+    inner_is_shallower(from, id, id, levels, depth)
+    cycle_has_no_mix(from, id, levels, depth - 1)
   }
 }

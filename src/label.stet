@@ -45,11 +45,14 @@ spec fn combined_weight(weights: [MapEntry<Text, Nat>], key: Str) -> Int {
   weights.sum(it => if name_key(it.key) == key { it.value.value() } else { 0 })
 }
 
+pub spec fn names(listed: [Text], name: Str) -> Bool {
+  opaque
+  any shown in listed { name_key(shown) == name_key(name) }
+}
+
 pub spec fn lists_ingredients(listed: [Text], weights: Map<Text, Nat>) -> Bool {
   // None is left out, and none is made up.
-  (every name, _ in weights {
-    any shown in listed { name_key(shown) == name_key(name) }
-  })
+  (every name, _ in weights { names(listed, name) })
     and (every shown in listed { weights.has(shown) })
     // None comes twice, and none comes before a heavier one.
     and every later in 0..listed.size {
