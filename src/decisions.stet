@@ -97,6 +97,8 @@ fn admit_decision(state: State, tx: Tx, id: Str, new: NewDecision) -> Decision {
       and result.label_version == state.labels.count_under(id)
   }
 
+  claim if succeeds { nesting.is_basis_of(result.basis, state, id) }
+
   if new.label_version != state.labels.count_under(id) {
     fail error.conflict("that isn't the label's current version", code: "stale_version")
   }

@@ -1,7 +1,7 @@
 // Which recipes are inside which. Nothing here recurses, so depth is no problem.
 import graph
 import ./recipe { Recipe }
-import ./state { Basis, Cause, Recipes, State, Versioned }
+import ./state { Basis, Cause, History, Recipes, State, Versioned }
 
 pub fn stored_recipe(state: State, id: Str) -> Recipe {
   state.recipes.get(id) else panic("a recipe that's referred to is never removed")
@@ -63,22 +63,86 @@ fn walk(state: State, way: Way, starts: [Text]) -> List<Text> {
   found
 }
 
+spec fn has_current<Row: Copy + Owned>(
+  versions: [Versioned],
+  history: History<Row>,
+  id: Str,
+) -> Bool {
+  opaque
+  any it in versions { it.id == id and it.version == history.count_in(:under(id)) }
+}
+
+// Whether it has the current version of the recipe, of the rounding tables, and of whatever is
+// named by a line of any recipe that it has.
+pub spec fn is_basis_of(found: Basis, state: State, recipe_id: Str) -> Bool {
+  found.rounding_tables == state.rounding_tables.size()
+    and has_current(found.recipes, state.recipe_versions, recipe_id)
+    and every outer in found.recipes {
+      if state.recipes.row(outer.id) is some(recipe) {
+        every line in recipe.lines {
+          match line.kind {
+            :ingredient => has_current(found.ingredients, state.ingredient_versions, line.id)
+            :recipe => has_current(found.recipes, state.recipe_versions, line.id)
+          }
+        }
+      }
+    }
+}
+
 // The current version of everything that this recipe's label is computed from.
 pub fn basis(state: State, recipe_id: Str) -> Basis {
+  claim is_basis_of(result, state, recipe_id)
+
   recipes = walk(state, :inward, [Text(recipe_id)])
   var ingredients = Set<Text>()
-  for id in recipes {
+  for done, id in recipes {
+    invariant every i in 0..done {
+      every it: Text {
+        if state.recipes.row(recipes[i]) is some(recipe) and recipe.has_line(:ingredient, it) {
+          ingredients.has(it)
+        }
+      }
+    }
+
     ingredients.extend(stored_recipe(state, id).ids_of(:ingredient))
   }
 
-  Basis {
-    ingredients: ingredients.map(id => Versioned {
-      id,
-      version: state.ingredient_versions.count_under(id),
-    }),
-    recipes: recipes.map(id => Versioned { id, version: state.recipe_versions.count_under(id) }),
+  found = Basis {
+    ingredients: current_versions(state.ingredient_versions, ingredients.keys()),
+    recipes: current_versions(state.recipe_versions, recipes),
     rounding_tables: state.rounding_tables.size(),
   }
+
+  prove every id in recipes {
+    if state.recipes.row(id) is some(recipe) {
+      every line in recipe.lines {
+        match line.kind {
+          :ingredient => ingredients.has(line.id)
+          :recipe => is_next(state.recipes, :inward, id, line.id) and recipes.has(line.id)
+        }
+      }
+    }
+  }
+
+  prove every id: Text {
+    if ingredients.has(id) {
+      has_current(found.ingredients, state.ingredient_versions, id)
+    }
+  }
+
+  prove every id: Text {
+    if recipes.has(id) { has_current(found.recipes, state.recipe_versions, id) }
+  }
+
+  prove recipes.has(recipe_id)
+  found
+}
+
+fn current_versions<Row: Copy + Owned>(history: History<Row>, ids: [Text]) -> List<Versioned> {
+  claim every id in ids { has_current(result, history, id) }
+  claim every it in result { ids.has(it.id) }
+
+  ids.map(id => Versioned { id, version: history.count_under(id) })
 }
 
 // These recipes and all that they contain, with each after the ones that it's made from. If there's
