@@ -188,6 +188,18 @@ pub State is saved_state.Stored {
     kept_history = tx.keeps_rule("history is never changed or lost", history_is_kept)
     proved require kept_history
 
+    // A past decision can't be read without its reviewer.
+    none_is_removed = users.all_changes(before.users, (_, _, saved) => saved is not none)
+      and serving_sizes.all_changes(before.serving_sizes, (_, _, saved) => saved is not none)
+    kept_rows = tx.keeps_rule("no user or serving size is removed", none_is_removed)
+    proved require kept_rows
+
+    is_own = ingredients.all_changes(before.ingredients, (_, _, added) => {
+      tx.role == Role.supplier.rank and added?.supplier == some(tx.user_id)
+    })
+
+    tx.guard_rule("only a supplier adds an ingredient, in their own name", is_own)
+
     by_its_supplier = ingredient_versions.all_changes(
       before.ingredient_versions,
       ((id, _), _, _) => {

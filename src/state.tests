@@ -39,6 +39,8 @@ fn set_tables(edit state: State, version: Int, step: rounding.Step) {
 // Returns the rule that this edit breaks, or "". It starts from an approved loaf of Mill's flour.
 fn broken_rule(user_id: Str, role: Role, make_edit: fn(edit State)) -> Text {
   var before = State {}
+  before.users.insert("rae", User { name: "Rae", role: :reviewer, token_hash: none })
+  before.serving_sizes.insert("slice", ServingSize { description: "1 slice", grams: 25 })
   set_tables(edit before, 1, 1)
   before.ingredients.insert("flour", Ingredient { supplier: "mill", name: "Flour" })
   _ = append(edit before.ingredient_versions, "flour", version_of_flour())
@@ -57,6 +59,10 @@ fn revise_flour(edit state: State) {
   _ = append(edit state.ingredient_versions, "flour", version_of_flour())
 }
 
+fn add_rye(edit state: State) {
+  state.ingredients.insert("rye", Ingredient { supplier: "mill", name: "Rye" })
+}
+
 test "each role changes only what's its own" {
   role = each(Role.all)
   size = ServingSize { description: "1 slice", grams: 30 }
@@ -65,6 +71,7 @@ test "each role changes only what's its own" {
   expect (broken_rule("root", role, it => it.serving_sizes.put("slice", size)) == "")
     == (role is :admin)
   expect (broken_rule("root", role, it => set_tables(edit it, 2, 5)) == "") == (role is :admin)
+  expect (broken_rule("mill", role, add_rye) == "") == (role is :supplier)
   expect (broken_rule("mill", role, revise_flour) == "") == (role is :supplier)
   expect (broken_rule("fay", role, it => write_bread(edit it, "Bun")) == "")
     == (role is :formulator)
@@ -72,6 +79,7 @@ test "each role changes only what's its own" {
 }
 
 test "nobody acts in another's name" {
+  expect broken_rule("dairy", :supplier, add_rye).contains("their own name")
   expect broken_rule("dairy", :supplier, revise_flour).contains("only its supplier")
   expect broken_rule("bo", :reviewer, it => approve_bread(edit it, 2)).contains("their own name")
 }
@@ -93,6 +101,11 @@ test "not even an admin changes or removes a past version of the rounding tables
   rule = "history is never"
   expect broken_rule("root", :admin, it => set_tables(edit it, 1, 5)).contains(rule)
   expect broken_rule("root", :admin, it => it.rounding_tables.remove(1)).contains(rule)
+}
+
+test "no user or serving size is removed" {
+  expect broken_rule("root", :admin, it => it.users.remove("rae")).contains("is removed")
+  expect broken_rule("root", :admin, it => it.serving_sizes.remove("slice")).contains("is removed")
 }
 
 test "a recipe is the last of its versions" {
