@@ -1,11 +1,11 @@
 // The routes for ingredients and their versions.
 import error
 import json { Json }
-import server/http { Request, Response }
+import server/http { Request, Response, SignedIn }
 import server/verbs { Verbs }
 import ./access { AnyUser, Supplier }
 import ./food { Allergen, Declaration, Per100g }
-import ./freshness { sources }
+import ./freshness { is_up_to_date, sources }
 import ./name { Name }
 import ./paging { Page, Wanted }
 import ./recompute
@@ -48,66 +48,92 @@ fn current_view(state: State, id: Str) -> IngredientView {
   view(state, id, state.ingredient_versions.count_under(id))
 }
 
+// Each handler only passes its inputs on to a function that privacy.stet's proofs cover, so put any
+// new logic in those.
 fn list(caller: AnyUser, request: Request, wanted: Wanted) -> Page<IngredientView> {
-  only = access.only_supplier(caller.by)
-  database.read(request, state => {
-    if only is some(supplier) {
-      own = state.ingredients.all_with_key(it => it.supplier, supplier)
-      return paging.of(own.page(wanted.from, wanted.limit, (id, _) => current_view(state, id)))
-    }
+  database.read(request, state => visible_page(state, caller.by, wanted))
+}
 
-    all = state.ingredients.all()
-    paging.of(all.page(wanted.from, wanted.limit, (id, _) => current_view(state, id)))
-  })
+pub fn visible_page(state: State, by: SignedIn<Text>, wanted: Wanted) -> Page<IngredientView> {
+  if access.only_supplier(by) is some(supplier) {
+    own = state.ingredients.all_with_key(it => it.supplier, supplier)
+    return paging.of(own.page(wanted.from, wanted.limit, (id, _) => current_view(state, id)))
+  }
+
+  all = state.ingredients.all()
+  paging.of(all.page(wanted.from, wanted.limit, (id, _) => current_view(state, id)))
 }
 
 fn show(caller: AnyUser, request: Request, id: Str) -> IngredientView {
-  database.read(request, state => {
-    _ = access.ingredient(state, caller.by, id)
-    current_view(state, id)
-  })
+  database.read(request, state => visible(state, caller.by, id, none))
 }
 
 fn show_version(caller: AnyUser, request: Request, id: Str, version: Int) -> IngredientView {
-  database.read(request, state => {
-    _ = access.ingredient(state, caller.by, id)
-    view(state, id, version)
+  database.read(request, state => visible(state, caller.by, id, version))
+}
+
+// With no version, it's the current one.
+pub fn visible(state: State, by: SignedIn<Text>, id: Str, version: Int?) -> IngredientView {
+  _ = access.ingredient(state, by, id)
+  if version is some(number) { view(state, id, number) } else { current_view(state, id) }
+}
+
+pub data NewIngredient is Json { name: Name, per_100g: Per100g, allergens: List<Allergen> }
+
+fn create(caller: Supplier, request: Request, new: NewIngredient) -> Response {
+  database.write(request, caller.by, (state, tx) => {
+    id = tx.new_id()
+    http.json_of(201, add(edit state, tx.user_id, id, new, tx.now))
   })
 }
 
-data NewIngredient is Json { name: Name, per_100g: Per100g, allergens: List<Allergen> }
+pub fn add(
+  edit state: State,
+  supplier: Str,
+  id: Str,
+  new: NewIngredient,
+  now: Moment,
+) -> IngredientView {
+  claim if succeeds and is_up_to_date(old state.labels, sources(old state)) {
+    is_up_to_date(state.labels, sources(state))
+  }
 
-fn create(caller: Supplier, request: Request, new: NewIngredient) -> Response {
+  if state.ingredients.count_by(it => it.supplier, supplier) >= max_ingredients_per_supplier {
+    fail error.conflict("you have too many ingredients", code: "quota")
+  }
+
   declared = Declaration { per_100g: new.per_100g, allergens: new.allergens }.tidied()
-  database.write(request, caller.by, (state, tx) => {
-    if state.ingredients.count_by(it => it.supplier, tx.user_id) >= max_ingredients_per_supplier {
-      fail error.conflict("you have too many ingredients", code: "quota")
-    }
-
-    id = tx.new_id()
-    spec before = sources(state)
-    state.ingredients.insert(id, Ingredient { supplier: tx.user_id, name: new.name })
-    _ = append(edit state.ingredient_versions, id, IngredientVersion { declared, at: tx.now })
-    proof freshness.unreached_labels_stand(state.labels, before, sources(state), none, [])
-    http.json_of(201, current_view(state, id))
-  })
+  state.ingredients.insert(id, Ingredient { supplier, name: new.name })
+  _ = append(edit state.ingredient_versions, id, IngredientVersion { declared, at: now })
+  proof freshness.unreached_labels_stand(state.labels, sources(old state), sources(state), none, [])
+  current_view(state, id)
 }
 
 fn revise(caller: Supplier, request: Request, id: Str, sent: Declaration) -> Response {
-  declared = sent.tidied()
   database.write(request, caller.by, (state, tx) => {
-    _ = access.ingredient(state, caller.by, id)
-    (version, current) = latest(state.ingredient_versions, id)
-    if declared != current.declared {
-      if version >= max_versions {
-        fail error.conflict("it has too many versions", code: "quota")
-      }
+    http.json_of(200, save_revision(edit state, caller.by, id, sent, tx.now))
+  })
+}
 
-      before = freshness.snapshot(state)
-      added = append(edit state.ingredient_versions, id, IngredientVersion { declared, at: tx.now })
-      recompute.reprint(edit state, before, :ingredient(Versioned { id, version: added }), tx.now)
+pub fn save_revision(
+  edit state: State,
+  by: SignedIn<Text>,
+  id: Str,
+  sent: Declaration,
+  now: Moment,
+) -> IngredientView {
+  _ = access.ingredient(state, by, id)
+  declared = sent.tidied()
+  (version, current) = latest(state.ingredient_versions, id)
+  if declared != current.declared {
+    if version >= max_versions {
+      fail error.conflict("it has too many versions", code: "quota")
     }
 
-    http.json_of(200, current_view(state, id))
-  })
+    before = freshness.snapshot(state)
+    added = append(edit state.ingredient_versions, id, IngredientVersion { declared, at: now })
+    recompute.reprint(edit state, before, :ingredient(Versioned { id, version: added }), now)
+  }
+
+  current_view(state, id)
 }

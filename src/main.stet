@@ -12,6 +12,7 @@ import ./decisions
 import ./ingredients
 import ./labels
 import ./preview
+import ./privacy
 import ./recipes
 import ./standards
 import ./state { database }
