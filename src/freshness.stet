@@ -143,13 +143,10 @@ pub proof fn label_hides_nothing(
   claim current_label(labels, id) is some(shown) and from.is_on_label(ingredient, shown)
 
   if current_label(labels, id) is some(shown) {
-    prove from.gives(id, shown)
     prove every depth: Int {
       if identical(from.label(id, depth), some(shown)) { from.is_on_label(ingredient, shown) }
     } by {
       mix_has_ingredient(from, id, ingredient, levels, depth)
-      prove from.recipe_mix(id, depth) is some(made)
-        and label.lists_ingredients(shown.ingredients, made.ingredients)
     }
   }
 }
@@ -164,7 +161,6 @@ pub proof fn no_recipe_contains_itself(
   claim not from.contains(id, :recipe, id, levels)
 
   if from.contains(id, :recipe, id, levels) {
-    prove from.is_shown_by(labels, id)
     prove every depth: Int { from.label(id, depth) is none } by {
       cycle_has_no_mix(from, id, levels, depth)
     }

@@ -43,7 +43,6 @@ proof fn unreached_label_is_same(
     if identical(before.label(id, depth), some(shown)) { after.gives(id, shown) }
   } by {
     unreached_mix_is_same(before, after, cause, reached, id, depth)
-    prove identical(after.label(id, depth), before.label(id, depth))
   }
 }
 
@@ -63,12 +62,10 @@ proof fn unreached_mix_is_same(
   decreases depth
 
   if before.recipes.row(id) is some(recipe) {
-    prove identical(after.recipes.row(id), some(recipe))
     prove every line in recipe.lines {
       identical(after.line_mix(line, depth - 1), before.line_mix(line, depth - 1))
     } by {
       if line.kind is :recipe {
-        prove nesting.is_next(after.recipes, :outward, line.id, id)
         unreached_mix_is_same(before, after, cause, reached, line.id, depth - 1)
       }
     }

@@ -44,9 +44,9 @@ fn walk(state: State, way: Way, starts: [Text]) -> List<Text> {
   var seen = Set.of(starts)
   var found = seen.keys(), done = 0
   while done < found.size {
-    invariant 0 <= done <= found.size
     invariant every id: Text { seen.has(id) == found.has(id) }
-    invariant every id in starts { seen.has(id) }
+
+    // Whatever is next to a recipe that's done has been seen.
     invariant every i in 0..done {
       every to: Text {
         if is_next(state.recipes, way, found[i], to) { seen.has(to) }
@@ -130,11 +130,6 @@ pub fn basis(state: State, recipe_id: Str) -> Basis {
     }
   }
 
-  prove every id: Text {
-    if recipes.has(id) { has_current(found.recipes, state.recipe_versions, id) }
-  }
-
-  prove recipes.has(recipe_id)
   found
 }
 

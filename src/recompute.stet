@@ -79,7 +79,6 @@ fn Kitchen.parts_for(edit self, state: State, lines: Lines, depth: ProofOnly<Int
 
   var parts = List<Part>()
   for at, line in lines {
-    invariant @agrees_with(sources(state), depth)
     invariant sources(state).parts(lines[..at], depth) is some(earlier)
       and identical(earlier, parts)
 
