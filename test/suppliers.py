@@ -1,0 +1,54 @@
+#!/usr/bin/env python3
+"""Runs the built server against the two things that stop a supplier: quotas, and a revoked token."""
+import json
+import os
+import socket
+import sys
+
+sys.dont_write_bytecode = True
+from full_size import ADMIN, Company
+
+
+def quotas(company):
+    """A supplier gets just 10,000 ingredients, and 10,000 versions of one."""
+    salt, *_ = [company.add_ingredient(f"ingredient {i}") for i in range(10_000)]
+    body = company.ingredients[salt]
+    status, reply = company.send(company.supplier, "POST", "/ingredients", body)
+    assert (status, reply["error"]) == (409, "quota"), (status, reply)
+    other = company.call(ADMIN, "POST", "/users", {"name": "Dairy", "role": "supplier"})["token"]
+    company.call(other, "POST", "/ingredients", body)
+
+    def revise(version):
+        revision = {"per_100g": {**body["per_100g"], "sodium": 100 + version}, "allergens": []}
+        return company.send(company.supplier, "PUT", f"/ingredients/{salt}", revision)
+
+    for version in range(2, 10_001):
+        assert revise(version)[1]["version"] == version
+    status, reply = revise(10_001)
+    assert (status, reply["error"]) == (409, "quota"), (status, reply)
+
+
+def revoked_meanwhile(company):
+    """A token is revoked after its request was let in, and before that request's body arrives."""
+    salt = company.add_ingredient("salt")
+    path = f"/ingredients/{salt}"
+    user = company.call(company.reviewer, "GET", path)["supplier"]
+    body = json.dumps({"per_100g": company.ingredients[salt]["per_100g"], "allergens": ["soy"]})
+    with socket.create_connection(("127.0.0.1", int(os.environ["PORT"])), timeout=120) as late:
+        late.sendall((f"PUT {path} HTTP/1.1\r\nhost: 127.0.0.1\r\nexpect: 100-continue\r\n"
+                      f"authorization: Bearer {company.supplier}\r\nconnection: close\r\n"
+                      f"content-type: application/json\r\ncontent-length: {len(body)}\r\n\r\n").encode())
+        replies = late.makefile("rb")
+        assert replies.readline().startswith(b"HTTP/1.1 100")
+        company.call(ADMIN, "POST", f"/users/{user}/token", {})
+        late.sendall(body.encode())
+        reply = replies.read()
+
+    assert b"HTTP/1.1 401" in reply and b"token_revoked" in reply, reply
+    assert company.call(company.reviewer, "GET", path)["version"] == 1
+
+
+for scene in (quotas, revoked_meanwhile):
+    with Company() as company:
+        company.set_up()
+        scene(company)
