@@ -155,8 +155,8 @@ pub State is saved_state.Stored {
     if @users.get(user.id)?.token_hash != some(hash) { fail error.new(401, code: "token_revoked") }
   }
 
-  // Every rule is checked at each change. Those with a `proved require` are also proved of every
-  // route. The ones about roles aren't, since a proof doesn't link `tx.role` to a route's caller.
+  // Every rule but the last is checked at each change. Those with a `proved require` are proved of
+  // every route. The ones about roles aren't, since a proof doesn't link `tx.role` to a caller.
   fn rules(before: State, after: State, edit tx: Tx) {
     // A new table won't compile until it's listed here.
     State {
