@@ -57,6 +57,24 @@ test "a decision is overturned only by a reviewer who names it" {
   })
 }
 
+test "a reopened label isn't compared with a version whose approval was overturned" {
+  with_server(() => {
+    company = new_company()
+    menu = company.add_menu()
+    company.approve(menu.pastry)
+
+    // The butter's milk goes missing. That's approved by mistake, and then rejected.
+    company.revise(menu.butter, "80")
+    company.approve(menu.pastry)
+    expect company.decide(menu.pastry, 2, "rejected", replaces: 2).status() == 201
+
+    company.revise(menu.butter, "84")
+    from = company.label(menu.pastry).int_at("last_approved_version")
+    comparison = company.reviewer.get("/labels/{menu.pastry}/compare?from={from}")
+    expect comparison.json_at("difference.allergens_removed") == `["milk"]`
+  })
+}
+
 test "a past approval keeps its label and its ingredient versions, through a restart" {
   with_server(() => {
     company = new_company()
