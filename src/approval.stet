@@ -1,6 +1,6 @@
 // Where a label stands. No status is stored: it follows from the label's versions and the decisions
 // on them, so an approval can't be left behind on content that has changed.
-import ./state { Decision, State }
+import ./state { Decision, State, Verdict }
 
 pub type Status = pending | approved | rejected
 
@@ -25,8 +25,27 @@ pub fn status(state: State, id: Str) -> Status {
   }
 }
 
+// Whether this decision approved that version, and no later one rejected it.
+spec fn is_lasting_approval(state: State, id: Str, number: Int, version: Int) -> Bool {
+  has_verdict(state, id, number, version, :approved)
+    and every later in number + 1..=state.decisions.count_under(id) {
+      not has_verdict(state, id, later, version, :rejected)
+    }
+}
+
+spec fn has_verdict(state: State, id: Str, number: Int, version: Int, verdict: Verdict) -> Bool {
+  state.decisions.row((id, number)) is some(it)
+    and it.label_version == version
+    and it.verdict == verdict
+}
+
 // The version that a reviewer will want to compare a reopened label with.
 pub fn last_approved_version(state: State, id: Str) -> Int? {
+  // A comparison with it can't hide content that a reviewer has rejected.
+  claim if result is some(version) {
+    any number: Int { is_lasting_approval(state, id, number, version) }
+  }
+
   for row in state.decisions.all().under(id).reversed() {
     decision = row.value()
     if decision.verdict is :approved { return decision.label_version }
