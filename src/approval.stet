@@ -46,9 +46,22 @@ pub fn last_approved_version(state: State, id: Str) -> Int? {
     any number: Int { is_lasting_approval(state, id, number, version) }
   }
 
-  for row in state.decisions.all().under(id).reversed() {
-    decision = row.value()
-    if decision.verdict is :approved { return decision.label_version }
+  var rejected = Set<Int>()
+  for number in reverse 1..state.decisions.count_under(id) + 1 {
+    invariant every later in number..=state.decisions.count_under(id) {
+      if state.decisions.row((id, later)) is some(it) and it.verdict is :rejected {
+        rejected.has(it.label_version)
+      }
+    }
+
+    decision = state.decisions.get((id, number)) else panic("decisions are numbered from 1")
+    match decision.verdict {
+      :approved => if not rejected.has(decision.label_version) {
+        prove is_lasting_approval(state, id, number, decision.label_version)
+        return decision.label_version
+      }
+      :rejected => _ = rejected.add(decision.label_version)
+    }
   }
 
   none

@@ -16,7 +16,13 @@ const dish_count = 5
 data Expected { printed: Printed, version: Int = 1, status: Text = "pending" }
 
 // What's expected of a dish. `records` has each decision, as it read when it was made.
-data Tracked { id: Text, version: Int = 1, label: Expected, records: List<Text> = [] }
+data Tracked {
+  id: Text,
+  version: Int = 1,
+  label: Expected,
+  records: List<Text> = [],
+  last_verdicts: Map<Int, Text> = Map(),  // by the label's version
+}
 
 data World {
   company: Company,
@@ -183,6 +189,7 @@ fn World.decide(edit self, at: Int, verdict: Str) {
   inside = List.filled_by(dish_count, dish => dish).filter(dish => @model.contains(at, dish))
   expect recipes.sorted() == inside.map(dish => (@dishes[dish].id, @dishes[dish].version)).sorted()
 
+  @dishes[at].last_verdicts[label.version] = verdict
   @dishes[at].label.status = verdict
   @dishes[at].records.push(record.body)
 }
@@ -203,6 +210,8 @@ fn World.check_labels(edit self) {
     expect shown.json_at("label.allergens") == json.encode(printed.allergens)
     expect shown.int_at("version") == dish.label.version
     expect shown.text_at("status") == dish.label.status
+    approved = dish.last_verdicts.keys().filter(it => dish.last_verdicts[it] == "approved")
+    expect json.parse(shown.body).at("last_approved_version").opt_int() == approved.max()
   }
 }
 
