@@ -1,8 +1,10 @@
 // Tests that cover every route, or the whole server through faults.
 import server/access_test { Customer }
 import server/request_search
-import server/scenarios { anonymous }
+import server/rules
+import server/scenarios { anonymous, kill, start }
 import server/two_worlds
+import ./state { append, latest }
 import ./scene {
   add_ingredient, admin, declaration, grams_of, nested, new_company, new_user, recipe_body,
   with_server,
@@ -27,6 +29,52 @@ test "whatever fails, a revision and the approvals that it ends are saved togeth
     // A supplier who got no reply sends it again.
     expect company.supplier.put(path, revision).int_at("version") == 2
     expect company.label(menu.pie).int_at("version") == 2
+  })
+}
+
+// Stands in for an earlier release, which printed the labels of recipes named "Pie" in another way.
+fn earlier_release() {
+  admins = config.tokens_from_env("ADMIN_TOKENS")
+  with saved_state.Store = database.open() {
+    database.change(rules.no_caller(), (state, _) => {
+      for id in state.recipes.all().keys() {
+        var row = latest(state.labels, id).1
+        if row.label.name != "Pie" { continue }
+        row.label.allergens = []
+        _ = append(edit state.labels, id, row)
+      }
+    })
+
+    http.serve(
+      "127.0.0.1",
+      scenarios.port,
+      http.Config {},
+      request => access.sign_in(admins, request),
+      http.coded_errors,
+      add_routes,
+      store: database.upkeep(),
+    )
+  }
+}
+
+fn either_release() -> u8 {
+  if Env.get("RELEASE") != "earlier" { return main() }
+  earlier_release() catch _ { panic("the earlier release failed") }
+  0
+}
+
+test "a label that an earlier release printed differently is reopened" with scenarios {
+  scenarios.run(either_release, settings: [scene.admin_setting], () => {
+    company = new_company()
+    menu = company.add_menu()
+    kill()
+    start(["RELEASE=earlier"])
+    company.approve(menu.pie)
+
+    kill()
+    start(["RELEASE=this"])
+    expect company.label(menu.pie).json_at("label.allergens") == `["milk","wheat"]`
+    expect company.status(menu.pie) == "pending"
   })
 }
 

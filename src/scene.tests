@@ -7,10 +7,9 @@ import ./mix { Yield }
 import ./recipe { Line, Recipe }
 
 const admin_token = "an-admin-token-for-tests"
+pub const admin_setting = "ADMIN_TOKENS=root:{admin_token}"
 
-pub fn with_server(scene: fn()) {
-  scenarios.run(main.main, settings: ["ADMIN_TOKENS=root:{admin_token}"], scene)
-}
+pub fn with_server(scene: fn()) { scenarios.run(main.main, settings: [admin_setting], scene) }
 
 pub fn admin() -> TestClient {
   as_user("root").with_header("authorization", "Bearer {admin_token}")
