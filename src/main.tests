@@ -4,11 +4,12 @@ import server/request_search
 import server/rules
 import server/scenarios { anonymous, kill, start }
 import server/two_worlds
-import ./state { append, latest }
+import ./label { Label }
 import ./scene {
   add_ingredient, admin, declaration, grams_of, nested, new_company, new_user, recipe_body,
   with_server,
 }
+import ./state { append, latest }
 
 test "whatever fails, a revision and the approvals that it ends are saved together" with scenarios {
   with_server(() => {
@@ -32,15 +33,27 @@ test "whatever fails, a revision and the approvals that it ends are saved togeth
   })
 }
 
-// Stands in for an earlier release, which printed the labels of recipes named "Pie" in another way.
-fn earlier_release() {
+type Misprint = name | serving | nutrient | order | allergens
+
+fn misprint(edit label: Label, how: Misprint) {
+  match how {
+    :name => label.name = "PIE"
+    :serving => label.serving = "1 piece"
+    :nutrient => label.nutrients.sodium = "0.0 mg"
+    :order => label.ingredients.reverse()
+    :allergens => label.allergens = []
+  }
+}
+
+// Stands in for an earlier release, which printed the pie's label in another way.
+fn earlier_release(how: Misprint) {
   admins = config.tokens_from_env("ADMIN_TOKENS")
   with saved_state.Store = database.open() {
     database.change(rules.no_caller(), (state, _) => {
       for id in state.recipes.all().keys() {
         var row = latest(state.labels, id).1
         if row.label.name != "Pie" { continue }
-        row.label.allergens = []
+        misprint(edit row.label, how)
         _ = append(edit state.labels, id, row)
       }
     })
@@ -58,23 +71,29 @@ fn earlier_release() {
 }
 
 fn either_release() -> u8 {
-  if Env.get("RELEASE") != "earlier" { return main() }
-  earlier_release() catch _ { panic("the earlier release failed") }
+  how = Misprint.from_name(Env.get("MISPRINT") else "") else return main()
+  earlier_release(how) catch _ { panic("the earlier release failed") }
   0
 }
 
-test "a label that an earlier release printed differently is reopened" with scenarios {
+test "just the labels that an earlier release printed differently are reopened" with scenarios {
+  how = each(Misprint.all)
   scenarios.run(either_release, settings: [scene.admin_setting], () => {
     company = new_company()
     menu = company.add_menu()
+    right = company.label(menu.pie).json_at("label")
+    ids = [menu.pastry, menu.pie, menu.salad]
     kill()
-    start(["RELEASE=earlier"])
-    company.approve(menu.pie)
+    start(["MISPRINT={how.name}"])
+    for id in ids { company.approve(id) }
+    wrong = company.label(menu.pie).json_at("label")
+    expect wrong != right
 
     kill()
-    start(["RELEASE=this"])
-    expect company.label(menu.pie).json_at("label.allergens") == `["milk","wheat"]`
-    expect company.status(menu.pie) == "pending"
+    start(["MISPRINT=none"])
+    expect company.label(menu.pie).json_at("label") == right
+    expect ids.map(id => company.status(id)) == ["approved", "pending", "approved"]
+    expect company.reviewer.get("/labels/{menu.pie}/decisions/1").json_at("label") == wrong
   })
 }
 
