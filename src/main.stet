@@ -6,6 +6,7 @@ import settings
 import system
 import server/config
 import server/http
+import server/rules
 import server/saved_state
 import ./access
 import ./decisions
@@ -14,6 +15,7 @@ import ./labels
 import ./preview
 import ./privacy
 import ./recipes
+import ./recompute
 import ./standards
 import ./state { database }
 import ./users
@@ -34,7 +36,14 @@ fn add_routes(edit router: http.Router<Text>) {
   router.health("/healthz", () => true)
 }
 
+// An earlier release may have printed labels differently, even if only through a newer library.
+fn reprint_saved_labels() {
+  database.change(rules.no_caller(), (state, tx) => recompute.reprint_all(edit state, tx.now))
+}
+
 fn main() {
+  claim before http.serve { reprint_saved_labels returned _ }
+
   system.private_file_modes()  // Recipes are trade secrets.
   host = settings.host("HOST") else "127.0.0.1"
   port = settings.port("PORT") else 8080
@@ -44,6 +53,7 @@ fn main() {
   // Check the settings first, since opening the data may upgrade it, and that can't be undone.
   http_config.validate(host)
   with saved_state.Store = database.open() {
+    reprint_saved_labels()
     cores.each(config.core_count(port), _ => {
       http.serve(
         host,

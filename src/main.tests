@@ -1,8 +1,7 @@
 // Tests that cover every route, or the whole server through faults.
 import server/access_test { Customer }
 import server/request_search
-import server/rules
-import server/scenarios { anonymous, kill, start }
+import server/scenarios { anonymous, kill, set_disk_fault, start }
 import server/two_worlds
 import ./label { Label }
 import ./scene {
@@ -92,8 +91,21 @@ test "just the labels that an earlier release printed differently are reopened" 
     kill()
     start(["MISPRINT=none"])
     expect company.label(menu.pie).json_at("label") == right
+    expect company.label(menu.pie).text_at("cause") == "release"
     expect ids.map(id => company.status(id)) == ["approved", "pending", "approved"]
     expect company.reviewer.get("/labels/{menu.pie}/decisions/1").json_at("label") == wrong
+  })
+}
+
+test "a server whose labels are up to date starts on a full disk" with scenarios {
+  with_server(() => {
+    company = new_company()
+    pie = company.add_menu().pie
+    company.approve(pie)
+    kill()
+    set_disk_fault(:full, optional: true)
+    start([])
+    expect company.status(pie) == "approved"
   })
 }
 

@@ -173,7 +173,7 @@ pub spec fn misses_none(recipes: Recipes, cause: Cause, reached: [Text]) -> Bool
     :serving_size(size) => every id: Text {
       if recipes.row(id) is some(recipe) and recipe.serving_size == size { reached.has(id) }
     }
-    :rounding_tables(_) => every id: Text {
+    :rounding_tables(_) | :release => every id: Text {
       if recipes.row(id) is not none { reached.has(id) }
     }
   }
@@ -191,6 +191,6 @@ pub fn reached_by(state: State, cause: Cause) -> List<Text> {
 
     // A recipe's serving size has no bearing on the recipes that contain it.
     :serving_size(id) => state.recipes.all_with_key(it => it.serving_size, id).keys()
-    :rounding_tables(_) => state.recipes.all().keys()
+    :rounding_tables(_) | :release => state.recipes.all().keys()
   }
 }

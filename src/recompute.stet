@@ -116,7 +116,9 @@ fn raw_mix(state: State, id: Str) -> Frozen<Mix> {
 // it in the change that saves the revision, with the sources as they were `before` that.
 pub fn reprint(edit state: State, before: ProofOnly<Sources>, cause: Cause, now: Moment) {
   proved require sources(state).differs_only_by(before, cause)
-  claim if is_up_to_date(old state.labels, before) { is_up_to_date(state.labels, sources(state)) }
+  claim if cause is :release or is_up_to_date(old state.labels, before) {
+    is_up_to_date(state.labels, sources(state))
+  }
 
   reached = nesting.reached_by(state, cause)
   proof freshness.unreached_labels_stand(state.labels, before, sources(state), cause, reached)
@@ -135,6 +137,14 @@ pub fn reprint(edit state: State, before: ProofOnly<Sources>, cause: Cause, now:
     record_workload(edit state, id, computed.workload)
     save_label(edit state, id, LabelVersion { label: computed.label, cause, at: now })
   }
+}
+
+// Brings every label up to date, whatever was saved for it.
+pub fn reprint_all(edit state: State, now: Moment) {
+  claim is_up_to_date(state.labels, sources(state))
+
+  saved = freshness.snapshot(state)
+  reprint(edit state, saved, :release, now)
 }
 
 fn save_label(edit state: State, id: Str, take row: LabelVersion) {

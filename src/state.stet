@@ -72,6 +72,7 @@ pub type Cause =
   | recipe(Versioned)
   | serving_size(Text)
   | rounding_tables(Int)
+  | release  // This build of the server prints it differently from the one that saved it.
 
 pub data LabelVersion { label: Label, cause: Cause, at: Moment }
 
@@ -255,7 +256,7 @@ pub State is saved_state.Stored {
     )
 
     // No label is ever out of date. This one is only proved, since checking it would mean computing
-    // the labels twice. A new server starts out so, and package.stet lets no route skip the proof.
+    // the labels twice. Every start makes it so, and package.stet lets no route skip the proof.
     if not tx.skips_proof {
       proved require if is_up_to_date(before.labels, sources(before)) {
         is_up_to_date(labels, sources(after))
