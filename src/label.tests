@@ -31,3 +31,10 @@ test "an ingredient that's split is listed once, by its whole weight" {
   expect label_of([("sugar", 2), ("Oats", 5), ("Sugar", 2), ("sugar", 2)]).ingredients
     == ["Sugar", "Oats"]
 }
+
+test "a space or a mark that nobody can see doesn't move an ingredient down the list" {
+  // These come from a word processor, a slip of the thumb and the first cell of a CSV file.
+  pasted = each("Cane\u{a0}sugar", "Cane  sugar", "\u{feff}Cane sugar")
+  listed = label_of([("Cane sugar", 3), ("Oats", 4), (pasted, 3)]).ingredients
+  expect listed.size == 2 and listed[1] == "Oats"
+}
