@@ -52,10 +52,3 @@ test "a declaration that's incomplete, impossible or too precise is refused" {
     expect mill.get(path).int_at("version") == 1
   })
 }
-
-test "an ingredient can't have a name that would print as nothing" {
-  with_server(() => {
-    body = declaration("1").replace(`{"per_100g"`, `{"name":"\u200b","per_100g"`)
-    expect new_user("Mill", "supplier").post("/ingredients", body).status() == 400
-  })
-}

@@ -38,3 +38,36 @@ test "a space or a mark that nobody can see doesn't move an ingredient down the 
   listed = label_of([("Cane sugar", 3), ("Oats", 4), (pasted, 3)]).ingredients
   expect listed.size == 2 and listed[1] == "Oats"
 }
+
+fn chars_with(property: Str) -> List<Char> {
+  ranges = unicode.property_ranges(property) else panic("Unicode has this property")
+  var found = List<Char>()
+  for range in ranges.chunks(2) {
+    for code in range[0]..=range[1] { found.push(Char.of(u32(code)) else continue) }
+  }
+
+  found
+}
+
+// Whether these two are listed as one, above something that outweighs each alone.
+fn are_combined(one: Str, other: Str) -> Bool {
+  listed = label_of([(one, 3), ("Oats", 4), (other, 3)]).ingredients
+  listed.size == 2 and listed[1] == "Oats"
+}
+
+test "names that read the same are one ingredient" {
+  for it in chars_with("White_Space") {
+    for name in ["Cane{it}sugar", "cane {it}sugar"] { expect are_combined("Cane sugar", name) }
+  }
+
+  for it in chars_with("Default_Ignorable_Code_Point") {
+    for name in ["{it} Crème brûlée", "Cre{it}\u{300}me {it} brûlée", "CRÈME BRÛLÉE{it}"] {
+      expect are_combined("Crème brûlée", name)
+    }
+  }
+}
+
+test "names that read differently are never one ingredient" {
+  (one, other) = each(("Pâte", "Pâté"), ("Pea nut", "Peanut"), ("E 1.1", "E 11"), ("米", "麦"))
+  expect label_of([(one, 3), ("Oats", 4), (other, 2)]).ingredients == ["Oats", one, other]
+}

@@ -1,4 +1,5 @@
 // Tests that cover every route, or the whole server through faults.
+import json
 import server/access_test { Customer }
 import server/request_search
 import server/scenarios { anonymous, kill, set_disk_fault, start }
@@ -106,6 +107,33 @@ test "a server whose labels are up to date starts on a full disk" with scenarios
     set_disk_fault(:full, optional: true)
     start([])
     expect company.status(pie) == "approved"
+  })
+}
+
+test "no route takes a name that would print as nothing" with scenarios {
+  (name, is_taken) = each(
+    ("\u{200b}", false),
+    ("\u{3164}", false),
+    ("\u{feff} \u{ad}", false),
+    ("Rye\u{200b}", true),
+    ("دانه\u{200c}ها", true),  // Persian needs this invisible mark.
+  )
+
+  with_server(() => {
+    company = new_company()
+    menu = company.add_menu()
+    quoted = json.quote(name)
+    ingredient = "\{\"name\":{quoted},{declaration("1").trim_prefix(`{`)}"
+    recipe = recipe_body("Pie", [grams_of(menu.apple, 1)]).replace(`"Pie"`, quoted)
+    for reply in [
+      company.supplier.post("/ingredients", ingredient),
+      company.formulator.post("/recipes", recipe),
+      company.formulator.put("/recipes/{menu.pie}", recipe),
+      admin().put("/serving-sizes/piece", "\{\"description\":{quoted},\"grams\":1}"),
+      admin().post("/users", "\{\"name\":{quoted},\"role\":\"reviewer\"}"),
+    ] {
+      expect if is_taken { reply.status() is 200 | 201 } else { reply.status() == 400 }
+    }
   })
 }
 
