@@ -6,7 +6,7 @@ import server/verbs { Verbs }
 import ./access { AnyUser, Supplier }
 import ./food { Allergen, Declaration, Per100g }
 import ./freshness { is_up_to_date, sources }
-import ./name { Name }
+import ./name { check_visible, Name }
 import ./paging { Page, Wanted }
 import ./recompute
 import ./state { Versioned, append, database, latest, Ingredient, IngredientVersion, State }
@@ -98,6 +98,7 @@ pub fn add(
     is_up_to_date(state.labels, sources(state))
   }
 
+  check_visible("name", new.name)
   if state.ingredients.count_by(it => it.supplier, supplier) >= max_ingredients_per_supplier {
     fail error.conflict("you have too many ingredients", code: "quota")
   }

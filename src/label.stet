@@ -1,10 +1,9 @@
 // What's printed on a label.
 import big { Nat }
 import json { Json }
-import unicode { name_key }
 import ./food { Allergen, Nutrient, per_nutrient, PerNutrient }
 import ./mix { Grams, Mix }
-import ./name { Name }
+import ./name { Name, name_key }
 import ./rounding { RoundingTable }
 
 pub data ServingSize is Json { description: Name, grams: Grams }
@@ -83,8 +82,8 @@ fn ingredient_list(made: Mix) -> List<Text> {
   listed.map(entry => entry.value.name)
 }
 
-// Names that differ only in case, such as two suppliers' sugar, make one entry, or else splitting
-// an ingredient would move it down the list.
+// Names that read the same, such as two suppliers' sugar, make one entry, or else splitting an
+// ingredient would move it down the list.
 fn combine(weights: Map<Text, Nat>) -> Map<Text, Entry> {
   claim every name, _ in weights { result.has(name_key(name)) }
   claim every key, entry in result {

@@ -1,3 +1,4 @@
+import unicode
 import ./food { Amount, Declaration }
 import ./mix { Part }
 import ./rounding { Band }

@@ -7,6 +7,7 @@ import server/verbs { Verbs }
 import ./access { Employee, Formulator }
 import ./freshness
 import ./mix { Yield }
+import ./name { check_visible }
 import ./nesting
 import ./paging { Page, Wanted }
 import ./recipe { Line, Recipe }
@@ -62,6 +63,7 @@ fn show_version(_: Employee, request: Request, id: Str, version: Int) -> RecipeV
 }
 
 fn create(caller: Formulator, request: Request, sent: Recipe) -> Response {
+  check_visible("name", sent.name)
   database.write(request, caller.by, (state, tx) => {
     check_references(state, sent)
     id = tx.new_id()
@@ -73,6 +75,7 @@ fn create(caller: Formulator, request: Request, sent: Recipe) -> Response {
 data CircularView is Json { error: Text, message: Text, cycle: List<Text> }
 
 fn revise(caller: Formulator, request: Request, id: Str, sent: Recipe) -> Response {
+  check_visible("name", sent.name)
   database.write(request, caller.by, (state, tx) => {
     if sent != error.found(state.recipes.get(id)) {
       check_references(state, sent)

@@ -8,7 +8,7 @@ import ./food { PerNutrient }
 import ./freshness
 import ./label { ServingSize }
 import ./mix { Grams }
-import ./name { Name }
+import ./name { check_visible, Name }
 import ./paging { Page, Wanted }
 import ./recompute
 import ./rounding { RoundingTable }
@@ -40,6 +40,7 @@ fn list_sizes(_: Employee, request: Request, wanted: Wanted) -> Page<SizeView> {
 }
 
 fn set_size(caller: Admin, request: Request, id: Name, size: ServingSize) -> Response {
+  check_visible("description", size.description)
   database.write(request, caller.by, (state, tx) => {
     before = freshness.snapshot(state)
     state.serving_sizes.put(id, size)

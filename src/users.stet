@@ -6,7 +6,7 @@ import server/auth
 import server/http { Request, Response }
 import server/verbs { Verbs }
 import ./access { Admin }
-import ./name { Name }
+import ./name { check_visible, Name }
 import ./paging { Page, Wanted }
 import ./role { Role }
 import ./state { database, User }
@@ -27,6 +27,7 @@ fn view(id: Str, user: User) -> UserView {
 
 fn create(caller: Admin, request: Request, new: NewUser) -> Response {
   error.check(new.role is not :admin, "admins are listed in ADMIN_TOKENS", code: "bad_role")
+  check_visible("name", new.name)
   token = auth.new_token()
   user = User { name: new.name, role: new.role, token_hash: codec.hex(token.hash) }
   response = database.write(request, caller.by, (state, tx) => {
