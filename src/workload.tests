@@ -1,26 +1,23 @@
-import ./food { Amount, Declaration, Millionths, per_nutrient }
+import ./food { Amount, Declaration, per_nutrient }
 
 fn raw(name: Str) -> Frozen<Mix> {
   declared = Declaration { per_100g: per_nutrient<Amount>(_ => 1), allergens: [] }
   Frozen.of(mix.of_ingredient(name, declared))
 }
 
-// Each level's low yield makes the numerators longer, and leaves the denominator alone.
-fn reduced(levels: Int) -> Frozen<Mix> {
+// Levels with odd weights make both the numerators and the denominator longer. Levels with a low
+// yield leave the denominator alone.
+data Chain { odd_weights: Int, low_yields: Int }
+
+fn Chain.cook(self) -> Frozen<Mix> {
   var made = raw("Stock")
-  for _ in 0..levels {
-    made = Frozen.of(mix.cook([Part { grams: 1, mix: made }], 0.000001))
-  }
-
-  made
-}
-
-// Each level's odd weights make the denominator longer too.
-fn blended(levels: Int) -> Frozen<Mix> {
-  var made = raw("Oil")
-  for _ in 0..levels {
+  for _ in 0..@odd_weights {
     parts = [Part { grams: 999_999_999.999_999, mix: made }, Part { grams: 2, mix: raw("Oil") }]
     made = Frozen.of(mix.cook(parts, 1))
+  }
+
+  for _ in 0..@low_yields {
+    made = Frozen.of(mix.cook([Part { grams: 1, mix: made }], 0.000001))
   }
 
   made
@@ -36,9 +33,21 @@ fn word_products(parts: [Part], made: Mix) -> Int {
   })
 }
 
-test "a recipe is charged for multiplying long numerators by a long denominator" {
+fn is_charged_enough(lines: [(Chain, Int)]) -> Bool {
   parts =
-    [Part { grams: 1, mix: blended(300) }] + List.filled(99, Part { grams: 1, mix: reduced(500) })
+    lines.flat_map(((chain, copies)) => List.filled(copies, Part { grams: 1, mix: chain.cook() }))
   made = mix.cook(parts, 1)
-  expect of_recipe(parts, made) >= word_products(parts, made)
+  of_recipe(parts, made) >= word_products(parts, made)
+}
+
+test "a recipe is charged for multiplying long numerators by a long denominator" {
+  blended = Chain { odd_weights: 300, low_yields: 0 }
+  reduced = Chain { odd_weights: 0, low_yields: 500 }
+  expect is_charged_enough([(blended, 1), (reduced, 99)])
+}
+
+test "no recipe is charged for fewer products than it takes" {
+  one = Chain { odd_weights: each(0, 40, 500), low_yields: each(0, 40, 500) }
+  other = Chain { odd_weights: each(0, 40, 500), low_yields: each(0, 40, 500) }
+  expect is_charged_enough([(one, 1), (other, each(1, 99))])
 }
