@@ -29,8 +29,29 @@ def tangled(company):
     company.check_revision(salt, top)
 
 
+def lopsided(company):
+    """Long numerators from tiny yields, which are multiplied by another chain's long denominator."""
+    salt, *others = [company.add_ingredient(f"ingredient {i}") for i in range(100)]
+    reduced, blended = company.add_recipe([salt] + others), company.add_recipe([salt])
+    for _ in range(400):
+        body = {**company.recipe([reduced]), "yield": 0.000001}
+        reduced = company.call(company.formulator, "POST", "/recipes", body)["id"]
+        company.recipes[reduced] = body
+    for _ in range(900):
+        blended = company.add_recipe([blended, salt])
+    company.check_revision(salt, company.fill(lambda: company.recipe([blended] + [reduced] * 99)))
+
+
+def crowded(company):
+    """Each label lists 2,000 ingredients, with names as short as can be."""
+    salt, *others = [company.add_ingredient(chr(0x4E00 + i)) for i in range(2_000)]
+    blends = [company.add_recipe([salt] + others[i:i + 99]) for i in range(0, len(others), 99)]
+    base = company.add_recipe(blends)
+    company.check_revision(salt, company.fill(lambda: company.recipe([base])))
+
+
 random.seed(1)
-for scene in (many, tangled):
+for scene in (many, tangled, lopsided, crowded):
     with Company() as company:
         company.set_up()
         scene(company)

@@ -248,10 +248,15 @@ pub State is saved_state.Stored {
     kept_adds_up = tx.keeps_rule("the workloads add up", adds_up)
     proved require kept_adds_up
 
-    // A formulator's request can break this one, and then gets 409 with the message.
+    // A formulator's request can break this one, and then gets 409 with the message. Nothing else
+    // is refused for it, since a release may find that the saved recipes are over the limit.
+    fits = recipes.all_changes(before.recipes, (_, _, _) => {
+      total_workload <= workload.limit or total_workload <= before.total_workload
+    })
+
     tx.guard_rule(
       "one change can recompute every label",
-      total_workload <= workload.limit or total_workload <= before.total_workload,
+      fits,
       message: "There would be too many recipes, or too deeply nested, to recompute together.",
     )
 

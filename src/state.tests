@@ -131,9 +131,18 @@ fn set_workload(edit state: State, amount: Int) {
   state.total_workload = amount
 }
 
+fn write_bun(edit state: State, amount: Int) {
+  write_bread(edit state, "Bun")
+  set_workload(edit state, amount)
+}
+
+test "a recount that finds the saved recipes over the limit isn't refused" {
+  expect broken_rule("root", :admin, it => set_workload(edit it, workload.limit + 1)) == ""
+}
+
 test "the workloads add up, and stay within the limit" {
-  expect broken_rule("fay", :formulator, it => set_workload(edit it, workload.limit)) == ""
-  expect broken_rule("fay", :formulator, it => set_workload(edit it, workload.limit + 1))
+  expect broken_rule("fay", :formulator, it => write_bun(edit it, workload.limit)) == ""
+  expect broken_rule("fay", :formulator, it => write_bun(edit it, workload.limit + 1))
     .contains("too many")
   expect broken_rule("fay", :formulator, it => it.workloads.put("bread", 1)).contains("add up")
 }

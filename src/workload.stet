@@ -4,10 +4,11 @@
 // later, and labels would stay approved without a new allergen.
 //
 // A recipe's workload doesn't depend on suppliers' values or on the company's standards, so only
-// writing a recipe can raise it. The unit is about one product of two 64-bit words.
+// writing a recipe can raise it, or a release that counts it differently. The unit is about one
+// product of two 64-bit words.
 import ./mix { Mix, Part }
 
-// A few seconds of computing, or nearly the 64 MiB that one change may write.
+// Some seconds of computing, or nearly the 64 MiB that one change may write.
 pub const limit = 5_000_000_000
 
 const per_saved_byte = 80
@@ -20,10 +21,11 @@ pub fn of_recipe(parts: [Part], made: Mix) -> Int {
   numbers = made.ingredients.size + 30
   length = longest_number(made)
 
-  // Each part's numbers are multiplied by a factor that brings them up to the result's length.
+  // Each part's numbers are multiplied by the factor that brings them over the result's
+  // denominator, and are then added to numbers of up to the result's length.
   mixing = parts.sum(part => {
-    own = min(part.mix.denominator.limbs.size, length)
-    numbers * (own + overhead) * (length - own + overhead)
+    factor = made.denominator.limbs.size - part.mix.denominator.limbs.size
+    numbers * (longest_number(part.mix) * factor + overhead * (length + overhead))
   })
 
   // A label's row is under 1,500 bytes, besides its ingredients. But low yields make the printed
