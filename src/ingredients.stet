@@ -9,7 +9,9 @@ import ./freshness { is_up_to_date, sources }
 import ./name { check_visible, Name }
 import ./paging { Page, Wanted }
 import ./recompute
-import ./state { Versioned, append, database, latest, Ingredient, IngredientVersion, State }
+import ./state {
+  Versioned, append, database, last_row, latest, Ingredient, IngredientVersion, State,
+}
 
 // Suppliers are outsiders, so what they can store is limited.
 const max_ingredients_per_supplier = 10_000
@@ -78,6 +80,13 @@ pub fn visible(state: State, by: SignedIn<Text>, id: Str, version: Int?) -> Ingr
   if version is some(number) { view(state, id, number) } else { current_view(state, id) }
 }
 
+// Whether the ingredient's current version has just these values and allergens.
+spec fn declares(state: State, id: Str, per_100g: Per100g, allergens: [Allergen]) -> Bool {
+  last_row(state.ingredient_versions, id) is some(current)
+    and current.declared.per_100g == per_100g
+    and every it: Allergen { current.declared.allergens.has(it) == allergens.has(it) }
+}
+
 pub data NewIngredient is Json { name: Name, per_100g: Per100g, allergens: List<Allergen> }
 
 fn create(caller: Supplier, request: Request, new: NewIngredient) -> Response {
@@ -97,6 +106,8 @@ pub fn add(
   claim if succeeds and is_up_to_date(old state.labels, sources(old state)) {
     is_up_to_date(state.labels, sources(state))
   }
+
+  claim if succeeds { declares(state, id, new.per_100g, new.allergens) }
 
   check_visible("name", new.name)
   if state.ingredients.count_by(it => it.supplier, supplier) >= max_ingredients_per_supplier {
@@ -123,6 +134,9 @@ pub fn save_revision(
   sent: Declaration,
   now: Moment,
 ) -> IngredientView {
+  // A supplier is never told that a revision was taken while any of it was dropped.
+  claim if succeeds { declares(state, id, sent.per_100g, sent.allergens) }
+
   _ = access.ingredient(state, by, id)
   declared = sent.tidied()
   (version, current) = latest(state.ingredient_versions, id)
