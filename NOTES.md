@@ -1,6 +1,10 @@
 # Notes
 
 ## Open questions about the spec
+- **Should a supplier be limited in how often they revise?** Here they aren't, and label versions stay in memory for good. Flipping an allergen of an ingredient that's in 5,000 labels adds about 5 MB each time, so some 150 requests fill a 1 GB server. Large revisions, from any supplier, then get 507 until `STET_MEMORY` is raised, and their labels stay approved meanwhile. A daily limit would slow that, but could hold up a real correction. Keeping labels on disk would put it off.
+- **Should a new allergen be taken even past a supplier's quota?** Here an ingredient's 10,000th version is its last. A later revision gets 409, and the supplier has to add a new ingredient and tell the company.
+- **May a supplier learn roughly how much an ingredient is used?** Here they can, by timing a revision: under 0.01 s if it's in no recipe, and about 0.4 s if it's in 5,000. Hiding that would mean delaying every reply, or recomputing labels after it.
+- **Should values that contradict each other be refused?** Here each is checked alone, so 90 g of saturated fat in 1 g of fat is accepted and printed. A stricter check would need a tolerance for lab results.
 - **Which nutrients and allergens?** The spec names none. Both lists are fixed: ten nutrients, and the EU's fourteen allergens plus wheat. A supplier has to state all ten values and the allergen list, so that a typo or an omission is refused and never printed as "none".
 - **Which weight orders the ingredient list?** Here it's the weight that went in, before any cooking. So 100 g of a sauce with a yield of 0.5 counts as the 200 g that it was made from. Nested recipes are flattened, and not printed in brackets.
 - **Does an approval come back if a label returns to content that was once approved?** Here it doesn't. A reviewer has to approve it again.
@@ -21,9 +25,11 @@
 - Revising a recipe, a serving size or the rounding tables reopens labels by the same rule as a supplier's revision. A rejected label goes back to pending in the same way.
 - A decision records the versions that were current when it was made. Later revisions that leave the label alone don't change that record.
 - A `PUT` that says the same as the current version adds no version. Otherwise the later of two `PUT`s wins, and both are kept.
-- Ingredients whose names differ at most in case are printed once, by their combined weight. Equal weights are in order of name.
+- Ingredients whose names read the same are printed once, by their combined weight. That ignores case, the kind and number of spaces, how an accent was typed, and invisible characters. Synonyms, and look-alike letters from another alphabet, stay apart. Equal weights are in order of name.
+- A name that would print as nothing is refused.
+- A start recomputes every label. One that a new release prints differently is reopened, with the cause `release`. If that can't be saved, the server doesn't start.
 - An ingredient can't be renamed, and nothing can be deleted. Revoking a token keeps its user.
 - A supplier isn't told which labels their revision reached, and can't preview one, since that would give away recipes.
 - A number that's sent may have six decimal places, and one with more is refused. A yield is above 0 and at most 1. 100 g can't have more than 100 g of one nutrient, or 1,000 kcal, but a computed label isn't held to that.
 - A recipe has up to 100 lines. A supplier has up to 10,000 ingredients, and each up to 10,000 versions.
-- Depth has no limit of its own, but all recipes together have a workload limit, so that any revision can be saved in one change. It's some 20,000 ordinary recipes, or a chain of over 1,000 that each add an ingredient. A recipe that would pass it gets 409, or 422 if it alone takes over 30 s.
+- Depth has no limit of its own, but all recipes together have a workload limit, so that any revision can be saved in one change. It's some 20,000 ordinary recipes, or a chain of over 1,000 that each add an ingredient. A recipe that would pass it gets 409, and one that alone takes over 30 s may get 422.

@@ -55,8 +55,8 @@ call $reviewer GET /labels/$ghee/decisions/1
 | `POST /ingredients/:id/preview` | employees | Takes a revision, saves nothing, and lists the labels that would be `changed` (how, and whether each `loses_approval`) and `unchanged` |
 | `POST /recipes`, `PUT /recipes/:id` | formulator | `name`, `serving_size`, `yield` and `lines`, each with a `kind` (`ingredient` or `recipe`), `id` and `grams`. A circular recipe gets 409 with its `cycle` |
 | `GET /recipes`, `/recipes/:id`, `/recipes/:id/versions/:n` | employees | |
-| `GET /labels`, `/labels/:id` | employees | The current label, by its recipe's id, and its `status`: `pending`, `approved` or `rejected`. `/labels?status=pending` is the review queue |
-| `GET /labels/:id/versions`, `/labels/:id/versions/:n` | employees | Each version, with the revision that was its `cause` |
+| `GET /labels`, `/labels/:id` | employees | The current label, by its recipe's id, and its `status`: `pending`, `approved` or `rejected`. `/labels?status=pending` is the review queue. `last_approved_version` is the one to compare with, and skips an approval that was overturned |
+| `GET /labels/:id/versions`, `/labels/:id/versions/:n` | employees | Each version, with the revision that was its `cause`, or `"release"` if an upgrade of the server changed it |
 | `GET /labels/:id/compare?from=1&to=2` | employees | What differs. `to` defaults to the current version |
 | `POST /labels/:id/decisions` | reviewer | `label_version`, `verdict` (`approved` or `rejected`) and maybe a `comment`. Any version but the current one gets 409. To overturn the decision in force, give its number as `replaces` |
 | `GET /labels/:id/decisions`, `/labels/:id/decisions/:n` | employees | Past decisions. A single one comes with its label and the ingredient versions behind it |
@@ -68,33 +68,34 @@ call $reviewer GET /labels/$ghee/decisions/1
 
 ## What's proved, and what isn't
 Proved, for calls that return, and trusting Stet's libraries:
-- **No label is ever out of date.** After any route's change, every recipe's label is the one that cooking it from scratch would give, from the current ingredients, recipes, serving size and rounding tables (src/freshness.stet).
+- **No label is ever out of date.** After each start, and after any route's change, every recipe's label is the one that cooking it from scratch would give, from the current ingredients, recipes, serving size and rounding tables (src/freshness.stet).
 - So a label names every ingredient that's anywhere inside its recipe, and has every allergen that their suppliers now declare.
+- When a supplier's ingredient or revision is accepted, its current version has just the values and allergens that they sent.
 - Cooking one recipe gives exactly the weighted average of its parts divided by its yield, for every nutrient and every ingredient's weight. It has exactly its parts' ingredients and allergens, and the label prints those.
-- Ingredients are listed once each, heaviest first, and ties go by name. Names that differ only in case count as one, by their combined weight.
+- Ingredients are listed once each, heaviest first, and ties go by name. Names that read the same count as one, by their combined weight. Which names read the same is only tested.
 - Each nutrient is the exact amount in one serving, rounded as its own table says. "Less than" is never chosen falsely.
 - When a recomputed label is saved, an approved one stays approved exactly when it reads the same.
 - A decision is accepted only for the version that the reviewer named, while that's the current one. A label counts as approved exactly when the last decision approved its current version.
+- The last approved version was approved, and not rejected afterward. That it's the latest such version is only tested.
 - A decision records the current version of the rounding tables, of its recipe, and of every recipe and ingredient inside that.
 - No route changes or removes a past decision, or a past version of an ingredient, a recipe, a label or the rounding tables. None removes a user or a serving size.
 - What a supplier is sent on listing, reading, adding or revising ingredients, refusals included, doesn't depend on any recipe, label, decision or standard (src/privacy.stet).
 - A comparison lists every allergen that was added.
 
 Where the proofs stop:
-- The first one shows that a new server starts out up to date, and that each change keeps it so. Nothing checks saved labels as the server runs, so a release that changes how labels are computed or printed has to reprint them.
-- It doesn't show that a revision is accepted. One that can't be recomputed fails and saves nothing, and only tests show that valid ones go through.
+- The first one doesn't show that a revision is accepted. One that can't be recomputed fails and saves nothing, and only tests show that valid ones go through.
 - The one about suppliers covers the four functions that their handlers call, and takes the time and a new ingredient's id as given. It doesn't cover the store's own refusals, or timing: a revision takes longer when it reaches more labels.
 
 Checked on every change, which saves nothing if it fails:
 - Each role writes only what's its own.
 - A label gets a new version only if it reads differently.
-- The recipes stay within the workload limit (NOTES.md).
+- No recipe is saved that takes the total further past the workload limit (NOTES.md).
 - While labels are recomputed: that no recipe contains itself, that each is cooked after those inside it, and that a common divisor really divides. It's proved that no cycle can be saved past those checks.
 
 Only tested:
-- Previews, the 409 for a circular recipe, and that a decision records nothing extra. Random histories are compared with a plain model, over every nutrient, two serving sizes and both verdicts.
+- Previews, the 409 for a circular recipe, that a decision is only overturned by naming it, and that a decision records nothing extra. Random histories are compared with a plain model, over every nutrient, two serving sizes and both verdicts.
 - Turning a rounded amount or a serving size into text, each nutrient's field and unit, which spelling of an ingredient is printed, and the rest of a comparison.
 - That a supplier can read only their own ingredients, and can't use the employees' routes. Pairs of servers that differ in one recipe or decision have to send suppliers the same bytes, on every route.
 - That a revision and its labels are saved together, through crashes, disk faults and races.
 - A supplier's quotas, and that a token which is revoked during a request saves nothing (test/suppliers.py).
-- Size. test/full_size.py checks 5,000 recipes, and nesting 1,000 deep, against Python's fractions. A revision that changes all 5,000 labels takes about 0.2 s. slow/limits.py fills the server to its limit, where one takes under 2 s.
+- Size. test/full_size.py checks 5,000 recipes, and nesting 1,000 deep, against Python's fractions. A revision that changes all 5,000 labels takes under half a second. slow/limits.py fills the server to its limit, where one takes 1 to 3 s, or about 9 s if every label lists 2,000 ingredients. Other writes wait meanwhile, and a start takes about as long.
