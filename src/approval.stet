@@ -56,10 +56,7 @@ pub fn last_approved_version(state: State, id: Str) -> Int? {
 
     decision = state.decisions.get((id, number)) else panic("decisions are numbered from 1")
     match decision.verdict {
-      :approved => if not rejected.has(decision.label_version) {
-        prove is_lasting_approval(state, id, number, decision.label_version)
-        return decision.label_version
-      }
+      :approved => if not rejected.has(decision.label_version) { return decision.label_version }
       :rejected => _ = rejected.add(decision.label_version)
     }
   }
