@@ -18,6 +18,9 @@ SERVING_GRAMS = 30
 class Company:
     """A server, and a copy of what was sent to it."""
 
+    def __init__(self, **settings):
+        self.settings = settings
+
     def __enter__(self):
         self.folder = tempfile.TemporaryDirectory()
         self.ingredients, self.recipes = {}, {}
@@ -29,7 +32,7 @@ class Company:
         self.folder.cleanup()
 
     def start(self):
-        env = {**os.environ, "ADMIN_TOKENS": f"root:{ADMIN}", "DATA": self.folder.name}
+        env = {**os.environ, "ADMIN_TOKENS": f"root:{ADMIN}", "DATA": self.folder.name, **self.settings}
         self.server = subprocess.Popen([os.environ["PROGRAM"]], env=env, stdout=subprocess.PIPE,
                                        stderr=subprocess.DEVNULL)
         assert self.server.stdout.readline(), "the server didn't start"

@@ -6,7 +6,7 @@ import socket
 import sys
 
 sys.dont_write_bytecode = True
-from full_size import ADMIN, Company
+from full_size import ADMIN, UNITS, Company
 
 
 def quotas(company):
@@ -26,6 +26,48 @@ def quotas(company):
         assert revise(version)[1]["version"] == version
     status, reply = revise(10_001)
     assert (status, reply["error"]) == (409, "quota"), (status, reply)
+
+
+def warning_past_the_last_version(company):
+    """An ingredient that has had its 10,000 versions still takes a new allergen, and nothing else."""
+    table = {"bands": [{"from": 0, "step": 1}]}
+    company.call(ADMIN, "PUT", "/rounding-tables", dict.fromkeys(UNITS, table))
+    company.call(ADMIN, "PUT", "/serving-sizes/bar", {"description": "1 bar", "grams": 100})
+
+    def declared(sodium, *allergens):
+        return {"per_100g": {**dict.fromkeys(UNITS, 0), "sodium": sodium}, "allergens": allergens}
+
+    body = {"name": "Cocoa", **declared(1, "milk")}
+    cocoa = company.call(company.supplier, "POST", "/ingredients", body)["id"]
+
+    def revise(*sent):
+        status, reply = company.send(company.supplier, "PUT", f"/ingredients/{cocoa}", declared(*sent))
+        if status == 200:
+            return status, reply["version"]
+        refusals.append(reply["message"])
+        return status, reply["error"]
+
+    refusals = []
+    for version in range(2, 10_001):
+        assert revise(version, "milk") == (200, version)
+    body = {**company.recipe([cocoa]), "yield": 1}
+    bar = company.call(company.formulator, "POST", "/recipes", body)["id"]
+    decision = {"label_version": 1, "verdict": "approved"}
+    company.call(company.reviewer, "POST", f"/labels/{bar}/decisions", decision)
+
+    assert revise(7, "milk") == (409, "quota")
+    assert revise(10_000, "peanuts") == (409, "quota")
+    assert revise(10_000, "milk") == (200, 10_000)
+    company.call(company.reviewer, "POST", f"/ingredients/{cocoa}/preview", declared(7, "milk"))
+    assert company.label(bar)["status"] == "approved"
+
+    assert revise(7, "milk", "peanuts") == (200, 10_001)
+    reopened = company.label(bar)
+    assert reopened["status"] == "pending"
+    assert reopened["label"]["allergens"] == ["milk", "peanuts"]
+    assert reopened["label"]["nutrients"]["sodium"] == "7 mg"
+    assert revise(7, "milk") == (409, "quota")
+    assert all("adds allergens and removes none would be taken" in it for it in refusals), refusals
 
 
 def revoked_meanwhile(company):
@@ -48,7 +90,7 @@ def revoked_meanwhile(company):
     assert company.call(company.reviewer, "GET", path)["version"] == 1
 
 
-for scene in (quotas, revoked_meanwhile):
+for scene in (quotas, warning_past_the_last_version, revoked_meanwhile):
     with Company() as company:
         company.set_up()
         scene(company)
