@@ -87,6 +87,17 @@ spec fn declares(state: State, id: Str, per_100g: Per100g, allergens: [Allergen]
     and every it: Allergen { current.declared.allergens.has(it) == allergens.has(it) }
 }
 
+// Whether these are all of the ingredient's current allergens, and at least one more.
+spec fn warns(state: State, id: Str, allergens: [Allergen]) -> Bool {
+  last_row(state.ingredient_versions, id) is some(current)
+    and (every it in current.declared.allergens { allergens.has(it) })
+    and any it in allergens { not current.declared.allergens.has(it) }
+}
+
+spec fn supplies(state: State, supplier: Str, id: Str) -> Bool {
+  state.ingredients.row(id) is some(ingredient) and ingredient.supplier == supplier
+}
+
 pub data NewIngredient is Json { name: Name, per_100g: Per100g, allergens: List<Allergen> }
 
 fn create(caller: Supplier, request: Request, new: NewIngredient) -> Response {
@@ -136,6 +147,9 @@ pub fn save_revision(
 ) -> IngredientView {
   // A supplier is never told that a revision was taken while any of it was dropped.
   claim if succeeds { declares(state, id, sent.per_100g, sent.allergens) }
+
+  // Nothing in an ingredient's past keeps its supplier from adding an allergen.
+  claim if supplies(old state, by.id, id) and warns(old state, id, sent.allergens) { succeeds }
 
   _ = access.ingredient(state, by, id)
   declared = sent.tidied()
