@@ -2,7 +2,6 @@
 
 ## Open questions about the spec
 - **Should a supplier be limited in how often they revise?** Here they aren't, and label versions stay in memory for good. Flipping an allergen of an ingredient that's in 5,000 labels adds about 5 MB each time, so some 150 requests fill a 1 GB server. Large revisions, from any supplier, then get 507 until `STET_MEMORY` is raised, and their labels stay approved meanwhile. A daily limit would slow that, but could hold up a real correction. Keeping labels on disk would put it off.
-- **Should a new allergen be taken even past a supplier's quota?** Here an ingredient's 10,000th version is its last. A later revision gets 409, and the supplier has to add a new ingredient and tell the company.
 - **May a supplier learn roughly how much an ingredient is used?** Here they can, by timing a revision: under 0.01 s if it's in no recipe, and about 0.4 s if it's in 5,000. Hiding that would mean delaying every reply, or recomputing labels after it.
 - **Should values that contradict each other be refused?** Here each is checked alone, so 90 g of saturated fat in 1 g of fat is accepted and printed. A stricter check would need a tolerance for lab results.
 - **Which nutrients and allergens?** The spec names none. Both lists are fixed: ten nutrients, and the EU's fourteen allergens plus wheat. A supplier has to state all ten values and the allergen list, so that a typo or an omission is refused and never printed as "none".
@@ -18,6 +17,7 @@
 5. Past approvals, and the ingredient versions behind them, are never changed or lost.
 6. Only its supplier revises an ingredient, only formulators write recipes, and only reviewers decide. A supplier sees nothing but their own ingredients.
 7. No recipe contains itself.
+8. No limit on how many revisions, or how often, ever refuses a *warning*, which is a revision that adds at least one allergen and removes none. It's saved whole, values included.
 
 ## Other rules that a user would notice
 - Every recipe has a label, and so a serving size, even if it's only used inside others. No recipe is taken until the rounding tables are set.
@@ -31,5 +31,5 @@
 - An ingredient can't be renamed, and nothing can be deleted. Revoking a token keeps its user.
 - A supplier isn't told which labels their revision reached, and can't preview one, since that would give away recipes.
 - A number that's sent may have six decimal places, and one with more is refused. A yield is above 0 and at most 1. 100 g can't have more than 100 g of one nutrient, or 1,000 kcal, but a computed label isn't held to that.
-- A recipe has up to 100 lines. A supplier has up to 10,000 ingredients, and each up to 10,000 versions.
+- A recipe has up to 100 lines. A supplier has up to 10,000 ingredients, and each up to 10,000 versions. After that, any revision but a warning gets 409 `quota`, which says that a warning would be taken.
 - Depth has no limit of its own, but all recipes together have a workload limit, so that any revision can be saved in one change. It's some 20,000 ordinary recipes, or a chain of over 1,000 that each add an ingredient. A recipe that would pass it gets 409, and one that alone takes over 30 s may get 422.

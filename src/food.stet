@@ -103,6 +103,12 @@ pub fn Declaration.tidied(self) -> Declaration {
   Declaration { ..self, allergens: Allergen.all.filter(allergen => @allergens.has(allergen)) }
 }
 
+// A warning is a revision that adds at least one allergen, and removes none.
+pub fn Declaration.is_warning_after(self, current: Declaration) -> Bool {
+  current.allergens.all(allergen => @allergens.has(allergen))
+    and @allergens.any(allergen => not current.allergens.has(allergen))
+}
+
 test "each nutrient has a field of its own, with its name" {
   names = per_nutrient(nutrient => Text(nutrient.name))
   nutrient = each(Nutrient.all)

@@ -9,13 +9,13 @@ import ./freshness { is_up_to_date, sources }
 import ./name { check_visible, Name }
 import ./paging { Page, Wanted }
 import ./recompute
+import ./revision_limits
 import ./state {
   Versioned, append, database, last_row, latest, Ingredient, IngredientVersion, State,
 }
 
 // Suppliers are outsiders, so what they can store is limited.
 const max_ingredients_per_supplier = 10_000
-const max_versions = 10_000
 
 pub fn add_routes(edit router: http.Router<Text>) {
   router.read("GET /ingredients", list)
@@ -153,10 +153,10 @@ pub fn save_revision(
 
   _ = access.ingredient(state, by, id)
   declared = sent.tidied()
-  (version, current) = latest(state.ingredient_versions, id)
+  (_, current) = latest(state.ingredient_versions, id)
   if declared != current.declared {
-    if version >= max_versions {
-      fail error.conflict("it has too many versions", code: "quota")
+    if not declared.is_warning_after(current.declared) {
+      revision_limits.check(state.ingredient_versions, id)
     }
 
     before = freshness.snapshot(state)
