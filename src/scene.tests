@@ -21,21 +21,27 @@ pub fn new_user(name: Str, role: Str) -> TestClient {
   as_user(name).with_login(reply)
 }
 
-// The members of a declaration in which every nutrient but fat is zero.
-fn declared_members(fat: Str, allergens: [Str]) -> Text {
-  values = Nutrient.all.map(it => "\"{it.name}\":{if it is :fat { fat } else { "0" }}")
+// A declaration of these nutrients' values, in which all the others are zero.
+pub fn declaration_of(values: [(Nutrient, Str)], allergens: [Str] = []) -> Text {
+  members = Nutrient.all.map(nutrient => {
+    "\"{nutrient.name}\":{values.first_where(it => it.0 == nutrient)?.1 else "0"}"
+  })
+
   names = allergens.map(name => json.quote(name))
-  "\"per_100g\":\{{values.join(",")}},\"allergens\":[{names.join(",")}]"
+  "\{\"per_100g\":\{{members.join(",")}},\"allergens\":[{names.join(",")}]}"
 }
 
 pub fn declaration(fat: Str, allergens: [Str] = []) -> Text {
-  "\{{declared_members(fat, allergens)}}"
+  declaration_of([(:fat, fat)], allergens)
+}
+
+pub fn post_ingredient(supplier: TestClient, name: Str, declared: Str) -> Reply {
+  supplier.post("/ingredients", "\{\"name\":{json.quote(name)},{declared.trim_prefix(`{`)}")
 }
 
 // Returns the new ingredient's id.
 pub fn add_ingredient(supplier: TestClient, name: Str, fat: Str, allergens: [Str] = []) -> Text {
-  body = "\{\"name\":{json.quote(name)},{declared_members(fat, allergens)}}"
-  reply = supplier.post("/ingredients", body)
+  reply = post_ingredient(supplier, name, declaration(fat, allergens))
   expect reply.status() == 201
   reply.text_at("id")
 }
