@@ -1,4 +1,6 @@
-import server/scenarios { kill, Reply, start }
+import random
+import tasks
+import server/scenarios { checkpoint, kill, move_clock, Reply, start }
 import ./scene { add_ingredient, Company, declaration_of, grams_of, new_company, with_server }
 
 with scenarios
@@ -45,5 +47,85 @@ test "after ten revisions in a day, only a warning is taken" {
     expect is_too_often(send(company, salt, 12))
     expect is_too_often(send(company, salt, 12, ["sesame"]))
     expect send(company, salt, 12, ["soy", "sesame"]).int_at("version") == 13
+  })
+}
+
+fn server_time() -> Moment { Moment.from_ms(checkpoint().at) }
+
+fn set_clock(to: Moment) { move_clock(to - server_time()) }
+
+// What the model expects of an ingredient.
+data Expected {
+  id: Text,
+  sodium: Int = 0,
+  allergens: List<Text> = [],
+  revised_at: List<Moment> = [],
+}
+
+// Tries each moment at which the count could drop, and returns the first with room for a revision.
+fn Expected.next_turn(self, now: Moment, per_day: Int) -> Moment {
+  moments = (@revised_at.map(at => at + 24h) + [now]).filter(it => it >= now)
+  moments.filter(it => @revised_at.count(at => it - at < 24h) < per_day).min()
+    else panic("every revision gets old")
+}
+
+fn Expected.revise(edit self, company: Company, edit rng: random.Rng, now: Moment, per_day: Int) {
+  sodium = rng.below(3)
+  allergens = ["eggs", "milk", "soy"].filter(_ => rng.below(3) == 0)
+  adds = allergens.any(it => not @allergens.has(it))
+  removes = @allergens.any(it => not allergens.has(it))
+  is_same = sodium == @sodium and not adds and not removes
+  turn = @next_turn(now, per_day)
+
+  set_clock(now)
+  reply = send(company, @id, sodium, allergens)
+  if is_same or (adds and not removes) or turn == now {
+    expect reply.status() == 200
+    if not is_same { @revised_at.push(now) }
+    @sodium = sodium
+    @allergens = allergens.map(it => Text(it))
+  } else {
+    expect is_too_often(reply)
+    expect reply.header("retry-after") == "{min(turn - now, 24h).ms().ceil_div(1_000)}"
+  }
+
+  expect company.supplier.get("/ingredients/{@id}").int_at("version") == @revised_at.size + 1
+}
+
+// Round steps often make a revision exactly a day old, and the negative ones set the clock back.
+const clock_steps: List<Duration> = [0s, 0s, 1ms, -1ms, 500ms, 1h, 6h, 12h, 24h, -6h, -24h]
+
+test "just the revisions that the model allows are taken" (seed: u64) {
+  set_time_limit(120s)
+  with_server(() => {
+    var rng = random.new(seed)
+    per_day = 1 + rng.below(4)
+    start(["REVISIONS_PER_DAY={per_day}"])
+    company = new_company()
+    var now = server_time()
+    var ingredients =
+      List.filled_by(2, _ => Expected { id: add_ingredient(company.supplier, "Salt", "0") })
+    for _ in 0..50 {
+      now += clock_steps[rng.below(clock_steps.size)]
+      if rng.below(20) == 0 {
+        kill()
+        start([])
+      }
+
+      at = rng.below(ingredients.size)
+      ingredients[at].revise(company, edit rng, now, per_day)
+    }
+  })
+}
+
+test "revisions that arrive together don't get past the limit" {
+  with_server(() => {
+    start(["REVISIONS_PER_DAY=2"])
+    company = new_company()
+    salt = add_ingredient(company.supplier, "Salt", "0")
+    statuses =
+      simulate(only: [], () => tasks.map_index(4, i => send(company, salt, i + 1).status()))
+    expect statuses.sorted() == [200, 200, 429, 429]
+    expect company.supplier.get("/ingredients/{salt}").int_at("version") == 3
   })
 }
