@@ -1,7 +1,6 @@
 # Notes
 
 ## Open questions about the spec
-- **Should a supplier be limited in how often they revise?** Here they aren't, and label versions stay in memory for good. Flipping an allergen of an ingredient that's in 5,000 labels adds about 5 MB each time, so some 150 requests fill a 1 GB server. Large revisions, from any supplier, then get 507 until `STET_MEMORY` is raised, and their labels stay approved meanwhile. A daily limit would slow that, but could hold up a real correction. Keeping labels on disk would put it off.
 - **May a supplier learn roughly how much an ingredient is used?** Here they can, by timing a revision: under 0.01 s if it's in no recipe, and about 0.4 s if it's in 5,000. Hiding that would mean delaying every reply, or recomputing labels after it.
 - **Should values that contradict each other be refused?** Here each is checked alone, so 90 g of saturated fat in 1 g of fat is accepted and printed. A stricter check would need a tolerance for lab results.
 - **Which nutrients and allergens?** The spec names none. Both lists are fixed: ten nutrients, and the EU's fourteen allergens plus wheat. A supplier has to state all ten values and the allergen list, so that a typo or an omission is refused and never printed as "none".
@@ -32,4 +31,7 @@
 - A supplier isn't told which labels their revision reached, and can't preview one, since that would give away recipes.
 - A number that's sent may have six decimal places, and one with more is refused. A yield is above 0 and at most 1. 100 g can't have more than 100 g of one nutrient, or 1,000 kcal, but a computed label isn't held to that.
 - A recipe has up to 100 lines. A supplier has up to 10,000 ingredients, and each up to 10,000 versions. After that, any revision but a warning gets 409 `quota`, which says that a warning would be taken.
+- A revision that isn't a warning gets 429 `too_often` if its ingredient has `REVISIONS_PER_DAY` or more that are less than 24 hours old. That also says that a warning would be taken, and `Retry-After` has the seconds until this one would be, rounded up. Every saved revision counts, warnings too, but creating the ingredient doesn't. Where both limits apply, the reply is the 409.
+- Neither limit applies to a preview, or to a `PUT` that says the same as the current version.
+- If the server's clock is set back, a revision that's dated in the future counts until 24 hours after its date. `Retry-After` is never over a day, so a retry may then be told to wait again.
 - Depth has no limit of its own, but all recipes together have a workload limit, so that any revision can be saved in one change. It's some 20,000 ordinary recipes, or a chain of over 1,000 that each add an ingredient. A recipe that would pass it gets 409, and one that alone takes over 30 s may get 422.

@@ -7,7 +7,7 @@ An HTTP service that computes food labels from nested recipes and records review
     stet build
     ADMIN_TOKENS=root:change-this-long-token tmp/main
 
-It listens on 127.0.0.1:8080 and saves in data/. `HOST`, `PORT` and `DATA` change those. `ADMIN_TOKENS` is a list of `name:token` pairs, with commas between them. In another shell:
+It listens on 127.0.0.1:8080 and saves in data/. `HOST`, `PORT` and `DATA` change those. `ADMIN_TOKENS` is a list of `name:token` pairs, with commas between them. `REVISIONS_PER_DAY`, from 1 to 10,000, is how often an ingredient may be revised in any 24 hours, and is 10 if it's unset. In another shell:
 
 ```sh
 call() { curl -s -X "$2" "127.0.0.1:8080$3" -H "Authorization: Bearer $1" ${4:+--json "$4"}; echo; }
@@ -50,7 +50,7 @@ call $reviewer GET /labels/$ghee/decisions/1
 | `PUT /rounding-tables` | admin | A table for each nutrient |
 | `GET /serving-sizes`, `/rounding-tables`, `/rounding-tables/versions/:n` | employees | |
 | `POST /ingredients` | supplier | `name`, `per_100g` and `allergens` |
-| `PUT /ingredients/:id` | its supplier | A revision: `per_100g` and `allergens` |
+| `PUT /ingredients/:id` | its supplier | A revision: `per_100g` and `allergens`. It gets 429 past the daily limit, and 409 past 10,000 versions, unless it's a *warning*, which adds allergens and removes none |
 | `GET /ingredients`, `/ingredients/:id`, `/ingredients/:id/versions/:n` | employees, and its supplier | |
 | `POST /ingredients/:id/preview` | employees | Takes a revision, saves nothing, and lists the labels that would be `changed` (how, and whether each `loses_approval`) and `unchanged` |
 | `POST /recipes`, `PUT /recipes/:id` | formulator | `name`, `serving_size`, `yield` and `lines`, each with a `kind` (`ingredient` or `recipe`), `id` and `grams`. A circular recipe gets 409 with its `cycle` |

@@ -1,6 +1,7 @@
 // The routes for ingredients and their versions.
 import error
 import json { Json }
+import settings
 import server/http { Request, Response, SignedIn }
 import server/verbs { Verbs }
 import ./access { AnyUser, Supplier }
@@ -9,7 +10,7 @@ import ./freshness { is_up_to_date, sources }
 import ./name { check_visible, Name }
 import ./paging { Page, Wanted }
 import ./recompute
-import ./revision_limits
+import ./revision_limits { DailyLimit }
 import ./state {
   Versioned, append, database, last_row, latest, Ingredient, IngredientVersion, State,
 }
@@ -133,8 +134,9 @@ pub fn add(
 }
 
 fn revise(caller: Supplier, request: Request, id: Str, sent: Declaration) -> Response {
+  limit = settings.Given<DailyLimit>.get()
   database.write(request, caller.by, (state, tx) => {
-    http.json_of(200, save_revision(edit state, caller.by, id, sent, tx.now))
+    http.json_of(200, save_revision(edit state, caller.by, id, sent, tx.now, limit))
   })
 }
 
@@ -144,6 +146,7 @@ pub fn save_revision(
   id: Str,
   sent: Declaration,
   now: Moment,
+  limit: DailyLimit,
 ) -> IngredientView {
   // A supplier is never told that a revision was taken while any of it was dropped.
   claim if succeeds { declares(state, id, sent.per_100g, sent.allergens) }
@@ -156,7 +159,7 @@ pub fn save_revision(
   (_, current) = latest(state.ingredient_versions, id)
   if declared != current.declared {
     if not declared.is_warning_after(current.declared) {
-      revision_limits.check(state.ingredient_versions, id)
+      revision_limits.check(state.ingredient_versions, id, now, limit)
     }
 
     before = freshness.snapshot(state)

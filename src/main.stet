@@ -16,6 +16,7 @@ import ./preview
 import ./privacy
 import ./recipes
 import ./recompute
+import ./revision_limits { DailyLimit }
 import ./standards
 import ./state { database }
 import ./users
@@ -48,11 +49,12 @@ fn main() {
   host = settings.host("HOST") else "127.0.0.1"
   port = settings.port("PORT") else 8080
   admins = config.tokens_from_env("ADMIN_TOKENS")
+  daily_limit = DailyLimit.from_settings()
   http_config = http.Config { max_body: 65_536, logged_params: ["id"] }
 
   // Check the settings first, since opening the data may upgrade it, and that can't be undone.
   http_config.validate(host)
-  with saved_state.Store = database.open() {
+  with saved_state.Store = database.open(), settings.Given = settings.give(daily_limit) {
     reprint_saved_labels()
     cores.each(config.core_count(port), _ => {
       http.serve(

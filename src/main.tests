@@ -48,7 +48,8 @@ fn misprint(edit label: Label, how: Misprint) {
 // Stands in for an earlier release, which printed the pie's label in another way.
 fn earlier_release(how: Misprint) {
   admins = config.tokens_from_env("ADMIN_TOKENS")
-  with saved_state.Store = database.open() {
+  daily_limit = DailyLimit.from_settings()
+  with saved_state.Store = database.open(), settings.Given = settings.give(daily_limit) {
     database.change(rules.no_caller(), (state, _) => {
       for id in state.recipes.all().keys() {
         var row = latest(state.labels, id).1

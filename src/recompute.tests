@@ -5,7 +5,7 @@ import server/scenarios
 import ./food { Millionths }
 import ./model { coarse_from, coarse_step, Dish, Food, Model, nutrients, Printed, Table }
 import ./scene {
-  admin, Company, grams_of, nested, new_company, recipe_body, serving_size, with_server,
+  admin, Company, grams_of, nested, new_company, recipe_body, serving_size, with_daily_limit,
 }
 
 const food_names: List<Text> = ["Oil", "Salt", "Salt", "salt", "Water"]
@@ -228,7 +228,7 @@ fn World.check_past_decisions(self) {
 
 test "labels, decisions and previews agree with the model" (seed: u64) with scenarios {
   set_time_limit(120s)
-  with_server(() => {
+  with_daily_limit(10_000, () => {
     var rng = random.new(seed)
     var world = new_world(edit rng)
     world.check_labels()

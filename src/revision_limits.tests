@@ -1,7 +1,10 @@
 import random
 import tasks
-import server/scenarios { checkpoint, kill, move_clock, Reply, start }
-import ./scene { add_ingredient, Company, declaration_of, grams_of, new_company, with_server }
+import server/scenarios { checkpoint, kill, move_clock, Reply, run_command, start }
+import ./main
+import ./scene {
+  add_ingredient, Company, declaration_of, grams_of, new_company, with_daily_limit, with_server,
+}
 
 with scenarios
 
@@ -50,9 +53,68 @@ test "after ten revisions in a day, only a warning is taken" {
   })
 }
 
+// A request takes up to a millisecond to arrive. This clock only ticks each half second, so that a
+// test can say exactly when the server sees one.
+type CoarseClock {}
+
+CoarseClock is Clock {
+  fn now(self) -> Moment { Clock.now().round_down(500ms) }
+  forward monotonic, monotonic_micros
+}
+
+fn main_on_coarse_clock() -> u8 {
+  with Clock = CoarseClock {} { main.main() }
+}
+
+fn with_coarse_clock(per_day: Int, play: fn()) {
+  scenarios.run(
+    main_on_coarse_clock,
+    settings: [scene.admin_setting, "REVISIONS_PER_DAY={per_day}"],
+    play,
+  )
+}
+
 fn server_time() -> Moment { Moment.from_ms(checkpoint().at) }
 
-fn set_clock(to: Moment) { move_clock(to - server_time()) }
+fn send_at(now: Moment, company: Company, id: Str, sodium: Int, allergens: [Str] = []) -> Reply {
+  move_clock(now - server_time())
+  send(company, id, sodium, allergens)
+}
+
+test "Retry-After is the seconds until a revision would be taken" {
+  has_warning = each(false, true)
+  with_coarse_clock(10, () => {
+    company = new_company()
+    salt = add_ingredient(company.supplier, "Salt", "0")
+    nine = server_time().round_up(24h) + 9h
+    expect send_at(nine, company, salt, 1).status() == 200
+    for sodium in 2..=10 {
+      expect send_at(nine + 1h, company, salt, sodium).status() == 200
+    }
+
+    if has_warning {
+      expect send_at(nine + 90m, company, salt, 10, ["soy"]).status() == 200
+      expect send_at(nine + 2h, company, salt, 11, ["soy"]).header("retry-after") == "82800"
+    } else {
+      expect send_at(nine + 2h, company, salt, 11).header("retry-after") == "79200"
+      expect send_at(nine + 24h - 500ms, company, salt, 11).header("retry-after") == "1"
+      expect send_at(nine + 24h, company, salt, 11).status() == 200
+      expect send_at(nine + 24h, company, salt, 12).header("retry-after") == "3600"
+    }
+  })
+}
+
+test "a refused revision is taken later, even with the same idempotency key" {
+  with_daily_limit(1, () => {
+    company = new_company()
+    salt = add_ingredient(company.supplier, "Salt", "0")
+    expect send(company, salt, 1).status() == 200
+    feed = company.supplier.with_header("idempotency-key", "the-second-revision")
+    expect is_too_often(feed.put("/ingredients/{salt}", with_sodium(2)))
+    move_clock(24h)
+    expect feed.put("/ingredients/{salt}", with_sodium(2)).int_at("version") == 3
+  })
+}
 
 // What the model expects of an ingredient.
 data Expected {
@@ -77,8 +139,7 @@ fn Expected.revise(edit self, company: Company, edit rng: random.Rng, now: Momen
   is_same = sodium == @sodium and not adds and not removes
   turn = @next_turn(now, per_day)
 
-  set_clock(now)
-  reply = send(company, @id, sodium, allergens)
+  reply = send_at(now, company, @id, sodium, allergens)
   if is_same or (adds and not removes) or turn == now {
     expect reply.status() == 200
     if not is_same { @revised_at.push(now) }
@@ -93,16 +154,16 @@ fn Expected.revise(edit self, company: Company, edit rng: random.Rng, now: Momen
 }
 
 // Round steps often make a revision exactly a day old, and the negative ones set the clock back.
-const clock_steps: List<Duration> = [0s, 0s, 1ms, -1ms, 500ms, 1h, 6h, 12h, 24h, -6h, -24h]
+// Those are long, since the store's time stands still through a step back of up to a minute.
+const clock_steps: List<Duration> = [0s, 0s, 500ms, 1h, 6h, 12h, 24h - 500ms, 24h, -6h, -24h]
 
 test "just the revisions that the model allows are taken" (seed: u64) {
   set_time_limit(120s)
-  with_server(() => {
-    var rng = random.new(seed)
-    per_day = 1 + rng.below(4)
-    start(["REVISIONS_PER_DAY={per_day}"])
+  var rng = random.new(seed)
+  per_day = 1 + rng.below(4)
+  with_coarse_clock(per_day, () => {
     company = new_company()
-    var now = server_time()
+    var now = server_time().round_up(1s)
     var ingredients =
       List.filled_by(2, _ => Expected { id: add_ingredient(company.supplier, "Salt", "0") })
     for _ in 0..50 {
@@ -119,8 +180,7 @@ test "just the revisions that the model allows are taken" (seed: u64) {
 }
 
 test "revisions that arrive together don't get past the limit" {
-  with_server(() => {
-    start(["REVISIONS_PER_DAY=2"])
+  with_daily_limit(2, () => {
     company = new_company()
     salt = add_ingredient(company.supplier, "Salt", "0")
     statuses =

@@ -11,6 +11,10 @@ pub const admin_setting = "ADMIN_TOKENS=root:{admin_token}"
 
 pub fn with_server(scene: fn()) { scenarios.run(main.main, settings: [admin_setting], scene) }
 
+pub fn with_daily_limit(revisions: Int, scene: fn()) {
+  scenarios.run(main.main, settings: [admin_setting, "REVISIONS_PER_DAY={revisions}"], scene)
+}
+
 pub fn admin() -> TestClient {
   as_user("root").with_header("authorization", "Bearer {admin_token}")
 }

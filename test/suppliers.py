@@ -3,7 +3,9 @@
 import json
 import os
 import socket
+import subprocess
 import sys
+import tempfile
 
 sys.dont_write_bytecode = True
 from full_size import ADMIN, UNITS, Company
@@ -90,7 +92,19 @@ def revoked_meanwhile(company):
     assert company.call(company.reviewer, "GET", path)["version"] == 1
 
 
+def bad_daily_limit(value):
+    """The start is stopped before the data is touched."""
+    with tempfile.TemporaryDirectory() as data:
+        env = {**os.environ, "ADMIN_TOKENS": f"root:{ADMIN}", "DATA": data, "REVISIONS_PER_DAY": value}
+        ended = subprocess.run([os.environ["PROGRAM"]], env=env, capture_output=True, timeout=60)
+        assert ended.returncode == 2 and b"REVISIONS_PER_DAY" in ended.stderr, ended
+        assert os.listdir(data) == []
+
+
+for value in ("0", "10001", "ten", "-1", "1.5", "", " "):
+    bad_daily_limit(value)
+
 for scene in (quotas, warning_past_the_last_version, revoked_meanwhile):
-    with Company() as company:
+    with Company(REVISIONS_PER_DAY="10000") as company:
         company.set_up()
         scene(company)
