@@ -153,6 +153,7 @@ pub fn save_revision(
 
   // Nothing in an ingredient's past keeps its supplier from adding an allergen.
   claim if supplies(old state, by.id, id) and warns(old state, id, sent.allergens) { succeeds }
+  claim if fails { identical(state, old state) }
 
   _ = access.ingredient(state, by, id)
   declared = sent.tidied()

@@ -25,13 +25,13 @@ pub fn check(versions: History<IngredientVersion>, id: Str, now: Moment, limit: 
   }
 
   if version <= limit.revisions { return }  // It has too few revisions for their times to matter.
-  if limit.next_turn(revision_times(versions, id), now) is some(turn) {
+  if limit.deciding_time(revision_times(versions, id)) is some(at) and now - at < 24h {
     refusal = error.new(
       429,
       "it was revised too often in the last 24 hours, but {exemption()}",
       code: "too_often",
     )
-    fail error.with_retry_after(refusal, turn - now)
+    fail error.with_retry_after(refusal, at + 24h - now)
   }
 }
 
@@ -44,10 +44,36 @@ fn revision_times(versions: History<IngredientVersion>, id: Str) -> List<Moment>
   versions.all().under(id).after((id, 1)).map(row => row.value().at)
 }
 
-// When there will be room for another revision, or none if there is now. The times are out of order
-// if the clock was ever set back.
-fn DailyLimit.next_turn(self, revised_at: [Moment], now: Moment) -> Moment? {
-  recent = revised_at.filter(at => now - at < 24h)
-  if recent.size < @revisions { return none }
-  recent.sorted()[recent.size - @revisions] + 24h
+spec fn DailyLimit.has_room(self, revised_at: [Moment], time: Moment) -> Bool {
+  revised_at.count(at => time - at < 24h) < @revisions
+}
+
+// The time of the revision that has to be 24 hours old before there's room for another, or none if
+// there are too few. The times are out of order if the clock was ever set back.
+fn DailyLimit.deciding_time(self, revised_at: [Moment]) -> Moment? {
+  claim every time: Moment {
+    @has_room(revised_at, time) == if result is some(at) { time - at >= 24h } else { true }
+  }
+
+  if revised_at.size < @revisions { return none }
+  in_order = revised_at.sorted()
+  position = in_order.size - @revisions
+  prove every time: Moment {
+    @has_room(revised_at, time) == (time - in_order[position] >= 24h)
+  } by {
+    recent_ones_are_last(in_order, position, time)
+  }
+
+  in_order[position]
+}
+
+proof fn recent_ones_are_last(times: [Moment], position: Int, time: Moment) {
+  require 0 <= position < times.size
+  require every i in 0..position { times[i] <= times[position] }
+  require every i in position..times.size { times[position] <= times[i] }
+  claim (times.count(at => time - at < 24h) < times.size - position)
+    == (time - times[position] >= 24h)
+
+  cut = if time - times[position] < 24h { position } else { position + 1 }
+  count_join(times[..cut], times[cut..], at => time - at < 24h)
 }
