@@ -1,5 +1,5 @@
 import server/scenarios
-import ./scene { add_ingredient, declaration, new_user, with_server }
+import ./scene { add_ingredient, declaration, declaration_of, new_company, new_user, with_server }
 
 with scenarios
 
@@ -50,5 +50,16 @@ test "a declaration that's incomplete, impossible or too precise is refused" {
     }
 
     expect mill.get(path).int_at("version") == 1
+  })
+}
+
+test "butter with more saturated fat than fat reaches no label" {
+  with_server(() => {
+    company = new_company()
+    menu = company.add_menu()
+    company.approve(menu.pastry)
+    slip = declaration_of([(:fat, "8.1"), (:saturated_fat, "51")], ["milk"])
+    expect company.supplier.put("/ingredients/{menu.butter}", slip).status() == 400
+    expect company.status(menu.pastry) == "approved"
   })
 }
