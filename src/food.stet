@@ -1,4 +1,5 @@
 // What a supplier declares about an ingredient.
+import error { Sentence }
 import json { Json }
 
 // A nutrient's value, in that nutrient's unit.
@@ -88,6 +89,22 @@ pub type Per100g = PerNutrient<Amount>
 
 fn is_possible(values: PerNutrient<Amount>) -> Bool {
   Nutrient.all.all(nutrient => values.get(nutrient) <= Millionths(nutrient.most))
+}
+
+// Says how these values contradict each other, if they do. The margins allow for lab results, and
+// fiber is left out, since suppliers differ on whether it's a carbohydrate. This can't be a rule of
+// Per100g, because versions that were saved without it have to stay readable.
+pub fn contradiction(values: Per100g) -> Sentence? {
+  PerNutrient { fat, saturated_fat, trans_fat, carbohydrate, sugars, protein, .. } = values
+  if saturated_fat + trans_fat > fat + 1 {
+    "saturated_fat and trans_fat together pass fat by more than 1 g"
+  } else if sugars > carbohydrate + 1 {
+    "sugars pass carbohydrate by more than 1 g"
+  } else if fat + carbohydrate + protein > 105 {
+    "fat, carbohydrate and protein together pass 105 g"
+  } else {
+    none
+  }
 }
 
 pub data Declaration is Json { per_100g: Per100g, allergens: List<Allergen> }

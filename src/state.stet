@@ -2,7 +2,7 @@
 import error
 import server/saved_state { Tx }
 import server/store
-import ./food { Declaration, PerNutrient }
+import ./food { contradiction, Declaration, PerNutrient }
 import ./freshness { is_up_to_date, sources }
 import ./label { Label, ServingSize }
 import ./name { Name }
@@ -156,8 +156,8 @@ pub State is saved_state.Stored {
     if @users.get(user.id)?.token_hash != some(hash) { fail error.new(401, code: "token_revoked") }
   }
 
-  // Every rule but the last is checked at each change. Those with a `proved require` are proved of
-  // every route. The ones about roles aren't, since a proof doesn't link `tx.role` to a caller.
+  // Every rule but the last two is checked at each change. Those with a `proved require` are proved
+  // of every route. The ones about roles aren't, since a proof doesn't link `tx.role` to a caller.
   fn rules(before: State, after: State, edit tx: Tx) {
     // A new table won't compile until it's listed here.
     State {
@@ -266,6 +266,19 @@ pub State is saved_state.Stored {
       proved require if is_up_to_date(before.labels, sources(before)) {
         is_up_to_date(labels, sources(after))
       }
+    }
+
+    // No change gives an ingredient values that contradict each other, unless it already had them.
+    if not tx.skips_proof {
+      proved require ingredient_versions.all_changes(
+        before.ingredient_versions,
+        ((id, _), _, added) => {
+          added is some(row)
+            and (contradiction(row.declared.per_100g) is none
+              or last_row(before.ingredient_versions, id)?.declared.per_100g
+                == some(row.declared.per_100g))
+        },
+      )
     }
   }
 }
