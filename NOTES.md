@@ -2,7 +2,6 @@
 
 ## Open questions about the spec
 - **May a supplier learn roughly how much an ingredient is used?** Here they can, by timing a revision: under 0.01 s if it's in no recipe, and about 0.4 s if it's in 5,000. Hiding that would mean delaying every reply, or recomputing labels after it.
-- **Should values that contradict each other be refused?** Here each is checked alone, so 90 g of saturated fat in 1 g of fat is accepted and printed. A stricter check would need a tolerance for lab results.
 - **Which nutrients and allergens?** The spec names none. Both lists are fixed: ten nutrients, and the EU's fourteen allergens plus wheat. A supplier has to state all ten values and the allergen list, so that a typo or an omission is refused and never printed as "none".
 - **Which weight orders the ingredient list?** Here it's the weight that went in, before any cooking. So 100 g of a sauce with a yield of 0.5 counts as the 200 g that it was made from. Nested recipes are flattened, and not printed in brackets.
 - **Does an approval come back if a label returns to content that was once approved?** Here it doesn't. A reviewer has to approve it again.
@@ -30,6 +29,7 @@
 - An ingredient can't be renamed, and nothing can be deleted. Revoking a token keeps its user.
 - A supplier isn't told which labels their revision reached, and can't preview one, since that would give away recipes.
 - A number that's sent may have six decimal places, and one with more is refused. A yield is above 0 and at most 1. 100 g can't have more than 100 g of one nutrient, or 1,000 kcal, but a computed label isn't held to that.
+- Values that contradict each other (README.md) get 400 in a new ingredient, a revision, a warning or a preview. That comes before the quotas and the daily limit, and after the 404 for another supplier's ingredient. If all ten equal the current version's, they aren't checked. Saved versions stay in use whatever their values, and computed labels aren't held to these rules.
 - A recipe has up to 100 lines. A supplier has up to 10,000 ingredients, and each up to 10,000 versions. After that, any revision but a warning gets 409 `quota`, which says that a warning would be taken.
 - A revision that isn't a warning gets 429 `too_often` if its ingredient has `REVISIONS_PER_DAY` or more that are less than 24 hours old. That also says that a warning would be taken, and `Retry-After` has the seconds until this one would be, rounded up. Every saved revision counts, warnings too, but creating the ingredient doesn't. Where both limits apply, the reply is the 409.
 - Neither limit applies to a preview, or to a `PUT` that says the same as the current version.

@@ -107,6 +107,12 @@ pub fn contradiction(values: Per100g) -> Sentence? {
   }
 }
 
+// Refuses values that contradict each other. An ingredient's `current` ones aren't checked again,
+// so that an old slip never holds up an allergen.
+pub fn check_values(sent: Per100g, current: Per100g?) {
+  if current != sent and contradiction(sent) is some(why) { fail error.bad_request(why) }
+}
+
 pub data Declaration is Json { per_100g: Per100g, allergens: List<Allergen> }
 
 // Puts the allergens in order, each once, so that declarations which say the same are equal.

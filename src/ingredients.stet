@@ -5,7 +5,7 @@ import settings
 import server/http { Request, Response, SignedIn }
 import server/verbs { Verbs }
 import ./access { AnyUser, Supplier }
-import ./food { Allergen, Declaration, Per100g }
+import ./food { Allergen, check_values, contradiction, Declaration, Per100g }
 import ./freshness { is_up_to_date, sources }
 import ./name { check_visible, Name }
 import ./paging { Page, Wanted }
@@ -122,6 +122,7 @@ pub fn add(
   claim if succeeds { declares(state, id, new.per_100g, new.allergens) }
 
   check_visible("name", new.name)
+  check_values(new.per_100g, current: none)
   if state.ingredients.count_by(it => it.supplier, supplier) >= max_ingredients_per_supplier {
     fail error.conflict("you have too many ingredients", code: "quota")
   }
@@ -151,13 +152,20 @@ pub fn save_revision(
   // A supplier is never told that a revision was taken while any of it was dropped.
   claim if succeeds { declares(state, id, sent.per_100g, sent.allergens) }
 
-  // Nothing in an ingredient's past keeps its supplier from adding an allergen.
-  claim if supplies(old state, by.id, id) and warns(old state, id, sent.allergens) { succeeds }
+  // Nothing in an ingredient's past keeps its supplier from adding an allergen. Only new values
+  // that contradict each other do.
+  claim if supplies(old state, by.id, id) and warns(old state, id, sent.allergens) {
+    succeeds
+      == (contradiction(sent.per_100g) is none
+        or last_row(old state.ingredient_versions, id)?.declared.per_100g == some(sent.per_100g))
+  }
+
   claim if fails { identical(state, old state) }
 
   _ = access.ingredient(state, by, id)
   declared = sent.tidied()
   (_, current) = latest(state.ingredient_versions, id)
+  check_values(declared.per_100g, current.declared.per_100g)
   if declared != current.declared {
     if not declared.is_warning_after(current.declared) {
       revision_limits.check(state.ingredient_versions, id, now, limit)

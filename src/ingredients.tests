@@ -1,5 +1,7 @@
 import server/scenarios
-import ./scene { add_ingredient, declaration, declaration_of, new_company, new_user, with_server }
+import ./scene {
+  add_ingredient, declaration, declaration_of, new_company, new_user, post_ingredient, with_server,
+}
 
 with scenarios
 
@@ -61,5 +63,54 @@ test "butter with more saturated fat than fat reaches no label" {
     slip = declaration_of([(:fat, "8.1"), (:saturated_fat, "51")], ["milk"])
     expect company.supplier.put("/ingredients/{menu.butter}", slip).status() == 400
     expect company.status(menu.pastry) == "approved"
+  })
+}
+
+// Each is at a margin, and passes it if `fraction` is more than zero.
+fn at_margins(fraction: Str) -> List<Text> {
+  [
+    declaration_of([(:fat, "10"), (:saturated_fat, "8"), (:trans_fat, "3{fraction}")], ["soy"]),
+    declaration_of([(:carbohydrate, "20"), (:sugars, "21{fraction}")]),
+    declaration_of([(:fat, "50"), (:carbohydrate, "30"), (:protein, "25{fraction}")]),
+  ]
+}
+
+test "values at a margin are taken, and so is more fiber than carbohydrate" {
+  with_server(() => {
+    company = new_company()
+    path = "/ingredients/{add_ingredient(company.supplier, "Bran", "0")}"
+    for body in at_margins("") + [declaration_of([(:carbohydrate, "2"), (:fiber, "85")])] {
+      expect post_ingredient(company.supplier, "Rye", body).status() == 201
+      expect company.reviewer.post("{path}/preview", body).status() == 200
+      expect company.supplier.put(path, body).status() == 200
+    }
+  })
+}
+
+test "values just past a margin are refused, by their nutrients' names" {
+  names = [
+    "saturated_fat and trans_fat together pass fat",
+    "sugars pass carbohydrate",
+    "fat, carbohydrate and protein",
+  ]
+  with_server(() => {
+    company = new_company()
+    dairy = new_user("Dairy", "supplier")
+    path = "/ingredients/{add_ingredient(company.supplier, "Bran", "0")}"
+    for at, body in at_margins(".000001") {
+      for reply in [
+        post_ingredient(company.supplier, "Rye", body),
+        company.reviewer.post("{path}/preview", body),
+        company.supplier.put(path, body),
+      ] {
+        expect reply.status() == 400 and reply.text_at("message").contains(names[at])
+      }
+
+      foreign = dairy.put(path, body)
+      expect foreign.status() == 404 and foreign.body == dairy.put("/ingredients/none", body).body
+    }
+
+    expect company.supplier.get("/ingredients").int_at("items.size") == 1
+    expect company.supplier.get(path).int_at("version") == 1
   })
 }

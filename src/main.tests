@@ -4,12 +4,14 @@ import server/access_test { Customer }
 import server/request_search
 import server/scenarios { anonymous, kill, set_disk_fault, start }
 import server/two_worlds
+import server/verbs { Verbs }
+import ./food { Declaration }
 import ./label { Label }
 import ./scene {
-  add_ingredient, admin, declaration, grams_of, nested, new_company, new_user, recipe_body,
-  with_server,
+  add_ingredient, admin, declaration, declaration_of, grams_of, nested, new_company, new_user,
+  recipe_body, with_server,
 }
-import ./state { append, latest }
+import ./state { append, Ingredient, IngredientVersion, latest }
 
 test "whatever fails, a revision and the approvals that it ends are saved together" with scenarios {
   with_server(() => {
@@ -45,7 +47,25 @@ fn misprint(edit label: Label, how: Misprint) {
   }
 }
 
-// Stands in for an earlier release, which printed the pie's label in another way.
+fn add_earlier_routes(edit router: http.Router<Text>) {
+  add_routes(edit router)
+  router.write("PUT /unchecked-butter", add_unchecked_butter)
+}
+
+fn add_unchecked_butter(
+  caller: access.Supplier,
+  request: http.Request,
+  declared: Declaration,
+) -> http.Response {
+  database.write(request, caller.by, (state, tx) => {
+    state.ingredients.insert("butter", Ingredient { supplier: tx.user_id, name: "Butter" })
+    _ = append(edit state.ingredient_versions, "butter", IngredientVersion { declared, at: tx.now })
+    http.empty(204)
+  })
+}
+
+// Stands in for an earlier release, which printed the pie's label in another way, and took values
+// that contradict each other.
 fn earlier_release(how: Misprint) {
   admins = config.tokens_from_env("ADMIN_TOKENS")
   daily_limit = DailyLimit.from_settings()
@@ -65,7 +85,7 @@ fn earlier_release(how: Misprint) {
       http.Config {},
       request => access.sign_in(admins, request),
       http.coded_errors,
-      add_routes,
+      add_earlier_routes,
       store: database.upkeep(),
     )
   }
@@ -96,6 +116,45 @@ test "just the labels that an earlier release printed differently are reopened" 
     expect company.label(menu.pie).text_at("cause") == "release"
     expect ids.map(id => company.status(id)) == ["approved", "pending", "approved"]
     expect company.reviewer.get("/labels/{menu.pie}/decisions/1").json_at("label") == wrong
+  })
+}
+
+fn butter_with(fat: Str, sodium: Str, allergens: [Str]) -> Text {
+  declaration_of([(:fat, fat), (:saturated_fat, "51"), (:sodium, sodium)], allergens)
+}
+
+test "a slip that an earlier release saved stays in use, and holds up no allergen" with scenarios {
+  scenarios.run(either_release, settings: [scene.admin_setting, "MISPRINT=name"], () => {
+    company = new_company()
+    slip = butter_with("8.1", "0", ["milk"])
+    expect company.supplier.put("/unchecked-butter", slip).status() == 204
+    pat = company.add_recipe("Pat", [grams_of("butter", 1)])
+    company.approve(pat)
+
+    start(["MISPRINT=none"])
+    expect company.status(pat) == "approved"
+    expect company.label(pat).text_at("label.nutrients.fat") == "8 g"
+    expect company.label(pat).text_at("label.nutrients.saturated_fat") == "51 g"
+
+    path = "/ingredients/butter"
+    expect company.supplier.put(path, slip).int_at("version") == 1
+    warning = butter_with("8.1", "0", ["milk", "soy"])
+    expect company.reviewer.post("{path}/preview", warning).status() == 200
+    expect company.supplier.put(path, warning).int_at("version") == 2
+    expect company.status(pat) == "pending"
+
+    saltier = butter_with("8.1", "5", ["milk", "soy"])
+    expect company.reviewer.post("{path}/preview", saltier).status() == 400
+    expect company.supplier.put(path, saltier).status() == 400
+    expect company.supplier.put(path, butter_with("81", "0", ["milk", "soy"])).int_at("version")
+      == 3
+
+    // Those values are no longer current.
+    expect company.supplier.put(path, warning).status() == 400
+
+    approval = company.reviewer.get("/labels/{pat}/decisions/1")
+    expect approval.int_at("ingredients.0.version") == 1
+    expect approval.json_at("ingredients.0.per_100g.fat") == "8.100000"
   })
 }
 

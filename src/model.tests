@@ -44,6 +44,12 @@ pub const nutrients: List<(Text, Text)> = [
 // The values are in tenths of a unit in 100 g.
 pub data Food { name: Text, values: List<Int>, allergens: List<Text> }
 
+pub fn Food.is_refused(self) -> Bool {
+  [_, fat, saturated, trans, _, _, carbohydrate, _, sugars, protein] =
+    @values else panic("there are ten nutrients")
+  saturated + trans - fat > 10 or sugars - carbohydrate > 10 or fat + carbohydrate + protein > 1_050
+}
+
 // A line is the position of a food or a dish, and its grams. `size` is a serving size's position.
 pub data Dish {
   name: Text,

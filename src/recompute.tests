@@ -45,6 +45,18 @@ fn random_dish(edit rng: random.Rng, among: Int) -> Dish {
   }
 }
 
+fn random_food(edit rng: random.Rng, name: Str) -> Food {
+  loop {
+    food = Food {
+      name,
+      values: List.filled_by(nutrients.size, _ => 50 * rng.below(6)),
+      allergens: [],
+    }
+
+    if not food.is_refused() { return food }
+  }
+}
+
 fn random_table(edit rng: random.Rng) -> Table {
   Table { zero_below: rng.below(3), less_than: [0, 0, 5][rng.below(3)], step: 1 + rng.below(2) }
 }
@@ -87,12 +99,7 @@ fn new_world(edit rng: random.Rng) -> World {
   world.send_tables()
   world.send_size(1)
   for name in food_names {
-    food = Food {
-      name,
-      values: List.filled_by(nutrients.size, _ => 50 * rng.below(6)),
-      allergens: [],
-    }
-
+    food = random_food(edit rng, name)
     body = "\{\"name\":\"{name}\",{declared_members(food)}}"
     world.food_ids.push(world.company.supplier.post("/ingredients", body).text_at("id"))
     world.model.foods.push(food)
@@ -108,9 +115,10 @@ fn new_world(edit rng: random.Rng) -> World {
   world
 }
 
+// Sends revisions until one is taken.
 fn World.revise_food(edit self, edit rng: random.Rng) {
   (at, nutrient) = (rng.below(food_names.size), rng.below(nutrients.size))
-  edit food = @model.foods[at]
+  var food = @model.foods[at]
   match rng.below(4) {
     0 => food.allergens = ["eggs", "milk"].filter(_ => rng.below(2) == 0).map(it => Text(it))
     1 => food.values[nutrient] = rng.below(1_001)
@@ -120,6 +128,12 @@ fn World.revise_food(edit self, edit rng: random.Rng) {
   body = "\{{declared_members(food)}}"
   path = "/ingredients/{@food_ids[at]}"
   preview = @company.reviewer.post("{path}/preview", body)
+  if food.is_refused() {
+    expect preview.status() == 400 and @company.supplier.put(path, body).status() == 400
+    return @revise_food(edit rng)
+  }
+
+  @model.foods[at] = food
   dishes = List.filled_by(dish_count, dish => dish)
   changed = dishes.filter(dish => @model.printed(dish) != @dishes[dish].label.printed)
   previewed = List.filled_by(preview.int_at("changed.size"), i => {

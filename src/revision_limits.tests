@@ -53,6 +53,17 @@ test "after ten revisions in a day, only a warning is taken" {
   })
 }
 
+test "values that contradict each other get 400 even at the limit" {
+  with_daily_limit(1, () => {
+    company = new_company()
+    salt = add_ingredient(company.supplier, "Salt", "0")
+    expect send(company, salt, 1).status() == 200
+    expect is_too_often(send(company, salt, 2))
+    slip = declaration_of([(:fat, "1"), (:saturated_fat, "90")])
+    expect company.supplier.put("/ingredients/{salt}", slip).status() == 400
+  })
+}
+
 // A request takes up to a millisecond to arrive. This clock only ticks each half second, so that a
 // test can say exactly when the server sees one.
 type CoarseClock {}

@@ -63,7 +63,9 @@ class Company:
         self.call(ADMIN, "PUT", "/serving-sizes/bar", {"description": "1 bar", "grams": SERVING_GRAMS})
 
     def add_ingredient(self, name):
-        values = {nutrient: random.randrange(50_000_000) / 1_000_000 for nutrient in UNITS}
+        values = {nutrient: value_below(35) for nutrient in UNITS}
+        values.update(saturated_fat=value_below(values["fat"] / 2), trans_fat=value_below(values["fat"] / 2),
+                      sugars=value_below(values["carbohydrate"]))
         body = {"name": name, "per_100g": values, "allergens": []}
         id = self.call(self.supplier, "POST", "/ingredients", body)["id"]
         self.ingredients[id] = body
@@ -121,7 +123,7 @@ class Company:
         decision = {"label_version": 1, "verdict": "approved"}
         self.call(self.reviewer, "POST", f"/labels/{top}/decisions", decision)
         values = self.ingredients[ingredient]["per_100g"]
-        values["fat"] = 99.999999
+        values.update(fat=99.999999, carbohydrate=2.000001, sugars=1.999999, protein=2.999999)
         revision = {"per_100g": values, "allergens": ["sesame"]}
         preview = self.call(self.reviewer, "POST", f"/ingredients/{ingredient}/preview", revision)
         assert {label["id"] for label in preview["changed"]} == set(self.recipes)
@@ -142,6 +144,10 @@ class Company:
         past = self.call(self.reviewer, "GET", f"/labels/{top}/decisions/1")
         assert past["label"]["allergens"] == [] and {it["version"] for it in past["ingredients"]} == {1}
         self.check_label(top)
+
+
+def value_below(limit):
+    return int(random.random() * limit * 1_000_000) / 1_000_000
 
 
 def exact(number):

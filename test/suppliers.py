@@ -17,6 +17,8 @@ def quotas(company):
     body = company.ingredients[salt]
     status, reply = company.send(company.supplier, "POST", "/ingredients", body)
     assert (status, reply["error"]) == (409, "quota"), (status, reply)
+    impossible = {**body["per_100g"], "fat": 1, "saturated_fat": 90}
+    assert company.send(company.supplier, "POST", "/ingredients", {**body, "per_100g": impossible})[0] == 400
     other = company.call(ADMIN, "POST", "/users", {"name": "Dairy", "role": "supplier"})["token"]
     company.call(other, "POST", "/ingredients", body)
 
@@ -28,6 +30,8 @@ def quotas(company):
         assert revise(version)[1]["version"] == version
     status, reply = revise(10_001)
     assert (status, reply["error"]) == (409, "quota"), (status, reply)
+    revision = {"per_100g": impossible, "allergens": []}
+    assert company.send(company.supplier, "PUT", f"/ingredients/{salt}", revision)[0] == 400
 
 
 def warning_past_the_last_version(company):
