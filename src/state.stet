@@ -269,16 +269,15 @@ pub State is saved_state.Stored {
     }
 
     // No change gives an ingredient values that contradict each other, unless it already had them.
-    if not tx.skips_proof {
-      proved require ingredient_versions.all_changes(
-        before.ingredient_versions,
-        ((id, _), _, added) => {
-          added is some(row)
-            and (contradiction(row.declared.per_100g) is none
-              or last_row(before.ingredient_versions, id)?.declared.per_100g
-                == some(row.declared.per_100g))
-        },
-      )
-    }
+    values_agree = ingredient_versions.all_changes(
+      before.ingredient_versions,
+      ((id, _), _, added) => {
+        values = added?.declared.per_100g else return true
+        earlier = before.ingredient_versions.get((id, before.ingredient_versions.count_under(id)))
+        contradiction(values) is none or earlier?.declared.per_100g == some(values)
+      },
+    )
+
+    proved require values_agree
   }
 }
