@@ -67,9 +67,7 @@ fn add_unchecked_butter(
 // Stands in for an earlier release, which printed the pie's label in another way, and took values
 // that contradict each other.
 fn earlier_release(how: Misprint) {
-  admins = config.tokens_from_env("ADMIN_TOKENS")
-  daily_limit = DailyLimit.from_settings()
-  with saved_state.Store = database.open(), settings.Given = settings.give(daily_limit) {
+  with saved_state.Store = database.open() {
     database.change(rules.no_caller(), (state, _) => {
       for id in state.recipes.all().keys() {
         var row = latest(state.labels, id).1
@@ -79,6 +77,13 @@ fn earlier_release(how: Misprint) {
       }
     })
 
+    serve_open_store()
+  }
+}
+
+fn serve_open_store() {
+  admins = config.tokens_from_env("ADMIN_TOKENS")
+  with settings.Given = settings.give(DailyLimit.from_settings()) {
     http.serve(
       "127.0.0.1",
       scenarios.port,
@@ -155,6 +160,43 @@ test "a slip that an earlier release saved stays in use, and holds up no allerge
     approval = company.reviewer.get("/labels/{pat}/decisions/1")
     expect approval.int_at("ingredients.0.version") == 1
     expect approval.json_at("ingredients.0.per_100g.fat") == "8.100000"
+  })
+}
+
+// The store lets a caller use 100,000 idempotency keys in a day. Here it's two.
+fn serve_with_two_keys() {
+  options = saved_state.Options { max_idempotency_keys_per_caller: 2 }
+  with saved_state.Store = database.open(options) { serve_open_store() }
+}
+
+fn main_with_two_keys() -> u8 {
+  serve_with_two_keys() catch _ { panic("the server failed") }
+  0
+}
+
+test "a supplier who has used up their idempotency keys can still add an allergen" with scenarios {
+  scenarios.run(main_with_two_keys, settings: [scene.admin_setting], () => {
+    company = new_company()
+    menu = company.add_menu()
+    company.approve(menu.pie)
+    path = "/ingredients/{menu.butter}"
+    for key in ["first", "second"] {
+      keyed = company.supplier.with_header("idempotency-key", key)
+      expect keyed.put(path, declaration("80", ["milk"])).int_at("version") == 1
+    }
+
+    feed = company.supplier.with_header("idempotency-key", "third")
+    expect feed.put(path, declaration("70", ["milk"])).text_at("error") == "too_many"
+    warning = declaration("80", ["milk", "peanuts"])
+    expect feed.put(path, warning).status() == 200
+    expect company.status(menu.pie) == "pending" and company.label(menu.pie).contains("peanuts")
+
+    // A repeat isn't told that it failed.
+    expect feed.put(path, warning).int_at("version") == 2
+
+    cream = add_ingredient(new_user("Dairy", "supplier"), "Cream", "30")
+    foreign = feed.put("/ingredients/{cream}", warning)
+    expect foreign.status() == 404 and foreign.body == feed.put("/ingredients/none", warning).body
   })
 }
 
