@@ -33,5 +33,6 @@
 - A recipe has up to 100 lines. A supplier has up to 10,000 ingredients, and each up to 10,000 versions. After that, any revision but a warning gets 409 `quota`, which says that a warning would be taken.
 - A revision that isn't a warning gets 429 `too_often` if its ingredient has `REVISIONS_PER_DAY` or more that are less than 24 hours old. That also says that a warning would be taken, and `Retry-After` has the seconds until this one would be, rounded up. Every saved revision counts, warnings too, but creating the ingredient doesn't. Where both limits apply, the reply is the 409.
 - Neither limit applies to a preview, or to a `PUT` that says the same as the current version.
+- A caller may use 100,000 idempotency keys in a day, and a write with another gets 429 `too_many`. A warning, or an ingredient's `PUT` that changes nothing, is still taken, but its key isn't remembered.
 - If the server's clock is set back, a revision that's dated in the future counts until 24 hours after its date. `Retry-After` is never over a day, so a retry may then be told to wait again.
 - Depth has no limit of its own, but all recipes together have a workload limit, so that any revision can be saved in one change. It's some 20,000 ordinary recipes, or a chain of over 1,000 that each add an ingredient. A recipe that would pass it gets 409, and one that alone takes over 30 s may get 422.

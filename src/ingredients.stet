@@ -137,10 +137,19 @@ pub fn add(
 fn revise(caller: Supplier, request: Request, id: Str, sent: Declaration) -> Response {
   limit = settings.Given<DailyLimit>.get()
   database.write(request, caller.by, (state, tx) => {
-    http.json_of(200, save_revision(edit state, caller.by, id, sent, tx.now, limit))
-  })
+    http.json_of(200, save_revision(edit state, caller.by, id, sent, tx.now, limit, none))
+  }) catch refusal {
+    // The store limits a caller's idempotency keys. Past that, a warning is saved without its key.
+    if refusal.server_kind() is not :too_many_keys { fail refusal }
+    saved = database.change(caller.by, (state, tx) => {
+      save_revision(edit state, caller.by, id, sent, tx.now, limit, refusal)
+    })
+
+    http.json_of(200, saved)
+  }
 }
 
+// `over_key_limit` is the store's refusal, if the supplier has used too many idempotency keys.
 pub fn save_revision(
   edit state: State,
   by: SignedIn<Text>,
@@ -148,6 +157,7 @@ pub fn save_revision(
   sent: Declaration,
   now: Moment,
   limit: DailyLimit,
+  over_key_limit: error.Error?,
 ) -> IngredientView {
   // A supplier is never told that a revision was taken while any of it was dropped.
   claim if succeeds { declares(state, id, sent.per_100g, sent.allergens) }
@@ -169,6 +179,7 @@ pub fn save_revision(
   if declared != current.declared {
     if not declared.is_warning_after(current.declared) {
       revision_limits.check(state.ingredient_versions, id, now, limit)
+      if over_key_limit is some(refusal) { fail refusal }
     }
 
     before = freshness.snapshot(state)

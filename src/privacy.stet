@@ -13,7 +13,13 @@ pub type Call =
   | list(Wanted)
   | show(id: Text, version: Int?)
   | create(id: Text, new: NewIngredient, now: Moment)
-  | revise(id: Text, sent: Declaration, now: Moment, limit: DailyLimit)
+  | revise(
+    id: Text,
+    sent: Declaration,
+    now: Moment,
+    limit: DailyLimit,
+    over_key_limit: error.Error?,
+  )
 
 type Outcome = page(Page<IngredientView>) | one(IngredientView) | refused(error.Error)
 
@@ -22,8 +28,8 @@ fn reply_to(edit state: State, by: SignedIn<Text>, call: Call) -> Outcome {
     :list(wanted) => :page(ingredients.visible_page(state, by, wanted))
     :show(id, version) => :one(ingredients.visible(state, by, id, version))
     :create(id, new, now) => :one(ingredients.add(edit state, by.id, id, new, now))
-    :revise(id, sent, now, limit) =>
-      :one(ingredients.save_revision(edit state, by, id, sent, now, limit))
+    :revise(id, sent, now, limit, over_key_limit) =>
+      :one(ingredients.save_revision(edit state, by, id, sent, now, limit, over_key_limit))
   }
 }
 
