@@ -1,11 +1,7 @@
 # Notes
 
 ## Open questions about the spec
-- **May a supplier learn roughly how much an ingredient is used?** Here they can, by timing a revision: under 0.01 s if it's in no recipe, and about 0.4 s if it's in 5,000. Hiding that would mean delaying every reply, or recomputing labels after it.
-- **Which nutrients and allergens?** The spec names none. Both lists are fixed: ten nutrients, and the EU's fourteen allergens plus wheat. A supplier has to state all ten values and the allergen list, so that a typo or an omission is refused and never printed as "none".
-- **Which weight orders the ingredient list?** Here it's the weight that went in, before any cooking. So 100 g of a sauce with a yield of 0.5 counts as the 200 g that it was made from. Nested recipes are flattened, and not printed in brackets.
-- **Does an approval come back if a label returns to content that was once approved?** Here it doesn't. A reviewer has to approve it again.
-- **Who keeps the serving sizes, the rounding tables and the users?** The spec names no role for that, so there's a fourth one, the admin.
+- **What does the daily limit do if the server's clock is set back?** Here a revision that's now dated in the future counts until 24 hours after its date. `Retry-After` is never over a day, so a retry may then be told to wait again.
 
 ## Rules that must always hold
 1. A label's numbers are exact through every nested recipe and yield, and are rounded once, for printing.
@@ -16,8 +12,14 @@
 6. Only its supplier revises an ingredient, only formulators write recipes, and only reviewers decide. A supplier sees nothing but their own ingredients.
 7. No recipe contains itself.
 8. No limit on how many revisions, or how often, ever refuses a *warning*, which is a revision that adds at least one allergen and removes none. It's saved whole, values included.
+9. A refused revision changes no ingredient, label or approval.
+10. Whether the limits on revisions or the checks on values refuse a supplier, and what the refusal says, never depends on any recipe, label or decision.
 
 ## Other rules that a user would notice
+- The nutrient and allergen lists are fixed: ten nutrients, and the EU's fourteen allergens plus wheat. A supplier has to state all ten values and the allergen list, so that a typo or an omission is refused and never printed as "none".
+- Ingredients are ordered by their weight before cooking. So 100 g of a sauce with a yield of 0.5 counts as the 200 g that it was made from. Nested recipes are flattened, and not printed in brackets.
+- An approval doesn't come back when a label returns to content that was once approved. A reviewer has to approve it again.
+- A fourth role, the admin, keeps the serving sizes, the rounding tables and the users.
 - Every recipe has a label, and so a serving size, even if it's only used inside others. No recipe is taken until the rounding tables are set.
 - A line always stands for the current version of its ingredient or recipe.
 - Revising a recipe, a serving size or the rounding tables reopens labels by the same rule as a supplier's revision. A rejected label goes back to pending in the same way.
@@ -27,12 +29,11 @@
 - A name that would print as nothing is refused.
 - A start recomputes every label. One that a new release prints differently is reopened, with the cause `release`. If that can't be saved, the server doesn't start.
 - An ingredient can't be renamed, and nothing can be deleted. Revoking a token keeps its user.
-- A supplier isn't told which labels their revision reached, and can't preview one, since that would give away recipes.
+- A supplier isn't told which labels their revision reached, and can't preview one, since that would give away recipes. They may learn from its timing roughly how much an ingredient is used.
 - A number that's sent may have six decimal places, and one with more is refused. A yield is above 0 and at most 1. 100 g can't have more than 100 g of one nutrient, or 1,000 kcal, but a computed label isn't held to that.
 - Values that contradict each other (README.md) get 400 in a new ingredient, a revision, a warning or a preview. That comes before the quotas and the daily limit, and after the 404 for another supplier's ingredient. If all ten equal the current version's, they aren't checked. Saved versions stay in use whatever their values, and computed labels aren't held to these rules.
 - A recipe has up to 100 lines. A supplier has up to 10,000 ingredients, and each up to 10,000 versions. After that, any revision but a warning gets 409 `quota`, which says that a warning would be taken.
 - A revision that isn't a warning gets 429 `too_often` if its ingredient has `REVISIONS_PER_DAY` or more that are less than 24 hours old. That also says that a warning would be taken, and `Retry-After` has the seconds until this one would be, rounded up. Every saved revision counts, warnings too, but creating the ingredient doesn't. Where both limits apply, the reply is the 409.
 - Neither limit applies to a preview, or to a `PUT` that says the same as the current version.
 - A caller may use 100,000 idempotency keys in a day, and a write with another gets 429 `too_many`. A warning, or an ingredient's `PUT` that changes nothing, is still taken, but its key isn't remembered.
-- If the server's clock is set back, a revision that's dated in the future counts until 24 hours after its date. `Retry-After` is never over a day, so a retry may then be told to wait again.
 - Depth has no limit of its own, but all recipes together have a workload limit, so that any revision can be saved in one change. It's some 20,000 ordinary recipes, or a chain of over 1,000 that each add an ingredient. A recipe that would pass it gets 409, and one that alone takes over 30 s may get 422.

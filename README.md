@@ -39,6 +39,12 @@ call $reviewer GET "/labels/$ghee/compare?from=1"
 call $reviewer GET /labels/$ghee/decisions/1
 ```
 
+### When the server is full
+Every version of every label stays in memory, and nothing can be deleted. The daily limit only slows that growth. A revision that changes 5,000 labels adds about 5 MB, so ten a day would fill a 1 GB server in about two weeks, and sooner if several ingredients are revised like that. Large revisions from any supplier, even warnings, then get 507 or 503, and their labels stay approved. An admin should:
+1. Stop a runaway feed with `DELETE /users/:id/token`, which works on a full server. The `cause` in a label's versions names the ingredient, and that names its `supplier`.
+2. Restart the server with more memory, as in `STET_MEMORY=4G`, on a machine that has it. If the disk is full, make room on that. A lower `REVISIONS_PER_DAY` slows the growth further.
+3. Ask suppliers to resend the revisions that failed, since those weren't saved. A supplier with no token can't send a warning either, so give them a new one (`POST /users/:id/token`) as soon as their feed is mended.
+
 ## Routes
 *Employees* are formulators, reviewers and admins. A list takes `limit` and `from`, and returns `items` and `next`, which is the following page's `from`. A write may have an `Idempotency-Key`. An error has an `error` code and a `message`.
 
@@ -71,7 +77,10 @@ call $reviewer GET /labels/$ghee/decisions/1
 Proved, for calls that return, and trusting Stet's libraries:
 - **No label is ever out of date.** After each start, and after any route's change, every recipe's label is the one that cooking it from scratch would give, from the current ingredients, recipes, serving size and rounding tables (src/freshness.stet).
 - So a label names every ingredient that's anywhere inside its recipe, and has every allergen that their suppliers now declare.
-- When a supplier's ingredient or revision is accepted, its current version has just the values and allergens that they sent.
+- When a supplier's ingredient or revision is accepted, its current version has just the values and allergens that they sent. A revision that's refused changes nothing.
+- No limit on how many revisions, or how often, refuses a warning. Its supplier is only refused if it has new values that contradict each other.
+- No route gives an ingredient values that contradict each other, unless they're its current ones. Which values do is only tested.
+- Given an ingredient's revision times, in any order, the daily limit picks the one that has to be 24 hours old before there's room. Finding those times, and the 429 and `Retry-After` that follow, are only tested.
 - Cooking one recipe gives exactly the weighted average of its parts divided by its yield, for every nutrient and every ingredient's weight. It has exactly its parts' ingredients and allergens, and the label prints those.
 - Ingredients are listed once each, heaviest first, and ties go by name. Names that read the same count as one, by their combined weight. Which names read the same is only tested.
 - Each nutrient is the exact amount in one serving, rounded as its own table says. "Less than" is never chosen falsely.
@@ -85,7 +94,8 @@ Proved, for calls that return, and trusting Stet's libraries:
 
 Where the proofs stop:
 - The first one doesn't show that a revision is accepted. One that can't be recomputed fails and saves nothing, and only tests show that valid ones go through.
-- The one about suppliers covers the four functions that their handlers call, and takes the time and a new ingredient's id as given. It doesn't cover the store's own refusals, or timing: a revision takes longer when it reaches more labels.
+- The one about warnings doesn't cover the store's own refusals, as when it's full. That a warning gets past the store's limit on idempotency keys is only tested.
+- The one about what a supplier is sent covers the four functions that their handlers call, and takes the time and a new ingredient's id as given. It doesn't cover the store's own refusals, or timing: a revision takes longer when it reaches more labels.
 
 Checked on every change, which saves nothing if it fails:
 - Each role writes only what's its own.
@@ -98,5 +108,7 @@ Only tested:
 - Turning a rounded amount or a serving size into text, each nutrient's field and unit, which spelling of an ingredient is printed, and the rest of a comparison.
 - That a supplier can read only their own ingredients, and can't use the employees' routes. Pairs of servers that differ in one recipe or decision have to send suppliers the same bytes, on every route.
 - That a revision and its labels are saved together, through crashes, disk faults and races.
-- A supplier's quotas, and that a token which is revoked during a request saves nothing (test/suppliers.py).
+- The daily limit, against a model, through restarts and a clock that's set back, and with revisions that arrive together.
+- That contradictory values which an earlier release saved stay readable and in use.
+- A supplier's quotas, that a bad `REVISIONS_PER_DAY` stops the start, and that a token which is revoked during a request saves nothing (test/suppliers.py).
 - Size. test/full_size.py checks 5,000 recipes, and nesting 1,000 deep, against Python's fractions. A revision that changes all 5,000 labels takes under half a second. slow/limits.py fills the server to its limit, where one takes 1 to 3 s, or about 9 s if every label lists 2,000 ingredients. Other writes wait meanwhile, and a start takes about as long.
