@@ -73,7 +73,4 @@ proof fn recent_ones_are_last(times: [Moment], position: Int, time: Moment) {
   require every i in position..times.size { times[position] <= times[i] }
   claim (times.count(at => time - at < 24h) < times.size - position)
     == (time - times[position] >= 24h)
-
-  cut = if time - times[position] < 24h { position } else { position + 1 }
-  count_join(times[..cut], times[cut..], at => time - at < 24h)
 }
