@@ -165,8 +165,19 @@ fn Expected.revise(edit self, company: Company, edit rng: random.Rng, now: Momen
 }
 
 // Round steps often make a revision exactly a day old, and the negative ones set the clock back.
-// Those are long, since the store's time stands still through a step back of up to a minute.
-const clock_steps: List<Duration> = [0s, 0s, 500ms, 1h, 6h, 12h, 24h - 500ms, 24h, -6h, -24h]
+const clock_steps: List<Duration> = [
+  0s,
+  0s,
+  500ms,
+  -500ms,
+  1h,
+  6h,
+  12h,
+  24h - 500ms,
+  24h,
+  -6h,
+  -24h,
+]
 
 test "just the revisions that the model allows are taken" (seed: u64) {
   set_time_limit(120s)
@@ -178,9 +189,14 @@ test "just the revisions that the model allows are taken" (seed: u64) {
     var ingredients =
       List.filled_by(2, _ => Expected { id: add_ingredient(company.supplier, "Salt", "0") })
     for _ in 0..50 {
-      now += clock_steps[rng.below(clock_steps.size)]
-      if rng.below(20) == 0 {
+      step = clock_steps[rng.below(clock_steps.size)]
+      now += step
+
+      // An open store's time stands still while the clock is up to a minute behind its last change.
+      // So the clock only goes back while the server is down, and the two always agree.
+      if rng.below(20) == 0 or step < 0s {
         kill()
+        move_clock(now - server_time())
         start([])
       }
 
