@@ -1,6 +1,7 @@
 // What a supplier declares about an ingredient.
 import error { Sentence }
 import json { Json }
+import ./name { check_visible, Name }
 
 // A nutrient's value, in that nutrient's unit.
 pub type Millionths = Decimal(6)
@@ -113,17 +114,43 @@ pub fn check_values(sent: Per100g, current: Per100g?) {
   if current != sent and contradiction(sent) is some(why) { fail error.bad_request(why) }
 }
 
-pub data Declaration is Json { per_100g: Per100g, allergens: List<Allergen> }
+// What a bought ingredient is made of, in the order in which it's printed.
+pub type PartNames = List<Name>
+  where 1 <= it.size <= 30 and it.sum(part => part.size) <= 500,
+    "must be 1 to 30 names, of at most 500 bytes together"
+
+pub fn check_parts(sent: PartNames?) {
+  parts = sent else return
+  for part in parts { check_visible("parts", part) }
+}
+
+pub data Declaration is Json {
+  per_100g: Per100g,
+  allergens: List<Allergen>,
+  parts: PartNames? = none,
+}
 
 // Puts the allergens in order, each once, so that declarations which say the same are equal.
 pub fn Declaration.tidied(self) -> Declaration {
   claim result.per_100g == @per_100g
+  claim result.parts == @parts
   claim every allergen: Allergen { result.allergens.has(allergen) == @allergens.has(allergen) }
   claim every i in 1..result.allergens.size {
     Int(result.allergens[i - 1]) < Int(result.allergens[i])
   }
 
   Declaration { ..self, allergens: Allergen.all.filter(allergen => @allergens.has(allergen)) }
+}
+
+// The declaration that a revision would put in this one's place, unless it's refused.
+pub fn Declaration.revised_by(self, sent: Declaration) -> Declaration {
+  check_values(sent.per_100g, @per_100g)
+  check_parts(sent.parts)
+  if sent.parts is not none and @parts is none {
+    fail error.bad_request("an ingredient that was created without parts can't be given any")
+  }
+
+  Declaration { ..sent, parts: sent.parts else @parts }.tidied()
 }
 
 // A warning is a revision that adds at least one allergen, and removes none.

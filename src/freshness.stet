@@ -3,6 +3,7 @@
 part freshness_lemmas
 
 import server/store
+import ./entry
 import ./food { PerNutrient }
 import ./label { Label, ServingSize }
 import ./mix { Mix, Part, Yield }
@@ -40,7 +41,10 @@ pub fn snapshot(state: State) -> ProofOnly<Sources> {
 pub spec fn Sources.raw_mix(self, id: Str) -> Frozen<Mix>? {
   ingredient = try @ingredients.row(id)
   current = try last_row(@ingredient_versions, id)
-  if mix.of_ingredient(ingredient.name, current.declared) returns made { return Frozen.of(made) }
+  if entry.of_ingredient(ingredient.name, current.declared.parts) returns listed {
+    if mix.of_ingredient(listed, current.declared) returns made { return Frozen.of(made) }
+  }
+
   none
 }
 

@@ -5,9 +5,11 @@ import settings
 import server/http { Request, Response, SignedIn }
 import server/verbs { Verbs }
 import ./access { AnyUser, Supplier }
-import ./food { Allergen, check_values, contradiction, Declaration, Per100g }
+import ./food {
+  Allergen, check_parts, check_values, contradiction, Declaration, PartNames, Per100g,
+}
 import ./freshness { is_up_to_date, sources }
-import ./name { check_visible, Name }
+import ./name { check_visible, Name, name_key }
 import ./paging { Page, Wanted }
 import ./recompute
 import ./revision_limits { DailyLimit }
@@ -37,14 +39,15 @@ pub data IngredientView is Json {
   version: Int,
   per_100g: Per100g,
   allergens: List<Allergen>,
+  parts: PartNames?,
   at: Moment,
 }
 
 pub fn view(state: State, id: Str, version: Int) -> IngredientView {
   Ingredient { name, supplier } = error.found(state.ingredients.get(id))
   IngredientVersion { declared, at } = error.found(state.ingredient_versions.get((id, version)))
-  Declaration { per_100g, allergens } = declared
-  IngredientView { id, name, supplier, version, per_100g, allergens, at }
+  Declaration { per_100g, allergens, parts } = declared
+  IngredientView { id, name, supplier, version, per_100g, allergens, parts, at }
 }
 
 fn current_view(state: State, id: Str) -> IngredientView {
@@ -88,6 +91,10 @@ spec fn declares(state: State, id: Str, per_100g: Per100g, allergens: [Allergen]
     and every it: Allergen { current.declared.allergens.has(it) == allergens.has(it) }
 }
 
+spec fn current_parts(state: State, id: Str) -> PartNames? {
+  (try last_row(state.ingredient_versions, id)).declared.parts
+}
+
 // Whether these are all of the ingredient's current allergens, and at least one more.
 spec fn warns(state: State, id: Str, allergens: [Allergen]) -> Bool {
   last_row(state.ingredient_versions, id) is some(current)
@@ -99,7 +106,12 @@ spec fn supplies(state: State, supplier: Str, id: Str) -> Bool {
   state.ingredients.row(id) is some(ingredient) and ingredient.supplier == supplier
 }
 
-pub data NewIngredient is Json { name: Name, per_100g: Per100g, allergens: List<Allergen> }
+pub data NewIngredient is Json {
+  name: Name,
+  per_100g: Per100g,
+  allergens: List<Allergen>,
+  parts: PartNames? = none,
+}
 
 fn create(caller: Supplier, request: Request, new: NewIngredient) -> Response {
   database.write(request, caller.by, (state, tx) => {
@@ -120,14 +132,17 @@ pub fn add(
   }
 
   claim if succeeds { declares(state, id, new.per_100g, new.allergens) }
+  claim if succeeds { current_parts(state, id) == new.parts }
 
   check_visible("name", new.name)
   check_values(new.per_100g, current: none)
+  check_parts(new.parts)
   if state.ingredients.count_by(it => it.supplier, supplier) >= max_ingredients_per_supplier {
     fail error.conflict("you have too many ingredients", code: "quota")
   }
 
-  declared = Declaration { per_100g: new.per_100g, allergens: new.allergens }.tidied()
+  declared =
+    Declaration { per_100g: new.per_100g, allergens: new.allergens, parts: new.parts }.tidied()
   state.ingredients.insert(id, Ingredient { supplier, name: new.name })
   _ = append(edit state.ingredient_versions, id, IngredientVersion { declared, at: now })
   proof freshness.unreached_labels_stand(state.labels, sources(old state), sources(state), none, [])
@@ -161,21 +176,27 @@ pub fn save_revision(
 ) -> IngredientView {
   // A supplier is never told that a revision was taken while any of it was dropped.
   claim if succeeds { declares(state, id, sent.per_100g, sent.allergens) }
+  claim if succeeds {
+    current_parts(state, id) == (sent.parts else current_parts(old state, id))
+  }
 
   // Nothing in an ingredient's past keeps its supplier from adding an allergen. Only new values
-  // that contradict each other do.
+  // that contradict each other do, or parts that no revision of it could have.
   claim if supplies(old state, by.id, id) and warns(old state, id, sent.allergens) {
     succeeds
-      == (contradiction(sent.per_100g) is none
-        or last_row(old state.ingredient_versions, id)?.declared.per_100g == some(sent.per_100g))
+      == ((contradiction(sent.per_100g) is none
+          or last_row(old state.ingredient_versions, id)?.declared.per_100g == some(sent.per_100g))
+        and if sent.parts is some(parts) {
+          current_parts(old state, id) is not none
+            and every part in parts { not name_key(part).is_empty() }
+        })
   }
 
   claim if fails { identical(state, old state) }
 
   _ = access.ingredient(state, by, id)
-  declared = sent.tidied()
   (_, current) = latest(state.ingredient_versions, id)
-  check_values(declared.per_100g, current.declared.per_100g)
+  declared = current.declared.revised_by(sent)
   if declared != current.declared {
     if not declared.is_warning_after(current.declared) {
       revision_limits.check(state.ingredient_versions, id, now, limit)

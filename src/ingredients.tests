@@ -1,6 +1,7 @@
 import server/scenarios
 import ./scene {
-  add_ingredient, declaration, declaration_of, new_company, new_user, post_ingredient, with_server,
+  add_ingredient, declaration, declaration_of, new_company, new_user, post_ingredient, with_parts,
+  with_server,
 }
 
 with scenarios
@@ -112,5 +113,79 @@ test "values just past a margin are refused, by their nutrients' names" {
 
     expect company.supplier.get("/ingredients").int_at("items.size") == 1
     expect company.supplier.get(path).int_at("version") == 1
+  })
+}
+
+test "parts belong to a version, and a revision that leaves them out keeps them" {
+  with_server(() => {
+    mill = new_user("Mill", "supplier")
+    created = post_ingredient(mill, "Muesli", with_parts(["oats", "Nuts", "oats"]))
+    expect created.json_at("parts") == `["oats","Nuts","oats"]`
+    path = "/ingredients/{created.text_at("id")}"
+    for same in [
+      with_parts(["oats", "Nuts", "oats"]),
+      declaration("0"),
+      with_parts(["x"]).replace(`["x"]`, "null"),
+    ] {
+      expect mill.put(path, same).body == created.body
+    }
+
+    expect mill.put(path, with_parts(["rye"])).int_at("version") == 2
+    expect mill.put(path, declaration("1")).int_at("version") == 3
+    expect mill.get("/ingredients").json_at("items.0.parts") == `["rye"]`
+    expect mill.get("{path}/versions/1").body == created.body
+  })
+}
+
+test "parts are 1 to 30 names, of at most 500 bytes together" {
+  long = "x".repeat(200)
+  refused: List<List<Text>> = [
+    [],
+    List.filled(31, Text("x")),
+    [long, long, "x".repeat(101)],
+    [long, long, "é".repeat(51)],
+    ["x".repeat(201)],
+    ["sugar", "\u{200b}"],
+    [""],
+    [" sugar"],
+    ["cane\nsugar"],
+  ]
+
+  taken: List<List<Text>> = [List.filled(30, Text("x")), [long, long, "x".repeat(100)]]
+  with_server(() => {
+    company = new_company()
+    created = post_ingredient(company.supplier, "Chocolate", with_parts(["sugar"]))
+    path = "/ingredients/{created.text_at("id")}"
+    for parts in refused {
+      body = with_parts(parts, ["soy"])
+      expect post_ingredient(company.supplier, "Fudge", body).status() == 400
+      expect company.reviewer.post("{path}/preview", body).status() == 400
+      expect company.supplier.put(path, body).status() == 400
+    }
+
+    expect company.supplier.get("/ingredients").json_at("items") == "[{created.body}]"
+    for parts in taken {
+      body = with_parts(parts)
+      expect post_ingredient(company.supplier, "Fudge", body).status() == 201
+      expect company.reviewer.post("{path}/preview", body).status() == 200
+      expect company.supplier.put(path, body).json_at("parts") == json.encode(parts)
+    }
+  })
+}
+
+test "an ingredient that was created without parts shows none, and can't be given any" {
+  with_server(() => {
+    company = new_company()
+    path = "/ingredients/{add_ingredient(company.supplier, "Sugar", "0")}"
+    dairy = new_user("Dairy", "supplier")
+    for body in [with_parts(["cane"]), with_parts(["cane"], ["soy"])] {
+      expect company.supplier.put(path, body).status() == 400
+      expect company.reviewer.post("{path}/preview", body).status() == 400
+      foreign = dairy.put(path, body)
+      expect foreign.status() == 404 and foreign.body == dairy.put("/ingredients/none", body).body
+    }
+
+    shown = company.supplier.get(path)
+    expect shown.int_at("version") == 1 and not shown.contains("parts")
   })
 }

@@ -9,7 +9,7 @@ import ./food { Declaration }
 import ./label { Label }
 import ./scene {
   add_ingredient, admin, declaration, declaration_of, grams_of, nested, new_company, new_user,
-  recipe_body, with_server,
+  post_ingredient, recipe_body, with_parts, with_server,
 }
 import ./state { append, Ingredient, IngredientVersion, latest }
 
@@ -250,6 +250,10 @@ fn set_up_supplier(name: Str) -> Customer {
   expect company.reviewer.post("/labels/{bread}/decisions", decision).status() == 201
   expect company.decide(toast, 1, "rejected").status() == 201
   expect supplier.put("/ingredients/{flour}", declaration("2")).status() == 200
+  malt = post_ingredient(supplier, "{name} malt", with_parts(["{name} barley"])).text_at("id")
+  parts = with_parts(["{name} rye"])
+  expect company.reviewer.post("/ingredients/{malt}/preview", parts).status() == 200
+  expect supplier.put("/ingredients/{malt}", parts).status() == 200
   body = recipe_body("{name} loaf", [grams_of(flour, 2), nested(bread, 1)])
   expect company.formulator.put("/recipes/{toast}", body).status() == 200
   Customer {

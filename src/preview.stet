@@ -7,7 +7,7 @@ import server/verbs { Verbs }
 import ./access { Employee }
 import ./approval
 import ./difference { Difference }
-import ./food { check_values, Declaration }
+import ./food { Declaration }
 import ./nesting
 import ./recompute
 import ./state { append, database, IngredientVersion, latest, State, Versioned }
@@ -27,8 +27,7 @@ fn preview(_: Employee, request: Request, id: Str, sent: Declaration) -> Reach {
   database.read(request, state => {
     if not state.ingredients.has(id) { fail error.not_found() }
     (_, current) = latest(state.ingredient_versions, id)
-    check_values(sent.per_100g, current.declared.per_100g)
-    reach(state, id, sent.tidied())
+    reach(state, id, current.declared.revised_by(sent))
   })
 }
 

@@ -1,6 +1,7 @@
 // Works out labels from what's stored. Every label is computed afresh from the suppliers' values,
 // so there's no cached number to go stale.
 import ./approval
+import ./entry
 import ./freshness { current_label, is_up_to_date, Sources, sources }
 import ./label { Label }
 import ./mix { Mix, Part }
@@ -109,7 +110,8 @@ fn raw_mix(state: State, id: Str) -> Frozen<Mix> {
 
   ingredient = state.ingredients.get(id) else panic("an ingredient is never removed")
   (_, current) = latest(state.ingredient_versions, id)
-  Frozen.of(mix.of_ingredient(ingredient.name, current.declared))
+  listed = entry.of_ingredient(ingredient.name, current.declared.parts)
+  Frozen.of(mix.of_ingredient(listed, current.declared))
 }
 
 // Gives each label that `cause` has changed a new version, and leaves the others as they are. Call

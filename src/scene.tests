@@ -39,6 +39,11 @@ pub fn declaration(fat: Str, allergens: [Str] = []) -> Text {
   declaration_of([(:fat, fat)], allergens)
 }
 
+// A declaration of these parts, in which every value is zero.
+pub fn with_parts(parts: [Text], allergens: [Str] = []) -> Text {
+  "\{\"parts\":{json.encode(parts)},{declaration("0", allergens).trim_prefix(`{`)}"
+}
+
 pub fn post_ingredient(supplier: TestClient, name: Str, declared: Str) -> Reply {
   supplier.post("/ingredients", "\{\"name\":{json.quote(name)},{declared.trim_prefix(`{`)}")
 }
