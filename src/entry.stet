@@ -1,9 +1,29 @@
-// The entries of an ingredient list.
-import ./food { PartNames }
+// The entries of an ingredient list, before those that read the same are combined.
+import ./food { max_part_bytes, max_parts, PartNames }
+
+// A supplier's revision can change what's in brackets, which makes an entry longer, or splits two
+// that read the same. `source` and `max_size` don't change with it, so the workload goes by those.
+pub data Entry {
+  text: Text,
+  source: Text?,  // the id of what fills its brackets, if it has any
+  max_size: Int,  // the most bytes that `text` could come to have
+}
 
 // As in "Pastry (Flour, Butter)".
-pub fn with_brackets(name: Str, inside: [Text]) -> Text { "{name} ({inside.join(", ")})" }
+fn with_brackets(name: Str, inside: [Text]) -> Text { "{name} ({inside.join(", ")})" }
 
-pub fn of_ingredient(name: Str, parts: PartNames?) -> Text {
-  if parts is some(inside) { with_brackets(name, inside) } else { name }
+// Each text inside has " (" or ", " before it, and the last has ")" after it.
+fn size_with_brackets(name: Str, count: Int, bytes: Int) -> Int {
+  name.size + 2 * count + bytes + 1
+}
+
+pub fn named(name: Str) -> Entry { Entry { text: name, source: none, max_size: name.size } }
+
+pub fn of_ingredient(id: Str, name: Str, parts: PartNames?) -> Entry {
+  inside = parts else return named(name)
+  Entry {
+    text: with_brackets(name, inside),
+    source: id,
+    max_size: size_with_brackets(name, max_parts, max_part_bytes),
+  }
 }

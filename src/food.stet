@@ -114,9 +114,12 @@ pub fn check_values(sent: Per100g, current: Per100g?) {
   if current != sent and contradiction(sent) is some(why) { fail error.bad_request(why) }
 }
 
+pub const max_parts = 30
+pub const max_part_bytes = 500  // for all of them together
+
 // What a bought ingredient is made of, in the order in which it's printed.
 pub type PartNames = List<Name>
-  where 1 <= it.size <= 30 and it.sum(part => part.size) <= 500,
+  where 1 <= it.size <= max_parts and it.sum(part => part.size) <= max_part_bytes,
     "must be 1 to 30 names, of at most 500 bytes together"
 
 pub fn check_parts(sent: PartNames?) {

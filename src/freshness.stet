@@ -41,7 +41,7 @@ pub fn snapshot(state: State) -> ProofOnly<Sources> {
 pub spec fn Sources.raw_mix(self, id: Str) -> Frozen<Mix>? {
   ingredient = try @ingredients.row(id)
   current = try last_row(@ingredient_versions, id)
-  if entry.of_ingredient(ingredient.name, current.declared.parts) returns listed {
+  if entry.of_ingredient(id, ingredient.name, current.declared.parts) returns listed {
     if mix.of_ingredient(listed, current.declared) returns made { return Frozen.of(made) }
   }
 

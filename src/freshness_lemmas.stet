@@ -90,7 +90,7 @@ pub proof fn deeper_is_same(from: Sources, id: Str, depth: Int, deeper: Int) {
 spec fn Sources.is_in_mix(self, ingredient: Str, made: Mix) -> Bool {
   @ingredients.row(ingredient) is some(food)
     and last_row(@ingredient_versions, ingredient) is some(current)
-    and made.ingredients.has(food.name)
+    and (any it, _ in made.ingredients { it.text == food.name })
     and every allergen in current.declared.allergens { made.allergens.has(allergen) }
 }
 

@@ -1,6 +1,7 @@
 // What's printed on a label.
 import big { Nat }
 import json { Json }
+import ./entry { Entry }
 import ./food { Allergen, Nutrient, per_nutrient, PerNutrient }
 import ./mix { Grams, Mix }
 import ./name { Name, name_key }
@@ -40,8 +41,8 @@ pub fn print(name: Str, made: Mix, size: ServingSize, tables: PerNutrient<Roundi
 }
 
 // The weight of all the names that have this key.
-spec fn combined_weight(weights: [MapEntry<Text, Nat>], key: Str) -> Int {
-  weights.sum(it => if name_key(it.key) == key { it.value.value() } else { 0 })
+spec fn combined_weight(weights: [MapEntry<Entry, Nat>], key: Str) -> Int {
+  weights.sum(it => if name_key(it.key.text) == key { it.value.value() } else { 0 })
 }
 
 pub spec fn names(listed: [Text], name: Str) -> Bool {
@@ -49,10 +50,14 @@ pub spec fn names(listed: [Text], name: Str) -> Bool {
   any shown in listed { name_key(shown) == name_key(name) }
 }
 
-pub spec fn lists_ingredients(listed: [Text], weights: Map<Text, Nat>) -> Bool {
+spec fn has_text(weights: Map<Entry, Nat>, text: Str) -> Bool {
+  any it, _ in weights { it.text == text }
+}
+
+pub spec fn lists_ingredients(listed: [Text], weights: Map<Entry, Nat>) -> Bool {
   // None is left out, and none is made up.
-  (every name, _ in weights { names(listed, name) })
-    and (every shown in listed { weights.has(shown) })
+  (every it, _ in weights { names(listed, it.text) })
+    and (every shown in listed { has_text(weights, shown) })
     // None comes twice, and none comes before a heavier one.
     and every later in 0..listed.size {
       every earlier in 0..later {
@@ -61,13 +66,13 @@ pub spec fn lists_ingredients(listed: [Text], weights: Map<Text, Nat>) -> Bool {
     }
 }
 
-spec fn comes_before(a: Str, b: Str, weights: Map<Text, Nat>) -> Bool {
+spec fn comes_before(a: Str, b: Str, weights: Map<Entry, Nat>) -> Bool {
   (of_a, of_b) =
     (combined_weight(weights.entry_list(), a), combined_weight(weights.entry_list(), b))
   a != b and (of_a > of_b or (of_a == of_b and a < b))
 }
 
-data Entry { name: Text, weight: Nat }
+data Combined { name: Text, weight: Nat }
 
 // Heaviest first, and ties by name.
 fn ingredient_list(made: Mix) -> List<Text> {
@@ -84,21 +89,21 @@ fn ingredient_list(made: Mix) -> List<Text> {
 
 // Names that read the same, such as two suppliers' sugar, make one entry, or else splitting an
 // ingredient would move it down the list.
-fn combine(weights: Map<Text, Nat>) -> Map<Text, Entry> {
-  claim every name, _ in weights { result.has(name_key(name)) }
+fn combine(weights: Map<Entry, Nat>) -> Map<Text, Combined> {
+  claim every it, _ in weights { result.has(name_key(it.text)) }
   claim every key, entry in result {
-    weights.has(entry.name)
+    has_text(weights, entry.name)
       and name_key(entry.name) == key
       and entry.weight.value() == combined_weight(weights.entry_list(), key)
   }
 
-  var entries = Map<Text, Entry>()
+  var entries = Map<Text, Combined>()
   spec var done = 0
-  for name, weight in weights {
+  for listed, weight in weights {
     invariant done + _rest.size() == weights.size
-    invariant every i in 0..done { entries.has(name_key(weights.entry_list()[i].key)) }
+    invariant every i in 0..done { entries.has(name_key(weights.entry_list()[i].key.text)) }
     invariant every key, entry in entries {
-      weights.has(entry.name) and name_key(entry.name) == key
+      has_text(weights, entry.name) and name_key(entry.name) == key
     }
 
     invariant every key: Text {
@@ -106,7 +111,8 @@ fn combine(weights: Map<Text, Nat>) -> Map<Text, Entry> {
         == if entries.get(key) is some(entry) { entry.weight.value() } else { 0 }
     }
 
-    edit entry = entries.get_or_insert(name_key(name), Entry { name, weight: Nat.zero() })
+    name = listed.text
+    edit entry = entries.get_or_insert(name_key(name), Combined { name, weight: Nat.zero() })
     entry.weight = entry.weight.add(weight)
     if name < entry.name { entry.name = name }
     spec done += 1

@@ -6,8 +6,11 @@ import ./rounding { Band }
 // Each ingredient has 10 of every nutrient in 100 g.
 fn label_of(lines: [(Str, Grams)]) -> Label {
   declared = Declaration { per_100g: per_nutrient<Amount>(_ => 10), allergens: [:soy] }
-  parts =
-    lines.map(((name, grams)) => Part { grams, mix: Frozen.of(mix.of_ingredient(name, declared)) })
+  parts = lines.map(((name, grams)) => Part {
+    grams,
+    mix: Frozen.of(mix.of_ingredient(entry.named(name), declared)),
+  })
+
   tables = per_nutrient(nutrient => {
     RoundingTable { bands: [Band { from: 0, step: if nutrient is :sodium { 5 } else { 0.1 } }] }
   })

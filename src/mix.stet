@@ -1,5 +1,6 @@
 // What a food is made of, as exact fractions. Nothing here rounds.
 import big { Nat }
+import ./entry { Entry }
 import ./food { Allergen, Declaration, Millionths, Nutrient, per_nutrient, PerNutrient }
 import ./rounding { Exact }
 
@@ -12,24 +13,24 @@ pub type Yield = Millionths where 0 < it <= 1
 // reduced one by one, and weights are compared as they are.
 pub type Mix {
   pub readonly denominator: Nat,
-  pub readonly nutrients: PerNutrient<Nat>,  // millionths in each 100 g
-  pub readonly ingredients: Map<Text, Nat>,  // by name, the grams that went into each gram
+  pub readonly nutrients: PerNutrient<Nat>,   // millionths in each 100 g
+  pub readonly ingredients: Map<Entry, Nat>,  // the grams that went into each gram
   pub readonly allergens: List<Allergen>,
 }
   claim not @denominator.is_zero()
 
 // One of a mix's numbers.
-pub type Measure = nutrient(Nutrient) | ingredient(Text)
+pub type Measure = nutrient(Nutrient) | ingredient(Entry)
 
 pub spec fn Mix.numerator(self, measure: Measure) -> Int {
   match measure {
     :nutrient(nutrient) => @nutrients.get(nutrient).value()
-    :ingredient(name) => weight_of(@ingredients, name)
+    :ingredient(listed) => weight_of(@ingredients, listed)
   }
 }
 
-spec fn weight_of(weights: Map<Text, Nat>, name: Str) -> Int {
-  if weights.get(name) is some(grams) { grams.value() } else { 0 }
+spec fn weight_of(weights: Map<Entry, Nat>, listed: Entry) -> Int {
+  if weights.get(listed) is some(grams) { grams.value() } else { 0 }
 }
 
 fn nat(n: Int) -> Nat {
@@ -39,19 +40,19 @@ fn nat(n: Int) -> Nat {
   Nat.from_u64(u64(n))
 }
 
-pub fn of_ingredient(name: Str, declared: Declaration) -> Mix {
-  claim result.denominator.value() == 1 and result.numerator(:ingredient(name)) == 1
+pub fn of_ingredient(listed: Entry, declared: Declaration) -> Mix {
+  claim result.denominator.value() == 1 and result.numerator(:ingredient(listed)) == 1
   claim every it: Nutrient {
     result.numerator(:nutrient(it)) == declared.per_100g.get(it).units
   }
 
   claim result.allergens == declared.allergens
-  claim every it: Text { result.ingredients.has(it) == (it == name) }
+  claim every it: Entry { result.ingredients.has(it) == (it == listed) }
 
   Mix {
     denominator: nat(1),
     nutrients: per_nutrient(nutrient => nat(declared.per_100g.get(nutrient).units)),
-    ingredients: Map.of_pairs([(Text(name), nat(1))]),
+    ingredients: Map.of_pairs([(listed, nat(1))]),
     allergens: declared.allergens,
   }
 }
@@ -80,7 +81,7 @@ fn Mix.scale(edit self, up: Nat, down: Nat) {
   claim @denominator.value() == (old self).denominator.value() * down.value()
   claim every it: Measure { @numerator(it) == (old self).numerator(it) * up.value() }
   claim @allergens == old @allergens
-  claim every it: Text { @ingredients.has(it) == (old @ingredients).has(it) }
+  claim every it: Entry { @ingredients.has(it) == (old @ingredients).has(it) }
 
   @denominator = @denominator.mul(down)
   if up.to_u64() == some(1) { return }
@@ -102,7 +103,7 @@ fn Mix.add(edit self, weight: Nat, other: Mix) {
     @allergens.has(it) == ((old @allergens).has(it) or other.allergens.has(it))
   }
 
-  claim every it: Text {
+  claim every it: Entry {
     @ingredients.has(it) == ((old @ingredients).has(it) or other.ingredients.has(it))
   }
 
@@ -142,7 +143,7 @@ fn Mix.add_numerators(edit self, factor: Nat, other: Mix) {
   }
 
   claim @denominator == old @denominator and @allergens == old @allergens
-  claim every it: Text {
+  claim every it: Entry {
     @ingredients.has(it) == ((old @ingredients).has(it) or other.ingredients.has(it))
   }
 
@@ -150,25 +151,25 @@ fn Mix.add_numerators(edit self, factor: Nat, other: Mix) {
   add_weights(edit @ingredients, factor, other.ingredients)
 }
 
-fn add_weights(edit totals: Map<Text, Nat>, factor: Nat, added: Map<Text, Nat>) {
-  claim every it: Text {
+fn add_weights(edit totals: Map<Entry, Nat>, factor: Nat, added: Map<Entry, Nat>) {
+  claim every it: Entry {
     weight_of(totals, it) == weight_of(old totals, it) + weight_of(added, it) * factor.value()
   }
 
-  claim every it: Text { totals.has(it) == ((old totals).has(it) or added.has(it)) }
+  claim every it: Entry { totals.has(it) == ((old totals).has(it) or added.has(it)) }
 
-  for name, grams in added {
-    invariant every it: Text {
+  for listed, grams in added {
+    invariant every it: Entry {
       totals.has(it) == ((old totals).has(it) or (added.has(it) and not _rest.has(it)))
     }
 
-    invariant every it: Text {
+    invariant every it: Entry {
       weight_of(totals, it)
         == weight_of(old totals, it)
           + if _rest.has(it) { 0 } else { weight_of(added, it) * factor.value() }
     }
 
-    edit total = totals.get_or_insert(name, Nat.zero())
+    edit total = totals.get_or_insert(listed, Nat.zero())
     total = total.add(grams.mul(factor))
   }
 }
@@ -207,7 +208,7 @@ pub fn cook(parts: [Part], yield: Yield) -> Mix {
   }
 
   // Nor is any ingredient, however little there is of it.
-  claim every it: Text {
+  claim every it: Entry {
     result.ingredients.has(it) == parts.any(part => part.mix.ingredients.has(it))
   }
 

@@ -2,7 +2,7 @@ import ./food { Amount }
 
 fn fatty(name: Str, fat: Amount, allergens: List<Allergen> = []) -> Mix {
   per_100g = per_nutrient<Amount>(nutrient => if nutrient is :fat { fat } else { 0 })
-  of_ingredient(name, Declaration { per_100g, allergens })
+  of_ingredient(entry.named(name), Declaration { per_100g, allergens })
 }
 
 fn part(grams: Grams, take mix: Mix) -> Part { Part { grams, mix: Frozen.of(mix) } }
@@ -26,8 +26,9 @@ test "a nested recipe counts as what went into it" {
   expect dish.allergens == [:celery, :milk]
 
   // 100 g of it took 50 g of cream, and 100 g + 25 g of water.
-  expect dish.ingredients.get("Cream")?.mul(nat(2)) == some(dish.denominator)
-  expect dish.ingredients.get("Water")?.mul(nat(4)) == some(dish.denominator.mul(nat(5)))
+  expect dish.ingredients.get(entry.named("Cream"))?.mul(nat(2)) == some(dish.denominator)
+  expect dish.ingredients.get(entry.named("Water"))?.mul(nat(4))
+    == some(dish.denominator.mul(nat(5)))
 }
 
 test "a third that's taken through 300 shared levels is still a third" {

@@ -110,7 +110,7 @@ fn raw_mix(state: State, id: Str) -> Frozen<Mix> {
 
   ingredient = state.ingredients.get(id) else panic("an ingredient is never removed")
   (_, current) = latest(state.ingredient_versions, id)
-  listed = entry.of_ingredient(ingredient.name, current.declared.parts)
+  listed = entry.of_ingredient(id, ingredient.name, current.declared.parts)
   Frozen.of(mix.of_ingredient(listed, current.declared))
 }
 

@@ -3,9 +3,9 @@
 // total past what one change can do. Otherwise it would be a supplier's revision that failed,
 // later, and labels would stay approved without a new allergen.
 //
-// A recipe's workload doesn't depend on suppliers' values or on the company's standards, so only
-// writing a recipe can raise it, or a release that counts it differently. The unit is about one
-// product of two 64-bit words.
+// A recipe's workload doesn't depend on suppliers' values or parts, or on the company's standards,
+// so only writing a recipe can raise it, or a release that counts it differently. The unit is about
+// one product of two 64-bit words.
 import ./mix { Mix, Part }
 
 // Some seconds of computing, or nearly the 64 MiB that one change may write.
@@ -28,13 +28,21 @@ pub fn of_recipe(parts: [Part], made: Mix) -> Int {
     numbers * (longest_number(part.mix) * factor + overhead * (length + overhead))
   })
 
+  // Each part's entries are looked up by their text, and only one with brackets can be long.
+  var looking_up = 0
+  for part in parts {
+    for listed, _ in part.mix.ingredients {
+      if listed.source is not none { looking_up += listed.max_size }
+    }
+  }
+
   // A label's row is under 1,500 bytes, besides its ingredients. But low yields make the printed
   // amounts long, by up to 20 digits a word for each of ten nutrients.
   printed_words = length - made.denominator.limbs.size
   var label_bytes = 1_500 + 200 * printed_words
-  for name, _ in made.ingredients { label_bytes += name.size + 2 }
+  for listed, _ in made.ingredients { label_bytes += listed.max_size + 2 }
 
-  mixing + label_bytes * per_saved_byte
+  mixing + looking_up + label_bytes * per_saved_byte
 }
 
 fn longest_number(made: Mix) -> Int {

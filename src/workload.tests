@@ -1,8 +1,9 @@
-import ./food { Amount, Declaration, per_nutrient }
+import ./entry
+import ./food { Amount, Declaration, PartNames, per_nutrient }
 
-fn raw(name: Str) -> Frozen<Mix> {
+fn raw(name: Str, id: Str = "id", parts: PartNames? = none) -> Frozen<Mix> {
   declared = Declaration { per_100g: per_nutrient<Amount>(_ => 1), allergens: [] }
-  Frozen.of(mix.of_ingredient(name, declared))
+  Frozen.of(mix.of_ingredient(entry.of_ingredient(id, name, parts), declared))
 }
 
 // Levels with odd weights make both the numerators and the denominator longer. Levels with a low
@@ -50,4 +51,29 @@ test "no recipe is charged for fewer products than it takes" {
   one = Chain { odd_weights: each(0, 40, 500), low_yields: each(0, 40, 500) }
   other = Chain { odd_weights: each(0, 40, 500), low_yields: each(0, 40, 500) }
   expect is_charged_enough([(one, 1), (other, each(1, 99))])
+}
+
+fn of_blend(mixes: [Frozen<Mix>]) -> Int {
+  parts = mixes.map(it => Part { grams: 1, mix: it })
+  of_recipe(parts, mix.cook(parts, 1))
+}
+
+fn longest_parts() -> PartNames {
+  List.filled_by(30, i => "x".repeat(if i < 20 { 17 } else { 16 }))
+}
+
+test "an entry allows for just the longest parts" {
+  expect entry.of_ingredient("id", "Jam", ["a"]).max_size
+    == entry.of_ingredient("id", "Jam", longest_parts()).text.size
+}
+
+test "no parts that a supplier sends change a workload, even if they split an entry" {
+  one = raw("Jam", "one", ["a"])
+  expect of_blend([one, raw("Jam", "other", ["a"])])
+    == of_blend([one, raw("Jam", "other", longest_parts())])
+}
+
+test "a recipe with no parts or marks is charged what it was before there were any" {
+  // Two suppliers' salt is one entry, so that's 32 numbers for each line, and 1,511 bytes.
+  expect of_blend([raw("Salt", "one"), raw("Salt", "other"), raw("Oil")]) == 127_792
 }

@@ -62,11 +62,11 @@ class Company:
         self.call(ADMIN, "PUT", "/rounding-tables", {nutrient: table for nutrient in UNITS})
         self.call(ADMIN, "PUT", "/serving-sizes/bar", {"description": "1 bar", "grams": SERVING_GRAMS})
 
-    def add_ingredient(self, name):
+    def add_ingredient(self, name, **more):
         values = {nutrient: value_below(35) for nutrient in UNITS}
         values.update(saturated_fat=value_below(values["fat"] / 2), trans_fat=value_below(values["fat"] / 2),
                       sugars=value_below(values["carbohydrate"]))
-        body = {"name": name, "per_100g": values, "allergens": []}
+        body = {"name": name, "per_100g": values, "allergens": [], **more}
         id = self.call(self.supplier, "POST", "/ingredients", body)["id"]
         self.ingredients[id] = body
         return id
@@ -97,6 +97,13 @@ class Company:
 
     def label(self, id):
         return self.call(self.reviewer, "GET", f"/labels/{id}")
+
+    def pending_labels(self):
+        cursor = ""
+        while cursor is not None:
+            page = self.call(self.reviewer, "GET", f"/labels?status=pending&limit=200&from={cursor}")
+            yield from (it["label"] for it in page["items"])
+            cursor = page["next"]
 
     def check_label(self, id):
         """Takes a serving apart from the top down. A recipe is newer than those inside it."""
@@ -134,13 +141,7 @@ class Company:
         self.kill()
         self.start()
 
-        reopened, cursor = 0, ""
-        while cursor is not None:
-            page = self.call(self.reviewer, "GET", f"/labels?status=pending&limit=200&from={cursor}")
-            assert all(it["label"]["allergens"] == ["sesame"] for it in page["items"])
-            reopened, cursor = reopened + len(page["items"]), page["next"]
-
-        assert reopened == len(self.recipes)
+        assert [it["allergens"] for it in self.pending_labels()] == [["sesame"]] * len(self.recipes)
         past = self.call(self.reviewer, "GET", f"/labels/{top}/decisions/1")
         assert past["label"]["allergens"] == [] and {it["version"] for it in past["ingredients"]} == {1}
         self.check_label(top)
