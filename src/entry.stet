@@ -7,6 +7,7 @@ pub data Entry {
   text: Text,
   source: Text?,  // the id of what fills its brackets, if it has any
   max_size: Int,  // the most bytes that `text` could come to have
+  is_added_water: Bool = false,
 }
 
 // As in "Pastry (Flour, Butter)".
@@ -19,11 +20,12 @@ fn size_with_brackets(name: Str, count: Int, bytes: Int) -> Int {
 
 pub fn named(name: Str) -> Entry { Entry { text: name, source: none, max_size: name.size } }
 
-pub fn of_ingredient(id: Str, name: Str, parts: PartNames?) -> Entry {
-  inside = parts else return named(name)
+pub fn of_ingredient(id: Str, name: Str, parts: PartNames?, is_added_water: Bool = false) -> Entry {
+  inside = parts else return Entry { ..named(name), is_added_water }
   Entry {
     text: with_brackets(name, inside),
     source: id,
     max_size: size_with_brackets(name, max_parts, max_part_bytes),
+    is_added_water,
   }
 }

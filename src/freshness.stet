@@ -38,10 +38,10 @@ pub fn snapshot(state: State) -> ProofOnly<Sources> {
 
 // An ingredient, as its supplier last declared it. Here and below, `returns` gives a call that
 // panics the value none, since a store's rule can only use a definition that always has one.
-pub spec fn Sources.raw_mix(self, id: Str) -> Frozen<Mix>? {
+pub spec fn Sources.raw_mix(self, id: Str, water: Bool) -> Frozen<Mix>? {
   ingredient = try @ingredients.row(id)
   current = try last_row(@ingredient_versions, id)
-  if entry.of_ingredient(id, ingredient.name, current.declared.parts) returns listed {
+  if entry.of_ingredient(id, ingredient.name, current.declared.parts, water) returns listed {
     if mix.of_ingredient(listed, current.declared) returns made { return Frozen.of(made) }
   }
 
@@ -77,7 +77,7 @@ pub spec fn Sources.line_mix(self, line: Line, depth: Int) -> Frozen<Mix>? {
   decreases (depth, 1)
 
   match line.kind {
-    :ingredient => @raw_mix(line.id)
+    :ingredient => @raw_mix(line.id, line.water)
     :recipe => @recipe_mix(line.id, depth)
   }
 }
@@ -173,9 +173,9 @@ pub proof fn no_recipe_contains_itself(
 
 // Whether nothing but `cause` was revised since `before`. Ingredients may have been added.
 pub spec fn Sources.differs_only_by(self, before: Sources, cause: Cause?) -> Bool {
-  (every id: Text {
-    before.raw_mix(id) is none
-      or identical(@raw_mix(id), before.raw_mix(id))
+  (every id: Text, water: Bool {
+    before.raw_mix(id, water) is none
+      or identical(@raw_mix(id, water), before.raw_mix(id, water))
       or (cause is some(:ingredient(revised)) and revised.id == id)
   })
     and (every id: Text {

@@ -6,6 +6,7 @@ import ./food { Allergen, Nutrient, per_nutrient, PerNutrient }
 import ./mix { Grams, Mix }
 import ./name { Name, name_key }
 import ./rounding { RoundingTable }
+import ./water { rank_in }
 
 pub data ServingSize is Json { description: Name, grams: Grams }
 
@@ -20,7 +21,7 @@ pub data Label is Json {
 
 pub fn print(name: Str, made: Mix, size: ServingSize, tables: PerNutrient<RoundingTable>) -> Label {
   claim result.name == name and result.allergens == made.allergens
-  claim lists_ingredients(result.ingredients, made.ingredients)
+  claim lists_ingredients(result.ingredients, made)
 
   // Each nutrient is the exact amount in one serving, rounded by its own table, in its own unit.
   claim every it: Nutrient {
@@ -40,9 +41,9 @@ pub fn print(name: Str, made: Mix, size: ServingSize, tables: PerNutrient<Roundi
   }
 }
 
-// The weight of all the names that have this key.
-spec fn combined_weight(weights: [MapEntry<Entry, Nat>], key: Str) -> Int {
-  weights.sum(it => if name_key(it.key.text) == key { it.value.value() } else { 0 })
+// The weight of all the entries that have this key, with added water counted by what's left of it.
+spec fn combined_weight(made: Mix, weights: [MapEntry<Entry, Nat>], key: Str) -> Int {
+  weights.sum(it => if name_key(it.key.text) == key { rank_in(made, it.key, it.value) } else { 0 })
 }
 
 pub spec fn names(listed: [Text], name: Str) -> Bool {
@@ -54,21 +55,21 @@ spec fn has_text(weights: Map<Entry, Nat>, text: Str) -> Bool {
   any it, _ in weights { it.text == text }
 }
 
-pub spec fn lists_ingredients(listed: [Text], weights: Map<Entry, Nat>) -> Bool {
+pub spec fn lists_ingredients(listed: [Text], made: Mix) -> Bool {
   // None is left out, and none is made up.
-  (every it, _ in weights { names(listed, it.text) })
-    and (every shown in listed { has_text(weights, shown) })
+  (every it, _ in made.ingredients { names(listed, it.text) })
+    and (every shown in listed { has_text(made.ingredients, shown) })
     // None comes twice, and none comes before a heavier one.
     and every later in 0..listed.size {
       every earlier in 0..later {
-        comes_before(name_key(listed[earlier]), name_key(listed[later]), weights)
+        comes_before(name_key(listed[earlier]), name_key(listed[later]), made)
       }
     }
 }
 
-spec fn comes_before(a: Str, b: Str, weights: Map<Entry, Nat>) -> Bool {
-  (of_a, of_b) =
-    (combined_weight(weights.entry_list(), a), combined_weight(weights.entry_list(), b))
+spec fn comes_before(a: Str, b: Str, made: Mix) -> Bool {
+  weights = made.ingredients.entry_list()
+  (of_a, of_b) = (combined_weight(made, weights, a), combined_weight(made, weights, b))
   a != b and (of_a > of_b or (of_a == of_b and a < b))
 }
 
@@ -76,9 +77,9 @@ data Combined { name: Text, weight: Nat }
 
 // Heaviest first, and ties by name.
 fn ingredient_list(made: Mix) -> List<Text> {
-  claim lists_ingredients(result, made.ingredients)
+  claim lists_ingredients(result, made)
 
-  var listed = combine(made.ingredients).entry_list()
+  var listed = combine(made).entry_list()
   listed.sort_with((a, b) => {
     order = a.value.weight.compare(b.value.weight)
     order > 0 or (order == 0 and a.key < b.key)
@@ -89,14 +90,16 @@ fn ingredient_list(made: Mix) -> List<Text> {
 
 // Names that read the same, such as two suppliers' sugar, make one entry, or else splitting an
 // ingredient would move it down the list.
-fn combine(weights: Map<Entry, Nat>) -> Map<Text, Combined> {
-  claim every it, _ in weights { result.has(name_key(it.text)) }
+fn combine(made: Mix) -> Map<Text, Combined> {
+  claim every it, _ in made.ingredients { result.has(name_key(it.text)) }
   claim every key, entry in result {
-    has_text(weights, entry.name)
+    has_text(made.ingredients, entry.name)
       and name_key(entry.name) == key
-      and entry.weight.value() == combined_weight(weights.entry_list(), key)
+      and entry.weight.value() == combined_weight(made, made.ingredients.entry_list(), key)
   }
 
+  weights = made.ingredients
+  added_water = water.of(made)
   var entries = Map<Text, Combined>()
   spec var done = 0
   for listed, weight in weights {
@@ -107,13 +110,13 @@ fn combine(weights: Map<Entry, Nat>) -> Map<Text, Combined> {
     }
 
     invariant every key: Text {
-      combined_weight(weights.entry_list()[..done], key)
+      combined_weight(made, weights.entry_list()[..done], key)
         == if entries.get(key) is some(entry) { entry.weight.value() } else { 0 }
     }
 
     name = listed.text
     edit entry = entries.get_or_insert(name_key(name), Combined { name, weight: Nat.zero() })
-    entry.weight = entry.weight.add(weight)
+    entry.weight = entry.weight.add(added_water.rank(listed, weight))
     if name < entry.name { entry.name = name }
     spec done += 1
   }

@@ -6,7 +6,14 @@ import ./name { Name }
 pub type Kind = ingredient | recipe
 
 // A line stands for the current version of what it names.
-pub data Line { kind: Kind, id: Text, grams: Grams }
+pub data Line {
+  kind: Kind,
+  id: Text,
+  grams: Grams,
+  water: Bool = false,  // It's added water, which is ranked by what's left of it.
+} where not water or kind is :ingredient, "only an ingredient's line can be marked as water"
+
+pub Line is Json { omits_defaults = true }
 
 pub type Lines = List<Line> where 1 <= it.size <= 100, "must be 1 to 100 lines"
 

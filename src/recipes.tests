@@ -87,3 +87,25 @@ test "no recipe is taken until there are rounding tables to print its label by" 
     expect reply.status() == 409 and reply.text_at("error") == "no_rounding_tables"
   })
 }
+
+test "a mark is only taken on its own kind of line, and only shown where it's true" {
+  (mark, own_line) = ("water", 0)
+  with_server(() => {
+    company = new_company()
+    menu = company.add_menu()
+    path = "/recipes/{menu.pie}"
+    plain = recipe_body("Pie", [grams_of(menu.apple, 1), nested(menu.pastry, 2)])
+    unmarked = company.formulator.put(path, plain)
+    expect unmarked.int_at("version") == 2 and not unmarked.contains(mark)
+    all_false = plain.replace(`"grams"`, "\"{mark}\":false,\"grams\"")
+    expect company.formulator.put(path, all_false).body == unmarked.body
+
+    marked = [`"grams":1`, `"grams":2`].map(it => plain.replace(it, "\"{mark}\":true,{it}"))
+    expect company.formulator.put(path, marked[1 - own_line]).status() == 400
+    expect company.formulator.post("/recipes", marked[1 - own_line]).status() == 400
+    expect company.formulator.put(path, marked[own_line]).int_at("version") == 3
+
+    expect not company.formulator.put(path, plain).contains(mark)
+    expect company.reviewer.get("{path}/versions/3").json_at("lines.{own_line}.{mark}") == "true"
+  })
+}

@@ -59,17 +59,17 @@ pub fn labels_of(state: State, ids: [Text]) -> Map<Text, Computed> {
   labels
 }
 
-// The mixes that have been made so far, by id. A cooked one is dropped after its last use, since
-// those of deeply nested recipes are large.
+// The mixes that have been made so far, by a line's id and its mark. A cooked one is dropped after
+// its last use, since those of deeply nested recipes are large.
 type Kitchen {
-  raw: Map<Text, Frozen<Mix>> = Map(),
+  raw: Map<(Text, Bool), Frozen<Mix>> = Map(),
   cooked: Map<Text, Frozen<Mix>> = Map(),
   uses_left: Map<Text, Int> = Map(),
 }
 
 // Whether each mix is the one that cooking from scratch would give.
 spec fn Kitchen.agrees_with(self, from: Sources, depth: Int) -> Bool {
-  (every id, made in @raw { identical(from.raw_mix(id), some(made)) })
+  (every key, made in @raw { identical(from.raw_mix(key.0, key.1), some(made)) })
     and every id, made in @cooked { identical(from.recipe_mix(id, depth), some(made)) }
 }
 
@@ -101,16 +101,17 @@ fn Kitchen.mix_for(edit self, state: State, line: Line, depth: ProofOnly<Int>) -
       found = if left == 0 { @cooked.swap_remove(line.id) } else { @cooked.get(line.id) }
       found else panic("a recipe is cooked after those inside it")
     }
-    :ingredient => @raw.get_or_insert_by(line.id, () => raw_mix(state, line.id))
+    :ingredient =>
+      @raw.get_or_insert_by((line.id, line.water), () => raw_mix(state, line.id, line.water))
   }
 }
 
-fn raw_mix(state: State, id: Str) -> Frozen<Mix> {
-  claim identical(sources(state).raw_mix(id), some(result))
+fn raw_mix(state: State, id: Str, water: Bool) -> Frozen<Mix> {
+  claim identical(sources(state).raw_mix(id, water), some(result))
 
   ingredient = state.ingredients.get(id) else panic("an ingredient is never removed")
   (_, current) = latest(state.ingredient_versions, id)
-  listed = entry.of_ingredient(id, ingredient.name, current.declared.parts)
+  listed = entry.of_ingredient(id, ingredient.name, current.declared.parts, water)
   Frozen.of(mix.of_ingredient(listed, current.declared))
 }
 

@@ -80,6 +80,8 @@ pub fn grams_of(id: Str, grams: Int) -> Line {
   Line { kind: :ingredient, id, grams: Millionths(grams) }
 }
 
+pub fn added_water(id: Str, grams: Int) -> Line { Line { ..grams_of(id, grams), water: true } }
+
 pub fn nested(id: Str, grams: Int) -> Line { Line { kind: :recipe, id, grams: Millionths(grams) } }
 
 pub fn recipe_body(name: Str, lines: [Line], yield: Yield = 1, size: Str = "piece") -> Text {
@@ -91,6 +93,10 @@ pub fn Company.add_recipe(self, name: Str, lines: [Line], yield: Yield = 1) -> T
   reply = @formulator.post("/recipes", recipe_body(name, lines, yield))
   expect reply.status() == 201
   reply.text_at("id")
+}
+
+pub fn Company.revise_recipe(self, id: Str, name: Str, lines: [Line], yield: Yield = 1) {
+  expect @formulator.put("/recipes/{id}", recipe_body(name, lines, yield)).status() == 200
 }
 
 pub fn Company.revise(self, ingredient: Str, fat: Str, allergens: [Str] = []) {

@@ -36,13 +36,17 @@ pub fn of_recipe(parts: [Part], made: Mix) -> Int {
     }
   }
 
+  // With added water, each weight is multiplied by another number of that length to rank it.
+  has_water = made.ingredients.any((listed, _) => listed.is_added_water)
+  ranking = if has_water { made.ingredients.size * (length + overhead).pow(2) } else { 0 }
+
   // A label's row is under 1,500 bytes, besides its ingredients. But low yields make the printed
   // amounts long, by up to 20 digits a word for each of ten nutrients.
   printed_words = length - made.denominator.limbs.size
   var label_bytes = 1_500 + 200 * printed_words
   for listed, _ in made.ingredients { label_bytes += listed.max_size + 2 }
 
-  mixing + looking_up + label_bytes * per_saved_byte
+  mixing + looking_up + ranking + label_bytes * per_saved_byte
 }
 
 fn longest_number(made: Mix) -> Int {

@@ -77,3 +77,11 @@ test "a recipe with no parts or marks is charged what it was before there were a
   // Two suppliers' salt is one entry, so that's 32 numbers for each line, and 1,511 bytes.
   expect of_blend([raw("Salt", "one"), raw("Salt", "other"), raw("Oil")]) == 127_792
 }
+
+test "a recipe with added water is charged for ranking its long weights" {
+  declared = Declaration { per_100g: per_nutrient<Amount>(_ => 0), allergens: [] }
+  water = mix.of_ingredient(entry.of_ingredient("id", "Water", none, true), declared)
+  blended = Chain { odd_weights: 300, low_yields: 0 }.cook()
+  expect of_blend([blended, Frozen.of(water)]) - of_blend([blended, raw("Water")])
+    >= 3 * blended.denominator.limbs.size.pow(2)
+}
