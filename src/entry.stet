@@ -29,3 +29,12 @@ pub fn of_ingredient(id: Str, name: Str, parts: PartNames?, is_added_water: Bool
     is_added_water,
   }
 }
+
+// `listed` is the recipe's own ingredient list, which was combined from `entries`.
+pub fn of_recipe(id: Str, name: Str, listed: [Text], entries: [Entry]) -> Entry {
+  Entry {
+    text: with_brackets(name, listed),
+    source: id,
+    max_size: size_with_brackets(name, entries.size, entries.sum(it => it.max_size)),
+  }
+}

@@ -3,8 +3,8 @@ import json
 import server/scenarios { TestClient }
 import ./recipe { Line }
 import ./scene {
-  add_ingredient, added_water, Company, declaration, declaration_of, grams_of, nested, new_company,
-  new_user, post_ingredient, recipe_body, with_daily_limit, with_parts, with_server,
+  add_ingredient, added_water, bracketed, Company, declaration, declaration_of, grams_of, nested,
+  new_company, new_user, post_ingredient, recipe_body, with_daily_limit, with_parts, with_server,
 }
 
 with scenarios
@@ -110,5 +110,67 @@ test "what's left for water goes by a nested recipe's weight before cooking" {
     water = added_water(company.add_plain("Water"), 350)
     sauce = company.add_recipe("Sauce", [nested(paste, 100), oil, water])
     expect company.entries(sauce) == ["Tomato", "Oil", "Water"]
+
+    // In brackets, it weighs its line's grams.
+    company.revise_recipe(sauce, "Sauce", [bracketed(paste, 100), oil, water])
+    expect company.entries(sauce) == ["Water", "Oil", "Paste (Tomato)"]
+  })
+}
+
+test "a recipe in brackets keeps its own list, and reopens just the labels that print it" {
+  with_server(() => {
+    company = new_company()
+    (flour, water) = (company.add_plain("Flour"), company.add_plain("Water"))
+    butter = add_ingredient(company.supplier, "Butter", "0", ["milk"])
+    chocolate = add_chocolate(company.supplier)
+    var pastry_lines: List<Line> = [
+      grams_of(flour, 300),
+      grams_of(butter, 150),
+      added_water(water, 100),
+      grams_of(chocolate, 50),
+    ]
+    pastry = company.add_recipe("Pastry", pastry_lines)
+    syrup_lines = [grams_of(company.add_sugar(), 300), added_water(water, 700)]
+    syrup = company.add_recipe("Syrup", syrup_lines, 0.4)
+    apple = company.add_plain("Apple")
+    lines = [grams_of(apple, 500), bracketed(pastry, 450), nested(syrup, 400), grams_of(butter, 50)]
+    pie = company.add_recipe("Pie", lines)
+    crust = "Pastry (Flour, Butter, Water, Chocolate (sugar, cocoa mass))"
+    expect company.entries(pie) == ["Apple", crust, "Sugar", "Water", "Butter"]
+
+    company.revise_recipe(pie, "Pie", lines, 0.9)
+    expect company.entries(pie) == ["Apple", crust, "Sugar", "Butter", "Water"]
+    expect company.label(pie).json_at("label.allergens") == `["milk"]`
+    expect company.label(pie).text_at("label.nutrients.carbohydrate") == "24 g"
+    box = company.add_recipe("Box", [nested(pie, 100)])
+    expect company.entries(box) == company.entries(pie)
+
+    ids = [pastry, pie, box, company.add_recipe("Biscuit", [nested(pastry, 100)]), syrup]
+    for id in ids { company.approve(id) }
+    pastry_lines[0] = grams_of(flour, 310)
+    company.revise_recipe(pastry, "Pastry", pastry_lines)
+    expect ids.all(id => company.status(id) == "approved")
+
+    company.revise_recipe(pastry, "Shortcrust", pastry_lines)
+    expect ids.map(id => company.status(id))
+      == ["pending", "pending", "pending", "approved", "approved"]
+    compared = company.reviewer.get("/labels/{box}/compare?from=1")
+    expect compared.text_at("difference.ingredients.to.1") == crust.replace("Pastry", "Shortcrust")
+  })
+}
+
+test "brackets nest, and combine with whatever reads the same" {
+  with_server(() => {
+    company = new_company()
+    bought = add_chocolate(company.supplier)
+    (sugar, cocoa) = (company.add_sugar(), company.add_plain("Cocoa mass"))
+    own = company.add_recipe("Chocolate", [grams_of(sugar, 2), grams_of(cocoa, 1)])
+    chips = company.add_recipe("Chips", [grams_of(bought, 3), bracketed(own, 3), nested(own, 6)])
+    cookie = company.add_recipe("Cookie", [bracketed(chips, 1)])
+    expect company.entries(cookie) == ["Chips (Chocolate (Sugar, Cocoa mass), Sugar, Cocoa mass)"]
+
+    expect company.supplier.put("/ingredients/{bought}", with_parts(["carob"])).status() == 200
+    expect company.entries(cookie)
+      == ["Chips (Sugar, Chocolate (carob), Chocolate (Sugar, Cocoa mass), Cocoa mass)"]
   })
 }

@@ -60,7 +60,7 @@ pub spec fn Sources.recipe_mix(self, id: Str, depth: Int) -> Frozen<Mix>? {
 }
 
 pub spec fn Sources.parts(self, lines: [Line], depth: Int) -> [Part]? {
-  decreases (depth, 2 + lines.size)
+  decreases (depth, 3 + lines.size)
   claim (result is not none) == every line in lines { @line_mix(line, depth) is not none }
   claim if result is some(parts) {
     parts.size == lines.size and every i, line in lines {
@@ -74,12 +74,23 @@ pub spec fn Sources.parts(self, lines: [Line], depth: Int) -> [Part]? {
 }
 
 pub spec fn Sources.line_mix(self, line: Line, depth: Int) -> Frozen<Mix>? {
-  decreases (depth, 1)
+  decreases (depth, 2)
 
   match line.kind {
     :ingredient => @raw_mix(line.id, line.water)
-    :recipe => @recipe_mix(line.id, depth)
+    :recipe => @inner_mix(line.id, line.brackets, depth)
   }
+}
+
+// A recipe, as it goes into another.
+pub spec fn Sources.inner_mix(self, id: Str, brackets: Bool, depth: Int) -> Frozen<Mix>? {
+  decreases (depth, 1)
+
+  made = try @recipe_mix(id, depth)
+  if not brackets { return made }
+  recipe = try @recipes.row(id)
+  if label.in_brackets(id, recipe.name, made) returns whole { return Frozen.of(whole) }
+  none
 }
 
 pub spec fn Sources.label(self, id: Str, depth: Int) -> Label? {

@@ -41,6 +41,11 @@ pub fn print(name: Str, made: Mix, size: ServingSize, tables: PerNutrient<Roundi
   }
 }
 
+// A recipe as one entry, which has its own ingredient list in brackets.
+pub fn in_brackets(id: Str, name: Str, made: Mix) -> Mix {
+  made.listed_as(entry.of_recipe(id, name, ingredient_list(made), made.ingredients.keys()))
+}
+
 // The weight of all the entries that have this key, with added water counted by what's left of it.
 spec fn combined_weight(made: Mix, weights: [MapEntry<Entry, Nat>], key: Str) -> Int {
   weights.sum(it => if name_key(it.key.text) == key { rank_in(made, it.key, it.value) } else { 0 })
@@ -85,17 +90,17 @@ fn ingredient_list(made: Mix) -> List<Text> {
     order > 0 or (order == 0 and a.key < b.key)
   })
 
-  listed.map(entry => entry.value.name)
+  listed.map(group => group.value.name)
 }
 
 // Names that read the same, such as two suppliers' sugar, make one entry, or else splitting an
 // ingredient would move it down the list.
 fn combine(made: Mix) -> Map<Text, Combined> {
   claim every it, _ in made.ingredients { result.has(name_key(it.text)) }
-  claim every key, entry in result {
-    has_text(made.ingredients, entry.name)
-      and name_key(entry.name) == key
-      and entry.weight.value() == combined_weight(made, made.ingredients.entry_list(), key)
+  claim every key, group in result {
+    has_text(made.ingredients, group.name)
+      and name_key(group.name) == key
+      and group.weight.value() == combined_weight(made, made.ingredients.entry_list(), key)
   }
 
   weights = made.ingredients
@@ -105,19 +110,19 @@ fn combine(made: Mix) -> Map<Text, Combined> {
   for listed, weight in weights {
     invariant done + _rest.size() == weights.size
     invariant every i in 0..done { entries.has(name_key(weights.entry_list()[i].key.text)) }
-    invariant every key, entry in entries {
-      has_text(weights, entry.name) and name_key(entry.name) == key
+    invariant every key, group in entries {
+      has_text(weights, group.name) and name_key(group.name) == key
     }
 
     invariant every key: Text {
       combined_weight(made, weights.entry_list()[..done], key)
-        == if entries.get(key) is some(entry) { entry.weight.value() } else { 0 }
+        == if entries.get(key) is some(group) { group.weight.value() } else { 0 }
     }
 
     name = listed.text
-    edit entry = entries.get_or_insert(name_key(name), Combined { name, weight: Nat.zero() })
-    entry.weight = entry.weight.add(added_water.rank(listed, weight))
-    if name < entry.name { entry.name = name }
+    edit group = entries.get_or_insert(name_key(name), Combined { name, weight: Nat.zero() })
+    group.weight = group.weight.add(added_water.rank(listed, weight))
+    if name < group.name { group.name = name }
     spec done += 1
   }
 

@@ -8,8 +8,8 @@ import server/verbs { Verbs }
 import ./food { Declaration }
 import ./label { Label }
 import ./scene {
-  add_ingredient, added_water, admin, declaration, declaration_of, grams_of, nested, new_company,
-  new_user, post_ingredient, recipe_body, with_parts, with_server,
+  add_ingredient, added_water, admin, bracketed, declaration, declaration_of, grams_of, nested,
+  new_company, new_user, post_ingredient, recipe_body, with_parts, with_server,
 }
 import ./state { append, Ingredient, IngredientVersion, latest }
 
@@ -254,7 +254,7 @@ fn set_up_supplier(name: Str) -> Customer {
   parts = with_parts(["{name} rye"])
   expect company.reviewer.post("/ingredients/{malt}/preview", parts).status() == 200
   expect supplier.put("/ingredients/{malt}", parts).status() == 200
-  lines = [grams_of(flour, 2), nested(bread, 1), added_water(malt, 1)]
+  lines = [grams_of(flour, 2), nested(bread, 1), added_water(malt, 1), bracketed(bread, 1)]
   body = recipe_body("{name} loaf", lines)
   expect company.formulator.put("/recipes/{toast}", body).status() == 200
   Customer {

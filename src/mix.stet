@@ -57,6 +57,21 @@ pub fn of_ingredient(listed: Entry, declared: Declaration) -> Mix {
   }
 }
 
+// The same food, as if it were bought: each gram of it is a gram of this one entry.
+pub fn Mix.listed_as(self, listed: Entry) -> Mix {
+  claim result.denominator == @denominator and result.nutrients == @nutrients
+  claim result.allergens == @allergens
+  claim result.numerator(:ingredient(listed)) == result.denominator.value()
+  claim every it: Entry { result.ingredients.has(it) == (it == listed) }
+
+  Mix {
+    denominator: @denominator,
+    nutrients: @nutrients,
+    ingredients: Map.of_pairs([(listed, @denominator)]),
+    allergens: @allergens,
+  }
+}
+
 // Returns the smallest x and y for which a * x == b * y. Multiplying denominators together instead
 // would double their length at each level where two recipes share a third.
 fn cofactors(a: Nat, b: Nat) -> (Nat, Nat) {

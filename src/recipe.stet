@@ -10,8 +10,11 @@ pub data Line {
   kind: Kind,
   id: Text,
   grams: Grams,
-  water: Bool = false,  // It's added water, which is ranked by what's left of it.
-} where not water or kind is :ingredient, "only an ingredient's line can be marked as water"
+  water: Bool = false,     // It's added water, which is ranked by what's left of it.
+  brackets: Bool = false,  // It makes one entry, and isn't flattened.
+}
+  where not water or kind is :ingredient, "only an ingredient's line can be marked as water",
+    not brackets or kind is :recipe, "only a recipe's line can be put in brackets"
 
 pub Line is Json { omits_defaults = true }
 

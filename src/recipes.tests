@@ -89,7 +89,7 @@ test "no recipe is taken until there are rounding tables to print its label by" 
 }
 
 test "a mark is only taken on its own kind of line, and only shown where it's true" {
-  (mark, own_line) = ("water", 0)
+  (mark, own_line) = each(("water", 0), ("brackets", 1))
   with_server(() => {
     company = new_company()
     menu = company.add_menu()

@@ -26,8 +26,8 @@ pub fn labels_of(state: State, ids: [Text]) -> Map<Text, Computed> {
   wanted = Set.of(ids)
   var kitchen = Kitchen {}
   for id in order {
-    for inner in nesting.stored_recipe(state, id).ids_of(:recipe) {
-      kitchen.uses_left.increment(inner)
+    for line in nesting.stored_recipe(state, id).lines {
+      if line.kind is :recipe { kitchen.uses_left.increment((line.id, line.brackets)) }
     }
   }
 
@@ -46,13 +46,17 @@ pub fn labels_of(state: State, ids: [Text]) -> Map<Text, Computed> {
       labels[id] = Computed { label: printed, workload: workload.of_recipe(parts, made) }
     }
 
-    prove every inner, cooked in kitchen.cooked {
-      identical(sources(state).recipe_mix(inner, depth + 1), some(cooked))
+    prove every key, cooked in kitchen.cooked {
+      identical(sources(state).inner_mix(key.0, key.1, depth + 1), some(cooked))
     } by {
-      freshness.deeper_is_same(sources(state), inner, depth, depth + 1)
+      freshness.deeper_is_same(sources(state), key.0, depth, depth + 1)
     }
 
-    if kitchen.uses_left.has(id) { kitchen.cooked[id] = made }
+    if kitchen.uses_left.has((id, true)) {
+      kitchen.cooked[(id, true)] = Frozen.of(label.in_brackets(id, recipe.name, made))
+    }
+
+    if kitchen.uses_left.has((id, false)) { kitchen.cooked[(id, false)] = made }
   }
 
   if not ids.all(id => labels.has(id)) { panic("the cooking order has every recipe") }
@@ -63,14 +67,14 @@ pub fn labels_of(state: State, ids: [Text]) -> Map<Text, Computed> {
 // its last use, since those of deeply nested recipes are large.
 type Kitchen {
   raw: Map<(Text, Bool), Frozen<Mix>> = Map(),
-  cooked: Map<Text, Frozen<Mix>> = Map(),
-  uses_left: Map<Text, Int> = Map(),
+  cooked: Map<(Text, Bool), Frozen<Mix>> = Map(),
+  uses_left: Map<(Text, Bool), Int> = Map(),
 }
 
 // Whether each mix is the one that cooking from scratch would give.
 spec fn Kitchen.agrees_with(self, from: Sources, depth: Int) -> Bool {
   (every key, made in @raw { identical(from.raw_mix(key.0, key.1), some(made)) })
-    and every id, made in @cooked { identical(from.recipe_mix(id, depth), some(made)) }
+    and every key, made in @cooked { identical(from.inner_mix(key.0, key.1, depth), some(made)) }
 }
 
 fn Kitchen.parts_for(edit self, state: State, lines: Lines, depth: ProofOnly<Int>) -> List<Part> {
@@ -96,9 +100,10 @@ fn Kitchen.mix_for(edit self, state: State, line: Line, depth: ProofOnly<Int>) -
 
   match line.kind {
     :recipe => {
-      edit left = @uses_left.get(line.id) else panic("every use was counted")
+      key = (line.id, line.brackets)
+      edit left = @uses_left.get(key) else panic("every use was counted")
       left -= 1
-      found = if left == 0 { @cooked.swap_remove(line.id) } else { @cooked.get(line.id) }
+      found = if left == 0 { @cooked.swap_remove(key) } else { @cooked.get(key) }
       found else panic("a recipe is cooked after those inside it")
     }
     :ingredient =>

@@ -84,6 +84,8 @@ pub fn added_water(id: Str, grams: Int) -> Line { Line { ..grams_of(id, grams), 
 
 pub fn nested(id: Str, grams: Int) -> Line { Line { kind: :recipe, id, grams: Millionths(grams) } }
 
+pub fn bracketed(id: Str, grams: Int) -> Line { Line { ..nested(id, grams), brackets: true } }
+
 pub fn recipe_body(name: Str, lines: [Line], yield: Yield = 1, size: Str = "piece") -> Text {
   json.encode(Recipe { name, serving_size: size, yield, lines })
 }

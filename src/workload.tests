@@ -1,5 +1,6 @@
 import ./entry
 import ./food { Amount, Declaration, PartNames, per_nutrient }
+import ./label
 
 fn raw(name: Str, id: Str = "id", parts: PartNames? = none) -> Frozen<Mix> {
   declared = Declaration { per_100g: per_nutrient<Amount>(_ => 1), allergens: [] }
@@ -84,4 +85,15 @@ test "a recipe with added water is charged for ranking its long weights" {
   blended = Chain { odd_weights: 300, low_yields: 0 }.cook()
   expect of_blend([blended, Frozen.of(water)]) - of_blend([blended, raw("Water")])
     >= 3 * blended.denominator.limbs.size.pow(2)
+}
+
+fn bracketed_jams(one: PartNames, other: PartNames) -> entry.Entry {
+  jams = [raw("Jam", "one", one), raw("Jam", "other", other)]
+  made = mix.cook(jams.map(it => Part { grams: 1, mix: it }), 1)
+  label.in_brackets("id", "Filling", made).ingredients.keys()[0]
+}
+
+test "a recipe in brackets allows for just the longest that its list could become" {
+  expect bracketed_jams(["a"], ["a"]).max_size
+    == bracketed_jams(longest_parts(), longest_parts().reversed()).text.size
 }
