@@ -1,5 +1,6 @@
 // Works out labels from what's stored. Every label is computed afresh from the suppliers' values,
 // so there's no cached number to go stale.
+import error
 import ./approval
 import ./entry
 import ./freshness { current_label, is_up_to_date, Sources, sources }
@@ -13,9 +14,17 @@ import ./workload
 pub data Computed { label: Label, workload: Int }
 
 // The label that each of these recipes should have now. A recipe that several share is cooked once.
-pub fn labels_of(state: State, ids: [Text]) -> Map<Text, Computed> {
-  claim every id in ids { result.has(id) }
-  claim every id, computed in result { sources(state).gives(id, computed.label) }
+// It fails as soon as their workloads pass `budget`, if there is one.
+pub fn labels_of(state: State, ids: [Text], budget: Int? = none) -> Map<Text, Computed> {
+  claim if succeeds {
+    every id in ids { result.has(id) }
+  }
+
+  claim if succeeds {
+    every id, computed in result { sources(state).gives(id, computed.label) }
+  }
+
+  claim if budget is none { succeeds }
 
   var labels = Map<Text, Computed>()
   if ids.is_empty() { return labels }
@@ -24,7 +33,7 @@ pub fn labels_of(state: State, ids: [Text]) -> Map<Text, Computed> {
     else panic("the rounding tables are set before the first recipe")
   :sorted(order) = nesting.cooking_order(state, ids) else panic("no recipe contains itself")
   wanted = Set.of(ids)
-  var kitchen = Kitchen {}
+  var kitchen = Kitchen {}, spent = 0
   for id in order {
     for line in nesting.stored_recipe(state, id).lines {
       if line.kind is :recipe { kitchen.uses_left.increment((line.id, line.brackets)) }
@@ -40,10 +49,14 @@ pub fn labels_of(state: State, ids: [Text]) -> Map<Text, Computed> {
     made = Frozen.of(mix.cook(parts, recipe.yield))
     prove identical(sources(state).recipe_mix(id, depth + 1), some(made))
     if wanted.has(id) {
+      cost = workload.of_recipe(parts, made)
+      spent += cost
+      if budget is some(most) and spent > most { fail error.conflict(workload.refusal) }
+
       size = state.serving_sizes.get(recipe.serving_size) else panic("a size is never removed")
       printed = label.print(recipe.name, made, size, tables)
       prove sources(state).label(id, depth + 1) == some(printed)
-      labels[id] = Computed { label: printed, workload: workload.of_recipe(parts, made) }
+      labels[id] = Computed { label: printed, workload: cost }
     }
 
     prove every key, cooked in kitchen.cooked {
@@ -124,13 +137,20 @@ fn raw_mix(state: State, id: Str, water: Bool) -> Frozen<Mix> {
 // it in the change that saves the revision, with the sources as they were `before` that.
 pub fn reprint(edit state: State, before: ProofOnly<Sources>, cause: Cause, now: Moment) {
   proved require sources(state).differs_only_by(before, cause)
-  claim if cause is :release or is_up_to_date(old state.labels, before) {
+  claim if succeeds and (cause is :release or is_up_to_date(old state.labels, before)) {
     is_up_to_date(state.labels, sources(state))
   }
 
+  // Only a recipe is ever refused.
+  claim succeeds or cause is :recipe(_)
+
   reached = nesting.reached_by(state, cause)
   proof freshness.unreached_labels_stand(state.labels, before, sources(state), cause, reached)
-  recomputed = labels_of(state, reached)
+
+  // Each level of brackets can multiply a label's length, so a recipe that `State.rules` would
+  // refuse has to be stopped sooner, before its labels fill the memory.
+  budget = if cause is :recipe(_) { some(max(workload.limit, state.total_workload)) } else { none }
+  recomputed = labels_of(state, reached, budget)
   for id, computed in recomputed {
     invariant identical(sources(state), sources(old state))
     invariant every it: Text {
@@ -149,7 +169,7 @@ pub fn reprint(edit state: State, before: ProofOnly<Sources>, cause: Cause, now:
 
 // Brings every label up to date, whatever was saved for it.
 pub fn reprint_all(edit state: State, now: Moment) {
-  claim is_up_to_date(state.labels, sources(state))
+  claim succeeds and is_up_to_date(state.labels, sources(state))
 
   saved = freshness.snapshot(state)
   reprint(edit state, saved, :release, now)

@@ -254,11 +254,7 @@ pub State is saved_state.Stored {
       total_workload <= workload.limit or total_workload <= before.total_workload
     })
 
-    tx.guard_rule(
-      "one change can recompute every label",
-      fits,
-      message: "There would be too many recipes, or too deeply nested, to recompute together.",
-    )
+    tx.guard_rule("one change can recompute every label", fits, message: workload.refusal)
 
     // No label is ever out of date. This one is only proved, since checking it would mean computing
     // the labels twice. Every start makes it so, and package.stet lets no route skip the proof.

@@ -11,6 +11,8 @@ import ./mix { Mix, Part }
 // Some seconds of computing, or nearly the 64 MiB that one change may write.
 pub const limit = 5_000_000_000
 
+pub const refusal = "There would be too many recipes, or too deeply nested, to recompute together."
+
 const per_saved_byte = 80
 
 // What handling any number costs, as a number of words.

@@ -24,8 +24,46 @@ def parts_grow(company):
                                        for it in company.pending_labels())
 
 
+def in_brackets(company, ids):
+    body = company.recipe(ids)
+    return {**body, "lines": [{**line, "brackets": True} for line in body["lines"]]}
+
+
+def doubled(company):
+    """The newest recipe, both flattened and in brackets, which makes a label twice as long."""
+    newest = [next(reversed(company.recipes))]
+    body = in_brackets(company, newest)
+    return {**body, "lines": body["lines"] + company.recipe(newest)["lines"]}
+
+
+def brackets_double(company):
+    """The labels would be gigabytes long if the innermost recipe grew. Its parts still may."""
+    jams = [company.add_ingredient(f"{i:x<200}", parts=LONGEST_PARTS) for i in range(100)]
+    jam = company.add_ingredient("Jam", parts=["a"])
+    base = company.add_recipe([jam])
+    top = company.fill(lambda: doubled(company))
+    for method, path, body in (("PUT", f"/recipes/{base}", company.recipe(jams)),
+                               ("POST", "/recipes", in_brackets(company, [top] * 100))):
+        status, reply = company.send(company.formulator, method, path, body)
+        assert (status, reply["error"]) == (409, "conflict") and "too many recipes" in reply["message"], reply
+
+    revision = {"per_100g": company.ingredients[jam]["per_100g"], "allergens": ["soy"], "parts": LONGEST_PARTS}
+    preview = company.call(company.reviewer, "POST", f"/ingredients/{jam}/preview", revision)
+    assert len(preview["changed"]) == len(company.recipes)
+    company.call(company.supplier, "PUT", f"/ingredients/{jam}", revision)
+    company.kill()
+    company.start()
+
+    label = company.label(top)["label"]
+    copies = sum(it.count(f"Jam ({', '.join(LONGEST_PARTS)})") for it in label["ingredients"])
+    assert copies == 2 ** (len(company.recipes) - 1) and label["allergens"] == ["soy"]
+    assert sum(1 for _ in company.pending_labels()) == len(company.recipes)
+    compared = company.call(company.reviewer, "GET", f"/labels/{top}/compare?from=1")
+    assert compared["difference"]["ingredients"]["to"] == label["ingredients"]
+
+
 random.seed(1)
-for scene in (parts_grow,):
+for scene in (parts_grow, brackets_double):
     with Company() as company:
         company.set_up()
         scene(company)
