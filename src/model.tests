@@ -17,6 +17,16 @@ fn Fraction.plus(self, other: Fraction) -> Fraction {
   Fraction { top, bottom: @bottom.mul(other.bottom) }
 }
 
+// It's 0 if `other` is larger.
+fn Fraction.less(self, other: Fraction) -> Fraction {
+  top = @top.mul(other.bottom).checked_sub(other.top.mul(@bottom)) else Nat.zero()
+  Fraction { top, bottom: @bottom.mul(other.bottom) }
+}
+
+fn Fraction.over(self, other: Fraction) -> Fraction {
+  @times(Fraction { top: other.bottom, bottom: other.top })
+}
+
 fn Fraction.is_below(self, other: Fraction) -> Bool {
   @top.mul(other.bottom).compare(other.top.mul(@bottom)) < 0
 }
@@ -42,7 +52,7 @@ pub const nutrients: List<(Text, Text)> = [
 ]
 
 // The values are in tenths of a unit in 100 g.
-pub data Food { name: Text, values: List<Int>, allergens: List<Text> }
+pub data Food { name: Text, values: List<Int>, allergens: List<Text>, parts: List<Text> }
 
 pub fn Food.is_refused(self) -> Bool {
   [_, fat, saturated, trans, _, _, carbohydrate, _, sugars, protein] =
@@ -50,12 +60,13 @@ pub fn Food.is_refused(self) -> Bool {
   saturated + trans - fat > 10 or sugars - carbohydrate > 10 or fat + carbohydrate + protein > 1_050
 }
 
-// A line is the position of a food or a dish, and its grams. `size` is a serving size's position.
+// A line is the position of a food or a dish, its grams, and whether it's marked as water or for
+// brackets. `size` is a serving size's position.
 pub data Dish {
   name: Text,
   size: Int,
-  foods: List<(Int, Int)>,
-  dishes: List<(Int, Int)>,
+  foods: List<(Int, Int, Bool)>,
+  dishes: List<(Int, Int, Bool)>,
   yield_percent: Int,
 }
 
@@ -87,13 +98,14 @@ pub data Model {
   tables: List<Table>,
 }
 
-// The grams of each food that go into this weight of a dish, with an item for each path.
+// The grams of each food that go into this weight of a dish, with an item for each path. Nutrients
+// and allergens come from these, which take no notice of marks.
 fn Model.paths(self, at: Int, weight: Fraction) -> List<(Int, Fraction)> {
   dish = @dishes[at]
   raw = (dish.foods + dish.dishes).sum(line => line.1)
   batches = weight.times(fraction(100, raw * dish.yield_percent))
-  var found = dish.foods.map(((food, grams)) => (food, batches.times(fraction(grams, 1))))
-  for (inner, grams) in dish.dishes { found += @paths(inner, batches.times(fraction(grams, 1))) }
+  var found = dish.foods.map(((food, grams, _)) => (food, batches.times(fraction(grams, 1))))
+  for (inner, grams, _) in dish.dishes { found += @paths(inner, batches.times(fraction(grams, 1))) }
 
   found
 }
@@ -107,32 +119,78 @@ pub fn Model.foods_in(self, at: Int) -> List<Int> {
   Set.of(@paths(at, fraction(1, 1)).map(path => path.0)).keys().sorted()
 }
 
+data Item { text: Text, grams: Fraction, is_water: Bool }
+
+fn text_of(name: Str, inside: [Text]) -> Text {
+  if inside.is_empty() { name } else { name + " (" + inside.join(", ") + ")" }
+}
+
+// What this weight of a dish lists, with an item for each path, by its weight before cooking.
+fn Model.flattened(self, at: Int, weight: Fraction) -> List<Item> {
+  dish = @dishes[at]
+  raw = (dish.foods + dish.dishes).sum(line => line.1)
+  batches = weight.times(fraction(100, raw * dish.yield_percent))
+  var found = dish.foods.map(((food, grams, is_water)) => {
+    text = text_of(@foods[food].name, @foods[food].parts)
+    Item { text, grams: batches.times(fraction(grams, 1)), is_water }
+  })
+
+  for (inner, line_grams, has_brackets) in dish.dishes {
+    grams = batches.times(fraction(line_grams, 1))
+    if has_brackets {
+      found.push(Item {
+        text: text_of(@dishes[inner].name, @entries(inner)),
+        grams,
+        is_water: false,
+      })
+    } else {
+      found += @flattened(inner, grams)
+    }
+  }
+
+  found
+}
+
+fn Model.entries(self, at: Int) -> List<Text> {
+  items = @flattened(at, fraction(1, 1))
+  var left = fraction(1, 1), added = fraction(0, 1)
+  for item in items {
+    if item.is_water { added = added.plus(item.grams) } else { left = left.less(item.grams) }
+  }
+
+  var weights = Map<Text, Fraction>()
+  for item in items {
+    grams = if item.is_water { left.times(item.grams.over(added)) } else { item.grams }
+    key = item.text.lower_ascii()
+    weights[key] = grams.plus(weights.get(key) else fraction(0, 1))
+  }
+
+  var listed = weights.entry_list().sorted_by(entry => entry.key[..])
+  listed.sort_with((a, b) => b.value.is_below(a.value))
+  spellings = items.map(item => item.text).sorted()
+  listed.map(entry => {
+    spellings.first_where(text => text.lower_ascii() == entry.key) else panic("it was added")
+  })
+}
+
 pub fn Model.printed(self, at: Int) -> Printed {
   serving = @serving_grams[@dishes[at].size]
   var amounts = List.filled(nutrients.size, fraction(0, 1))
-  var weights = Map<Text, Fraction>(), names = Set<Text>(), allergens = Set<Text>()
+  var allergens = Set<Text>()
   for (position, grams) in @paths(at, fraction(serving, 1)) {
     food = @foods[position]
     for i, value in food.values {
       amounts[i] = amounts[i].plus(grams.times(fraction(value, 1_000)))
     }
 
-    key = food.name.lower_ascii()
-    weights[key] = grams.plus(weights.get(key) else fraction(0, 1))
-    names.add(food.name)
     allergens.extend(food.allergens)
   }
 
-  var listed = weights.entry_list().sorted_by(entry => entry.key[..])
-  listed.sort_with((a, b) => b.value.is_below(a.value))
-  spellings = names.keys().sorted()
   Printed {
     name: @dishes[at].name,
     grams: serving,
     nutrients: List.filled_by(nutrients.size, i => @tables[i].print(amounts[i], nutrients[i].1)),
-    ingredients: listed.map(entry => {
-      spellings.first_where(name => name.lower_ascii() == entry.key) else panic("it was added")
-    }),
+    ingredients: @entries(at),
     allergens: allergens.keys().sorted(),
   }
 }

@@ -4,11 +4,12 @@ import random
 import server/scenarios
 import ./food { Millionths }
 import ./model { coarse_from, coarse_step, Dish, Food, Model, nutrients, Printed, Table }
+import ./recipe { Line }
 import ./scene {
   admin, Company, grams_of, nested, new_company, recipe_body, serving_size, with_daily_limit,
 }
 
-const food_names: List<Text> = ["Oil", "Salt", "Salt", "salt", "Water"]
+const food_names: List<Text> = ["Oil", "Salt", "Salt", "salt", "Water", "Jam", "Jam"]
 const size_ids: List<Text> = ["piece", "slice"]
 const dish_count = 5
 
@@ -32,6 +33,16 @@ data World {
   tables_version: Int = 1,
 }
 
+fn random_line(edit rng: random.Rng, among: Int) -> (Int, Int, Bool) {
+  (rng.below(among), 1 + rng.below(4), rng.below(3) == 0)
+}
+
+// Only jam has parts. There are few to choose from, so the two jams often read the same.
+fn random_parts(edit rng: random.Rng, name: Str) -> List<Text> {
+  if name != "Jam" { return [] }
+  List.filled_by(1 + rng.below(2), _ => Text(["fig", "Fig", "sugar"][rng.below(3)]))
+}
+
 // Few grams and round yields make ties likely, both in rounding and in the order of ingredients.
 fn random_dish(edit rng: random.Rng, among: Int) -> Dish {
   inner_count = if among == 0 { 0 } else { rng.below(3) }
@@ -39,8 +50,8 @@ fn random_dish(edit rng: random.Rng, among: Int) -> Dish {
   Dish {
     name: "Dish",
     size: rng.below(size_ids.size),
-    foods: List.filled_by(food_count, _ => (rng.below(food_names.size), 1 + rng.below(4))),
-    dishes: List.filled_by(inner_count, _ => (rng.below(among), 1 + rng.below(4))),
+    foods: List.filled_by(food_count, _ => random_line(edit rng, food_names.size)),
+    dishes: List.filled_by(inner_count, _ => random_line(edit rng, among)),
     yield_percent: [100, 100, 50, 80, 93][rng.below(5)],
   }
 }
@@ -51,6 +62,7 @@ fn random_food(edit rng: random.Rng, name: Str) -> Food {
       name,
       values: List.filled_by(nutrients.size, _ => 50 * rng.below(6)),
       allergens: [],
+      parts: random_parts(edit rng, name),
     }
 
     if not food.is_refused() { return food }
@@ -69,12 +81,13 @@ fn by_nutrient(values: [Text]) -> Text {
 
 fn declared_members(food: Food) -> Text {
   values = by_nutrient(food.values.map(tenths => "{tenths / 10}.{tenths % 10}"))
-  "\"per_100g\":{values},\"allergens\":{json.encode(food.allergens)}"
+  parts = if food.parts.is_empty() { "" } else { ",\"parts\":{json.encode(food.parts)}" }
+  "\"per_100g\":{values},\"allergens\":{json.encode(food.allergens)}{parts}"
 }
 
 fn World.body_of(self, dish: Dish) -> Text {
-  lines = dish.foods.map(((at, grams)) => grams_of(@food_ids[at], grams))
-    + dish.dishes.map(((at, grams)) => nested(@dishes[at].id, grams))
+  lines = dish.foods.map(((at, grams, water)) => Line { ..grams_of(@food_ids[at], grams), water })
+    + dish.dishes.map(((at, grams, brackets)) => Line { ..nested(@dishes[at].id, grams), brackets })
   recipe_body(dish.name, lines, Millionths.units(dish.yield_percent * 10_000), size_ids[dish.size])
 }
 
@@ -125,7 +138,10 @@ fn World.revise_food(edit self, edit rng: random.Rng) {
     else => food.values[nutrient] = (food.values[nutrient] + rng.below(12)) % 1_001
   }
 
-  body = "\{{declared_members(food)}}"
+  sends_parts = rng.below(3) > 0
+  if sends_parts { food.parts = random_parts(edit rng, food.name) }
+  sent = if sends_parts { food } else { Food { ..food, parts: [] } }
+  body = "\{{declared_members(sent)}}"
   path = "/ingredients/{@food_ids[at]}"
   preview = @company.reviewer.post("{path}/preview", body)
   if food.is_refused() {
