@@ -6,9 +6,14 @@ It takes a few minutes. Run it with the built server's path in PROGRAM, and a fr
 import os
 import random
 import sys
+import time
 
 sys.path.insert(0, os.path.join(os.path.dirname(__file__), "..", "test"))
 from full_size import ADMIN, SERVING_GRAMS, Company
+from long_entries import doubled, in_brackets
+
+# 500 bytes of a musical note, which is three characters when names are compared.
+SLOWEST_PARTS = ["\U0001d160" * 5] * 5 + ["\U0001d160" * 4] * 25
 
 
 def many(company):
@@ -50,8 +55,57 @@ def crowded(company):
     company.check_revision(salt, company.fill(lambda: company.recipe([base])))
 
 
+def grow_parts(company, jam, top):
+    revision = {"per_100g": company.ingredients[jam]["per_100g"], "allergens": ["soy"], "parts": SLOWEST_PARTS}
+    preview = company.call(company.reviewer, "POST", f"/ingredients/{jam}/preview", revision)
+    assert len(preview["changed"]) == len(company.recipes)
+
+    started = time.monotonic()
+    company.call(company.supplier, "PUT", f"/ingredients/{jam}", revision)
+    print(f"{len(company.recipes)} labels got new parts in {time.monotonic() - started:.2f} s")
+    company.kill()
+    company.start()
+    label = company.label(top)["label"]
+    assert label["allergens"] == ["soy"] and f"Jam ({', '.join(SLOWEST_PARTS)})" in "".join(label["ingredients"])
+
+
+def nested_brackets(company):
+    """Each recipe is the one before, in brackets."""
+    jam = company.add_ingredient("Jam", parts=["a"])
+    company.add_recipe([jam])
+    top = company.fill(lambda: {**in_brackets(company, [next(reversed(company.recipes))]), "name": "é" * 100})
+    grow_parts(company, jam, top)
+
+
+def huge_entries(company):
+    """Labels double in length, until they're megabytes of one ingredient's parts."""
+    jam = company.add_ingredient("Jam", parts=["a"])
+    company.add_recipe([jam])
+    grow_parts(company, jam, company.fill(lambda: doubled(company)))
+
+
+def repeated_entries(company):
+    """All 100 lines of each recipe have the same long entry."""
+    jam = company.add_ingredient("Jam", parts=["a"])
+    inner = company.add_recipe([jam])
+    for _ in range(8):
+        body = doubled(company)
+        inner = company.call(company.formulator, "POST", "/recipes", body)["id"]
+        company.recipes[inner] = body
+    grow_parts(company, jam, company.fill(lambda: in_brackets(company, [inner] * 100)))
+
+
+def watered(company):
+    """A chain whose long weights all have to be ranked against added water."""
+    jam = company.add_ingredient("Jam", parts=["a"])
+    body = company.recipe([company.add_ingredient(f"ingredient {i}") for i in range(99)] + [jam])
+    body["lines"][0]["water"] = True
+    company.recipes[company.call(company.formulator, "POST", "/recipes", body)["id"]] = body
+    grow_parts(company, jam, company.fill(lambda: company.recipe([next(reversed(company.recipes)), jam])))
+
+
 random.seed(1)
-for scene in (many, tangled, lopsided, crowded):
+for scene in (many, tangled, lopsided, crowded, nested_brackets, huge_entries, repeated_entries, watered):
     with Company() as company:
         company.set_up()
         scene(company)

@@ -62,8 +62,9 @@ def brackets_double(company):
     assert compared["difference"]["ingredients"]["to"] == label["ingredients"]
 
 
-random.seed(1)
-for scene in (parts_grow, brackets_double):
-    with Company() as company:
-        company.set_up()
-        scene(company)
+if __name__ == "__main__":
+    random.seed(1)
+    for scene in (parts_grow, brackets_double):
+        with Company() as company:
+            company.set_up()
+            scene(company)
