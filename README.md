@@ -55,11 +55,11 @@ Every version of every label stays in memory, and nothing can be deleted. The da
 | `PUT /serving-sizes/:id` | admin | `description` and `grams`, under an id that the admin chooses |
 | `PUT /rounding-tables` | admin | A table for each nutrient |
 | `GET /serving-sizes`, `/rounding-tables`, `/rounding-tables/versions/:n` | employees | |
-| `POST /ingredients` | supplier | `name`, `per_100g` and `allergens` |
-| `PUT /ingredients/:id` | its supplier | A revision: `per_100g` and `allergens`. It gets 429 past the daily limit, and 409 past 10,000 versions, unless it's a *warning*, which adds allergens and removes none |
+| `POST /ingredients` | supplier | `name`, `per_100g`, `allergens` and maybe `parts` |
+| `PUT /ingredients/:id` | its supplier | A revision: `per_100g`, `allergens` and maybe new `parts`. It gets 429 past the daily limit, and 409 past 10,000 versions, unless it's a *warning*, which adds allergens and removes none |
 | `GET /ingredients`, `/ingredients/:id`, `/ingredients/:id/versions/:n` | employees, and its supplier | |
 | `POST /ingredients/:id/preview` | employees | Takes a revision, saves nothing, and lists the labels that would be `changed` (how, and whether each `loses_approval`) and `unchanged` |
-| `POST /recipes`, `PUT /recipes/:id` | formulator | `name`, `serving_size`, `yield` and `lines`, each with a `kind` (`ingredient` or `recipe`), `id` and `grams`. A circular recipe gets 409 with its `cycle` |
+| `POST /recipes`, `PUT /recipes/:id` | formulator | `name`, `serving_size`, `yield` and `lines`, each with a `kind` (`ingredient` or `recipe`), `id`, `grams` and maybe a mark, `water` or `brackets`. A circular recipe gets 409 with its `cycle` |
 | `GET /recipes`, `/recipes/:id`, `/recipes/:id/versions/:n` | employees | |
 | `GET /labels`, `/labels/:id` | employees | The current label, by its recipe's id, and its `status`: `pending`, `approved` or `rejected`. `/labels?status=pending` is the review queue. `last_approved_version` is the one to compare with, and skips an approval that was overturned |
 | `GET /labels/:id/versions`, `/labels/:id/versions/:n` | employees | Each version, with the revision that was its `cause`, or `"release"` if an upgrade of the server changed it |
@@ -71,18 +71,22 @@ Every version of every label stays in memory, and nothing can be deleted. The da
 - **Nutrients:** `energy` in kcal, `cholesterol` and `sodium` in mg, and `fat`, `saturated_fat`, `trans_fat`, `carbohydrate`, `fiber`, `sugars` and `protein` in g.
 - **Values that contradict each other** get 400. Saturated and trans fat together may pass fat by at most 1 g, and sugars may pass carbohydrate by at most 1 g. Fat, carbohydrate and protein together may be at most 105 g.
 - **Allergens:** `celery`, `crustaceans`, `eggs`, `fish`, `gluten`, `lupin`, `milk`, `molluscs`, `mustard`, `peanuts`, `sesame`, `soy`, `sulphites`, `tree_nuts` and `wheat`.
+- **Parts** say what a bought ingredient is made of, and print as in `Chocolate (sugar, cocoa mass)`. They're 1 to 30 names, of at most 500 bytes together. A revision that leaves them out keeps them, and an ingredient that was created without any can't be given any.
+- **`"brackets": true`**, on a recipe's line, prints that recipe as one entry that weighs the line's grams, as in `Pastry (Flour, Butter, Water)`. Other recipes are flattened.
+- **`"water": true`**, on an ingredient's line, ranks it by what's left after cooking: the finished weight, less all else that went in. Several such lines share that, and are listed even if it's nothing.
 - **A rounding table:** a value under `zero_below` prints as 0, and any other under `less_than` prints as in "less than 1 g". Both are optional. The rest go to the nearest multiple of their band's `step`, and a tie goes up. A band runs from its `from` up to the next band's, and the first is from 0.
 
 ## What's proved, and what isn't
 Proved, for calls that return, and trusting Stet's libraries:
 - **No label is ever out of date.** After each start, and after any route's change, every recipe's label is the one that cooking it from scratch would give, from the current ingredients, recipes, serving size and rounding tables (src/freshness.stet).
-- So a label names every ingredient that's anywhere inside its recipe, and has every allergen that their suppliers now declare.
-- When a supplier's ingredient or revision is accepted, its current version has just the values and allergens that they sent. A revision that's refused changes nothing.
-- No limit on how many revisions, or how often, refuses a warning. Its supplier is only refused if it has new values that contradict each other.
+- So a label names every ingredient that's anywhere inside its recipe, as an entry or in an entry's brackets, and has every allergen that their suppliers now declare.
+- For each ingredient with parts and each recipe in brackets, a label has an entry that reads the same as that name with just the supplier's current parts, or just the entries on that recipe's own current label.
+- When a supplier's ingredient or revision is accepted, its current version has just the values, allergens and parts that they sent, or the parts that it had if they sent none. A revision that's refused changes nothing.
+- No limit on how many revisions, or how often, refuses a warning. Its supplier is only refused if it has new values that contradict each other, a part that would print as nothing, or parts for an ingredient that has none. The body has to be well formed, which covers the number and size of its parts.
 - No route gives an ingredient values that contradict each other, unless they're its current ones. Which values do is only tested.
 - Given an ingredient's revision times, in any order, the daily limit picks the one that has to be 24 hours old before there's room. Finding those times, and the 429 and `Retry-After` that follow, are only tested.
-- Cooking one recipe gives exactly the weighted average of its parts divided by its yield, for every nutrient and every ingredient's weight. It has exactly its parts' ingredients and allergens, and the label prints those.
-- Ingredients are listed once each, heaviest first, and ties go by name. Names that read the same count as one, by their combined weight. Which names read the same is only tested.
+- Cooking one recipe gives exactly the weighted average of its lines divided by its yield, for every nutrient and every ingredient's weight. It has exactly its lines' entries and allergens, and the label prints those. A line brings the same nutrients and allergens whatever its parts or its mark.
+- Entries are listed once each, heaviest first, and ties go by their whole text. Added water weighs its share of what's left. Texts that read the same count as one, by their combined weight. Which texts read the same is only tested.
 - Each nutrient is the exact amount in one serving, rounded as its own table says. "Less than" is never chosen falsely.
 - When a recomputed label is saved, an approved one stays approved exactly when it reads the same.
 - A decision is accepted only for the version that the reviewer named, while that's the current one. A label counts as approved exactly when the last decision approved its current version.
@@ -104,11 +108,13 @@ Checked on every change, which saves nothing if it fails:
 - While labels are recomputed: that no recipe contains itself, that each is cooked after those inside it, and that a common divisor really divides. It's proved that no cycle can be saved past those checks.
 
 Only tested:
-- Previews, the 409 for a circular recipe, that a decision is only overturned by naming it, and that a decision records nothing extra. Random histories are compared with a plain model, over every nutrient, two serving sizes and both verdicts.
+- Previews, the 409 for a circular recipe, that a decision is only overturned by naming it, and that a decision records nothing extra. Random histories are compared with a plain model, over every nutrient, parts, both marks, two serving sizes and both verdicts.
+- The 400s for too many or too long parts and for a mark on the wrong line, and that replies show parts and marks.
+- That the workload allows for any parts that a supplier could send, and is what it was for a recipe with no parts or marks. test/long_entries.py fills the server and then grows the parts.
 - Turning a rounded amount or a serving size into text, each nutrient's field and unit, which spelling of an ingredient is printed, and the rest of a comparison.
 - That a supplier can read only their own ingredients, and can't use the employees' routes. Pairs of servers that differ in one recipe or decision have to send suppliers the same bytes, on every route.
 - That a revision and its labels are saved together, through crashes, disk faults and races.
 - The daily limit, against a model, through restarts and a clock that's set back, and with revisions that arrive together.
 - That contradictory values which an earlier release saved stay readable and in use.
 - A supplier's quotas, that a bad `REVISIONS_PER_DAY` stops the start, and that a token which is revoked during a request saves nothing (test/suppliers.py).
-- Size. test/full_size.py checks 5,000 recipes, and nesting 1,000 deep, against Python's fractions. A revision that changes all 5,000 labels takes under half a second. slow/limits.py fills the server to its limit, where one takes 1 to 3 s, or about 9 s if every label lists 2,000 ingredients. Other writes wait meanwhile, and a start takes about as long.
+- Size. test/full_size.py checks 5,000 recipes, and nesting 1,000 deep, against Python's fractions. A revision that changes all 5,000 labels takes under half a second. slow/limits.py fills the server to its limit, where one takes 1 to 3 s, or up to about 9 s if every label lists 2,000 ingredients, or megabytes of parts in rare characters. Other writes wait meanwhile, and a start takes about as long.

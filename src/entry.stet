@@ -10,8 +10,17 @@ pub data Entry {
   is_added_water: Bool = false,
 }
 
-// As in "Pastry (Flour, Butter)".
-fn with_brackets(name: Str, inside: [Text]) -> Text { "{name} ({inside.join(", ")})" }
+// Whether `text` is this name with just these in brackets, as in "Pastry (Flour, Butter)".
+pub spec fn reads(text: Str, name: Str, inside: [Text]) -> Bool {
+  opaque
+  text.bytes == name.bytes + " (".bytes + inside.join(", ") + ")".bytes
+}
+
+fn with_brackets(name: Str, inside: [Text]) -> Text {
+  claim reads(result, name, inside)
+
+  "{name} ({inside.join(", ")})"
+}
 
 // Each text inside has " (" or ", " before it, and the last has ")" after it.
 fn size_with_brackets(name: Str, count: Int, bytes: Int) -> Int {
@@ -21,6 +30,9 @@ fn size_with_brackets(name: Str, count: Int, bytes: Int) -> Int {
 pub fn named(name: Str) -> Entry { Entry { text: name, source: none, max_size: name.size } }
 
 pub fn of_ingredient(id: Str, name: Str, parts: PartNames?, is_added_water: Bool = false) -> Entry {
+  claim if parts is some(sent) { reads(result.text, name, sent) } else { result.text == name }
+  claim result.is_added_water == is_added_water
+
   inside = parts else return Entry { ..named(name), is_added_water }
   Entry {
     text: with_brackets(name, inside),
@@ -32,6 +44,8 @@ pub fn of_ingredient(id: Str, name: Str, parts: PartNames?, is_added_water: Bool
 
 // `listed` is the recipe's own ingredient list, which was combined from `entries`.
 pub fn of_recipe(id: Str, name: Str, listed: [Text], entries: [Entry]) -> Entry {
+  claim reads(result.text, name, listed) and not result.is_added_water
+
   Entry {
     text: with_brackets(name, listed),
     source: id,

@@ -1,7 +1,7 @@
 // What a supplier declares about an ingredient.
 import error { Sentence }
 import json { Json }
-import ./name { check_visible, Name }
+import ./name { check_visible, Name, name_key }
 
 // A nutrient's value, in that nutrient's unit.
 pub type Millionths = Decimal(6)
@@ -122,7 +122,14 @@ pub type PartNames = List<Name>
   where 1 <= it.size <= max_parts and it.sum(part => part.size) <= max_part_bytes,
     "must be 1 to 30 names, of at most 500 bytes together"
 
+pub spec fn are_visible(parts: PartNames) -> Bool {
+  opaque
+  every part in parts { not name_key(part).is_empty() }
+}
+
 pub fn check_parts(sent: PartNames?) {
+  claim succeeds == if sent is some(parts) { are_visible(parts) } else { true }
+
   parts = sent else return
   for part in parts { check_visible("parts", part) }
 }

@@ -138,11 +138,32 @@ pub spec fn Sources.contains(self, outer: Str, kind: Kind, id: Str, levels: Int)
     })
 }
 
+// Whether `text` is this ingredient's name, with its supplier's current parts if it has any.
+pub spec fn Sources.is_entry_of(self, ingredient: Str, text: Str) -> Bool {
+  food = @ingredients.row(ingredient) else return false
+  current = last_row(@ingredient_versions, ingredient) else return false
+  parts = current.declared.parts else return text == food.name
+  entry.reads(text, food.name, parts)
+}
+
+// Whether `text` is this ingredient's entry, or names it inside up to `levels` brackets.
+pub spec fn Sources.shows(self, ingredient: Str, text: Str, levels: Int) -> Bool {
+  decreases levels
+
+  @is_entry_of(ingredient, text)
+    or (levels > 0 and any name: Text, inside: List<Text>, one: Text {
+      entry.reads(text, name, inside)
+        and label.names(inside, one)
+        and @shows(ingredient, one, levels - 1)
+    })
+}
+
 // Whether the label names this ingredient, and has every allergen that its supplier now declares.
-pub spec fn Sources.is_on_label(self, ingredient: Str, shown: Label) -> Bool {
-  @ingredients.row(ingredient) is some(food)
-    and last_row(@ingredient_versions, ingredient) is some(current)
-    and label.names(shown.ingredients, food.name)
+pub spec fn Sources.is_on_label(self, ingredient: Str, shown: Label, levels: Int) -> Bool {
+  last_row(@ingredient_versions, ingredient) is some(current)
+    and (any text: Text {
+      label.names(shown.ingredients, text) and @shows(ingredient, text, levels)
+    })
     and every allergen in current.declared.allergens { shown.allergens.has(allergen) }
 }
 
@@ -155,13 +176,70 @@ pub proof fn label_hides_nothing(
   levels: Int,
 ) {
   require is_up_to_date(labels, from), from.contains(id, :ingredient, ingredient, levels)
-  claim current_label(labels, id) is some(shown) and from.is_on_label(ingredient, shown)
+  claim current_label(labels, id) is some(shown) and from.is_on_label(ingredient, shown, levels)
 
   if current_label(labels, id) is some(shown) {
     prove every depth: Int {
-      if identical(from.label(id, depth), some(shown)) { from.is_on_label(ingredient, shown) }
+      if identical(from.label(id, depth), some(shown)) {
+        from.is_on_label(ingredient, shown, levels)
+      }
     } by {
-      mix_has_ingredient(from, id, ingredient, levels, depth)
+      mix_has_ingredient(from, id, ingredient, levels, levels, depth)
+    }
+  }
+}
+
+// Whether `outer` has this line, itself or in a recipe that's flattened into it.
+pub spec fn Sources.flattens_to(self, outer: Str, wanted: Line, levels: Int) -> Bool {
+  decreases levels
+
+  recipe = @recipes.row(outer) else return false
+  any line in recipe.lines {
+    line == wanted
+      or (levels > 0
+        and line.kind is :recipe
+        and not line.brackets
+        and @flattens_to(line.id, wanted, levels - 1))
+  }
+}
+
+pub spec fn Sources.is_entry_for(
+  self,
+  labels: History<LabelVersion>,
+  line: Line,
+  text: Str,
+) -> Bool {
+  opaque
+  match line.kind {
+    :ingredient => @is_entry_of(line.id, text)
+    :recipe =>
+      current_label(labels, line.id) is some(own) and entry.reads(text, own.name, own.ingredients)
+  }
+}
+
+// Brackets hold just the supplier's current parts, or the entries on that recipe's current label.
+pub proof fn brackets_are_current(
+  labels: History<LabelVersion>,
+  from: Sources,
+  id: Str,
+  line: Line,
+  levels: Int,
+) {
+  require is_up_to_date(labels, from), from.flattens_to(id, line, levels)
+  require line.kind is :ingredient or line.brackets
+  claim current_label(labels, id) is some(shown) and any text: Text {
+    label.names(shown.ingredients, text) and from.is_entry_for(labels, line, text)
+  }
+
+  if current_label(labels, id) is some(shown) {
+    prove every depth: Int {
+      if identical(from.label(id, depth), some(shown)) {
+        any text: Text {
+          label.names(shown.ingredients, text) and from.is_entry_for(labels, line, text)
+        }
+      }
+    } by {
+      mix_has_entry(labels, from, id, line, levels, depth)
     }
   }
 }

@@ -62,14 +62,35 @@ proof fn unreached_mix_is_same(
   decreases depth
 
   if before.recipes.row(id) is some(recipe) {
+    prove identical(after.recipes.row(id), some(recipe))
     prove every line in recipe.lines {
       identical(after.line_mix(line, depth - 1), before.line_mix(line, depth - 1))
     } by {
       if line.kind is :recipe {
         unreached_mix_is_same(before, after, cause, reached, line.id, depth - 1)
+        prove identical(after.recipes.row(line.id), before.recipes.row(line.id))
+        prove identical(
+          after.inner_mix(line.id, line.brackets, depth - 1),
+          before.inner_mix(line.id, line.brackets, depth - 1),
+        )
+      } else {
+        prove recipe.has_line(:ingredient, line.id)
+        unrevised_ingredient_is_same(before, after, cause, line.id, line.water)
       }
     }
   }
+}
+
+proof fn unrevised_ingredient_is_same(
+  before: Sources,
+  after: Sources,
+  cause: Cause?,
+  id: Str,
+  water: Bool,
+) {
+  require after.differs_only_by(before, cause), before.raw_mix(id, water) is not none
+  require not (cause is some(:ingredient(revised)) and revised.id == id)
+  claim identical(after.raw_mix(id, water), before.raw_mix(id, water))
 }
 
 // A limit on the depth makes no difference, once it's high enough.
@@ -87,16 +108,41 @@ pub proof fn deeper_is_same(from: Sources, id: Str, depth: Int, deeper: Int) {
   }
 }
 
-spec fn Sources.is_in_mix(self, ingredient: Str, made: Mix) -> Bool {
-  @ingredients.row(ingredient) is some(food)
-    and last_row(@ingredient_versions, ingredient) is some(current)
-    and (any it, _ in made.ingredients { it.text == food.name })
+spec fn Sources.is_in_mix(self, ingredient: Str, made: Mix, brackets: Int) -> Bool {
+  last_row(@ingredient_versions, ingredient) is some(current)
+    and (any it, _ in made.ingredients { @shows(ingredient, it.text, brackets) })
     and every allergen in current.declared.allergens { made.allergens.has(allergen) }
 }
 
-proof fn mix_has_ingredient(from: Sources, id: Str, ingredient: Str, levels: Int, depth: Int) {
-  require from.contains(id, :ingredient, ingredient, levels)
-  claim if from.recipe_mix(id, depth) is some(made) { from.is_in_mix(ingredient, made) }
+proof fn raw_mix_has_ingredient(from: Sources, id: Str, water: Bool, brackets: Int) {
+  claim if from.raw_mix(id, water) is some(made) { from.is_in_mix(id, made, brackets) }
+}
+
+proof fn brackets_keep_ingredient(
+  from: Sources,
+  id: Str,
+  ingredient: Str,
+  brackets: Int,
+  depth: Int,
+) {
+  require brackets > 0
+  require from.recipe_mix(id, depth) is some(made)
+    and from.is_in_mix(ingredient, made, brackets - 1)
+  claim if from.inner_mix(id, true, depth) is some(whole) {
+    from.is_in_mix(ingredient, whole, brackets)
+  }
+}
+
+proof fn mix_has_ingredient(
+  from: Sources,
+  id: Str,
+  ingredient: Str,
+  levels: Int,
+  brackets: Int,
+  depth: Int,
+) {
+  require from.contains(id, :ingredient, ingredient, levels), levels <= brackets
+  claim if from.recipe_mix(id, depth) is some(made) { from.is_in_mix(ingredient, made, brackets) }
   decreases depth
 
   if from.recipes.row(id) is some(recipe)
@@ -107,14 +153,78 @@ proof fn mix_has_ingredient(from: Sources, id: Str, ingredient: Str, levels: Int
           or (line.kind is :recipe
             and levels > 0
             and from.contains(line.id, :ingredient, ingredient, levels - 1)) {
-        from.is_in_mix(ingredient, made)
+        from.is_in_mix(ingredient, made, brackets)
       }
     } by {
-      if line.kind is :recipe {
-        mix_has_ingredient(from, line.id, ingredient, levels - 1, depth - 1)
+      if line.kind is :ingredient {
+        raw_mix_has_ingredient(from, line.id, line.water, brackets)
+      } else if line.brackets {
+        mix_has_ingredient(from, line.id, ingredient, levels - 1, brackets - 1, depth - 1)
+        brackets_keep_ingredient(from, line.id, ingredient, brackets, depth - 1)
+      } else {
+        mix_has_ingredient(from, line.id, ingredient, levels - 1, brackets, depth - 1)
       }
 
-      prove from.is_in_mix(ingredient, parts[at].mix)
+      prove from.is_in_mix(ingredient, parts[at].mix, brackets)
+    }
+  }
+}
+
+spec fn Sources.has_entry_for(self, labels: History<LabelVersion>, line: Line, made: Mix) -> Bool {
+  any it, _ in made.ingredients { @is_entry_for(labels, line, it.text) }
+}
+
+proof fn line_has_entry(labels: History<LabelVersion>, from: Sources, line: Line, depth: Int) {
+  require is_up_to_date(labels, from), line.kind is :ingredient or line.brackets
+  claim if from.line_mix(line, depth) is some(made) { from.has_entry_for(labels, line, made) }
+
+  if line.kind is :recipe and from.line_mix(line, depth) is some(made) {
+    prove from.is_shown_by(labels, line.id)
+    if current_label(labels, line.id) is some(own) {
+      prove every own_depth: Int {
+        if identical(from.label(line.id, own_depth), some(own)) {
+          from.has_entry_for(labels, line, made)
+        }
+      } by {
+        deeper_is_same(from, line.id, min(depth, own_depth), max(depth, own_depth))
+        prove any it, _ in made.ingredients { entry.reads(it.text, own.name, own.ingredients) }
+      }
+    }
+  }
+}
+
+proof fn mix_has_entry(
+  labels: History<LabelVersion>,
+  from: Sources,
+  id: Str,
+  wanted: Line,
+  levels: Int,
+  depth: Int,
+) {
+  require is_up_to_date(labels, from), from.flattens_to(id, wanted, levels)
+  require wanted.kind is :ingredient or wanted.brackets
+  claim if from.recipe_mix(id, depth) is some(made) { from.has_entry_for(labels, wanted, made) }
+  decreases depth
+
+  if from.recipes.row(id) is some(recipe)
+      and from.recipe_mix(id, depth) is some(made)
+      and from.parts(recipe.lines, depth - 1) is some(parts) {
+    prove every at, line in recipe.lines {
+      if line == wanted
+          or (levels > 0
+            and line.kind is :recipe
+            and not line.brackets
+            and from.flattens_to(line.id, wanted, levels - 1)) {
+        from.has_entry_for(labels, wanted, made)
+      }
+    } by {
+      if line == wanted {
+        line_has_entry(labels, from, wanted, depth - 1)
+      } else {
+        mix_has_entry(labels, from, line.id, wanted, levels - 1, depth - 1)
+      }
+
+      prove from.has_entry_for(labels, wanted, parts[at].mix)
     }
   }
 }

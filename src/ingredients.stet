@@ -9,7 +9,7 @@ import ./food {
   Allergen, check_parts, check_values, contradiction, Declaration, PartNames, Per100g,
 }
 import ./freshness { is_up_to_date, sources }
-import ./name { check_visible, Name, name_key }
+import ./name { check_visible, Name }
 import ./paging { Page, Wanted }
 import ./recompute
 import ./revision_limits { DailyLimit }
@@ -187,8 +187,7 @@ pub fn save_revision(
       == ((contradiction(sent.per_100g) is none
           or last_row(old state.ingredient_versions, id)?.declared.per_100g == some(sent.per_100g))
         and if sent.parts is some(parts) {
-          current_parts(old state, id) is not none
-            and every part in parts { not name_key(part).is_empty() }
+          current_parts(old state, id) is not none and food.are_visible(parts)
         })
   }
 

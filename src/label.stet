@@ -21,7 +21,7 @@ pub data Label is Json {
 
 pub fn print(name: Str, made: Mix, size: ServingSize, tables: PerNutrient<RoundingTable>) -> Label {
   claim result.name == name and result.allergens == made.allergens
-  claim lists_ingredients(result.ingredients, made)
+  claim lists_ingredients(result.ingredients, made) and result.ingredients == ingredient_list(made)
 
   // Each nutrient is the exact amount in one serving, rounded by its own table, in its own unit.
   claim every it: Nutrient {
@@ -43,6 +43,10 @@ pub fn print(name: Str, made: Mix, size: ServingSize, tables: PerNutrient<Roundi
 
 // A recipe as one entry, which has its own ingredient list in brackets.
 pub fn in_brackets(id: Str, name: Str, made: Mix) -> Mix {
+  claim result.denominator == made.denominator and result.nutrients == made.nutrients
+  claim result.allergens == made.allergens
+  claim any it, _ in result.ingredients { entry.reads(it.text, name, ingredient_list(made)) }
+
   made.listed_as(entry.of_recipe(id, name, ingredient_list(made), made.ingredients.keys()))
 }
 
@@ -81,7 +85,7 @@ spec fn comes_before(a: Str, b: Str, made: Mix) -> Bool {
 data Combined { name: Text, weight: Nat }
 
 // Heaviest first, and ties by name.
-fn ingredient_list(made: Mix) -> List<Text> {
+pub fn ingredient_list(made: Mix) -> List<Text> {
   claim lists_ingredients(result, made)
 
   var listed = combine(made).entry_list()

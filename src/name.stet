@@ -30,6 +30,8 @@ pub fn name_key(name: Str) -> Text {
 // Call this on each name that's sent. It isn't part of `Name`, since a saved name that broke its
 // type's rule would keep the server from starting.
 pub fn check_visible(field: Str, name: Name) {
+  claim fails == name_key(name).is_empty()
+
   visible = if name_key(name).is_empty() { none } else { some(name) }
   _ = error.check_field(field, visible, "would print as nothing")
 }
