@@ -39,6 +39,8 @@ call $reviewer GET "/labels/$ghee/compare?from=1"
 call $reviewer GET /labels/$ghee/decisions/1
 ```
 
+Back up data/ before you upgrade from a release without parts and marks, since that release can't read the newer data.
+
 ### When the server is full
 Every version of every label stays in memory, and nothing can be deleted. The daily limit only slows that growth. A revision that changes 5,000 labels adds about 5 MB, so ten a day would fill a 1 GB server in about two weeks, and sooner if several ingredients are revised like that. Large revisions from any supplier, even warnings, then get 507 or 503, and their labels stay approved. An admin should:
 1. Stop a runaway feed with `DELETE /users/:id/token`, which works on a full server. The `cause` in a label's versions names the ingredient, and that names its `supplier`.
@@ -80,7 +82,7 @@ Every version of every label stays in memory, and nothing can be deleted. The da
 Proved, for calls that return, and trusting Stet's libraries:
 - **No label is ever out of date.** After each start, and after any route's change, every recipe's label is the one that cooking it from scratch would give, from the current ingredients, recipes, serving size and rounding tables (src/freshness.stet).
 - So a label names every ingredient that's anywhere inside its recipe, as an entry or in an entry's brackets, and has every allergen that their suppliers now declare.
-- For each ingredient with parts and each recipe in brackets, a label has an entry that reads the same as that name with just the supplier's current parts, or just the entries on that recipe's own current label.
+- A label has an entry for each ingredient and each recipe in brackets on its own lines, or on those of a recipe that's flattened into it. That entry reads the same as the name with just the supplier's current parts, if there are any, or with just the entries on that recipe's own current label.
 - When a supplier's ingredient or revision is accepted, its current version has just the values, allergens and parts that they sent, or the parts that it had if they sent none. A revision that's refused changes nothing.
 - No limit on how many revisions, or how often, refuses a warning. Its supplier is only refused if it has new values that contradict each other, a part that would print as nothing, or parts for an ingredient that has none. The body has to be well formed, which covers the number and size of its parts.
 - No route gives an ingredient values that contradict each other, unless they're its current ones. Which values do is only tested.
@@ -110,6 +112,7 @@ Checked on every change, which saves nothing if it fails:
 Only tested:
 - Previews, the 409 for a circular recipe, that a decision is only overturned by naming it, and that a decision records nothing extra. Random histories are compared with a plain model, over every nutrient, parts, both marks, two serving sizes and both verdicts.
 - The 400s for too many or too long parts and for a mark on the wrong line, and that replies show parts and marks.
+- That a label with no parts or marks reads as it did before there were any. `stet check` shows that older data still opens.
 - That the workload allows for any parts that a supplier could send, and is what it was for a recipe with no parts or marks. test/long_entries.py fills the server and then grows the parts.
 - Turning a rounded amount or a serving size into text, each nutrient's field and unit, which spelling of an ingredient is printed, and the rest of a comparison.
 - That a supplier can read only their own ingredients, and can't use the employees' routes. Pairs of servers that differ in one recipe or decision have to send suppliers the same bytes, on every route.

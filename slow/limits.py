@@ -1,7 +1,7 @@
 #!/usr/bin/env python3
 """Fills the server to its workload limit in the costliest ways, and has a supplier revise it all.
 
-It takes a few minutes. Run it with the built server's path in PROGRAM, and a free port in PORT.
+It takes about 15 minutes. Run it with the built server's path in PROGRAM, and a free port in PORT.
 """
 import os
 import random
