@@ -68,13 +68,7 @@ proof fn unreached_mix_is_same(
     } by {
       if line.kind is :recipe {
         unreached_mix_is_same(before, after, cause, reached, line.id, depth - 1)
-        prove identical(after.recipes.row(line.id), before.recipes.row(line.id))
-        prove identical(
-          after.inner_mix(line.id, line.brackets, depth - 1),
-          before.inner_mix(line.id, line.brackets, depth - 1),
-        )
       } else {
-        prove recipe.has_line(:ingredient, line.id)
         unrevised_ingredient_is_same(before, after, cause, line.id, line.water)
       }
     }

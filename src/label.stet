@@ -113,6 +113,8 @@ fn combine(made: Mix) -> Map<Text, Combined> {
   spec var done = 0
   for listed, weight in weights {
     invariant done + _rest.size() == weights.size
+
+    // Each entry so far has a group, even if it weighs nothing.
     invariant every i in 0..done { entries.has(name_key(weights.entry_list()[i].key.text)) }
     invariant every key, group in entries {
       has_text(weights, group.name) and name_key(group.name) == key

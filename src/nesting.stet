@@ -96,6 +96,7 @@ pub fn basis(state: State, recipe_id: Str) -> Basis {
   recipes = walk(state, :inward, [Text(recipe_id)])
   var ingredients = Set<Text>()
   for done, id in recipes {
+    // It has the ingredients of every recipe so far.
     invariant every i in 0..done {
       every it: Text {
         if state.recipes.row(recipes[i]) is some(recipe) and recipe.has_line(:ingredient, it) {
