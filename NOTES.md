@@ -1,15 +1,15 @@
 # Notes
 
 ## Open questions about the spec
-None.
+- **May a rename be refused on a server that's near its workload limit?** The ticket gives no such refusal. But a longer name can make the labels too large to save in one change, and a supplier's warning would then fail (rules 8 and 14). So for now, a rename that would pass the limit gets 409. Counting every name as 200 bytes would avoid that on a new server, but far fewer recipes would fit.
 
 ## Rules that must always hold
 1. A label's numbers are exact through every nested recipe and yield, and are rounded once, for printing.
 2. A label never leaves out an allergen or an ingredient, however deep it's nested.
-3. No label is ever out of date. A revision and every label that it changes are saved together.
+3. No label is ever out of date. A revision or a rename, and every label that it changes, are saved together.
 4. A label loses its approval exactly when its printed content changes, and an approval covers only the content that the reviewer saw.
 5. Past approvals, and the ingredient versions behind them, are never changed or lost.
-6. Only its supplier revises an ingredient, only formulators write recipes, and only reviewers decide. A supplier sees nothing but their own ingredients.
+6. Only its supplier revises an ingredient, only formulators write recipes and rename ingredients, and only reviewers decide. A supplier sees nothing but their own ingredients.
 7. No recipe contains itself.
 8. No limit on how many revisions, or how often, ever refuses a *warning*, which is a revision that adds at least one allergen and removes none. It's saved whole, values and parts included.
 9. A refused revision changes no ingredient, label or approval.
@@ -17,7 +17,9 @@ None.
 11. Brackets always hold exactly the supplier's current parts, or the entries on that recipe's own current label.
 12. Parts and marks never change a nutrient or an allergen, and never drop an ingredient from a label.
 13. A label that uses no parts or marks reads as it did before there were any, and keeps its approval through the upgrade.
-14. The workload limit refuses recipes, and never a supplier's revision.
+14. The workload limit refuses recipes and renames, and never a supplier's revision.
+15. Current labels always go by each ingredient's current name, however deep it's nested.
+16. A rename never changes a nutrient or an allergen.
 
 ## Other rules that a user would notice
 - The nutrient and allergen lists are fixed: ten nutrients, and the EU's fourteen allergens plus wheat. A supplier has to state all ten values and the allergen list, so that a typo or an omission is refused and never printed as "none".
@@ -36,7 +38,10 @@ None.
 - Entries whose whole texts read the same are printed once, in one of their spellings, by their combined weight. That ignores case, the kind and number of spaces, how an accent was typed, and invisible characters. Synonyms, and look-alike letters from another alphabet, stay apart. Equal weights are in order of text.
 - A name or a part that would print as nothing is refused.
 - A start recomputes every label. One that a new release prints differently is reopened, with the cause `release`. If that can't be saved, the server doesn't start.
-- An ingredient can't be renamed, and nothing can be deleted. Revoking a token keeps its user.
+- A rename isn't a revision. The ingredient keeps its id, supplier, version number, values, allergens and parts, and the limits on revisions neither count a rename nor refuse one. The name may be another ingredient's. Sending exactly the current name changes nothing, but a change of case is a rename. A revision keeps the current name, and gets 400 if it sends one.
+- A rename reopens labels by the same rule as a revision, with the cause `renamed`. It doesn't touch any supplier's parts, even those that spell the old name.
+- A decision shows each ingredient under the name that it had when the decision was made. `/ingredients/:id/versions/:n` shows the name that it had when that version was saved, even if that's still the current version.
+- Nothing can be deleted. Revoking a token keeps its user.
 - A supplier isn't told which labels their revision reached, and can't preview one, since that would give away recipes. They may learn from its timing roughly how much an ingredient is used.
 - A number that's sent may have six decimal places, and one with more is refused. A yield is above 0 and at most 1. 100 g can't have more than 100 g of one nutrient, or 1,000 kcal, but a computed label isn't held to that.
 - Values that contradict each other (README.md) get 400 in a new ingredient, a revision, a warning or a preview. That comes before the quotas and the daily limit, and after the 404 for another supplier's ingredient. If all ten equal the current version's, they aren't checked. Saved versions stay in use whatever their values, and computed labels aren't held to these rules.
@@ -45,5 +50,5 @@ None.
 - If the server's clock is set back, a revision that's now dated in the future counts until 24 hours after its date. `Retry-After` is never over a day, so a retry may then be told to wait again.
 - Neither limit applies to a preview, or to a `PUT` that says the same as the current version.
 - A caller may use 100,000 idempotency keys in a day, and a write with another gets 429 `too_many`. A warning, or an ingredient's `PUT` that changes nothing, is still taken, but its key isn't remembered.
-- Depth has no limit of its own, but all recipes together have a workload limit, so that any revision can be saved in one change. It's some 20,000 ordinary recipes, or a chain of over 1,000 that each add an ingredient. A recipe that would pass it gets 409, and one that alone takes over 30 s may get 422.
+- Depth has no limit of its own, but all recipes together have a workload limit, so that any revision can be saved in one change. It's some 20,000 ordinary recipes, or a chain of over 1,000 that each add an ingredient. A recipe that would pass it gets 409, and one that alone takes over 30 s may get 422. A rename that would pass it, by lengthening entries or splitting one, gets 409 too.
 - That limit counts each ingredient with parts as if they were as long as they can be, and each entry with brackets as if it combined with no other. So fewer recipes fit if they use parts or marks.
