@@ -9,10 +9,6 @@ import ./scene {
 
 with scenarios
 
-fn Company.entries(self, id: Str) -> List<Text> {
-  json.decode<List<Text>>(@label(id).json_at("label.ingredients"))
-}
-
 fn add_chocolate(supplier: TestClient) -> Text {
   post_ingredient(supplier, "Chocolate", with_parts(["sugar", "cocoa mass"])).text_at("id")
 }

@@ -7,26 +7,29 @@ import ./entry
 import ./food { PerNutrient }
 import ./label { Label, ServingSize }
 import ./mix { Mix, Part, Yield }
+import ./name { Name }
 import ./nesting
 import ./recipe { Kind, Line, Recipe }
 import ./rounding { RoundingTable }
 import ./state {
   Cause, History, Ingredient, IngredientIndexes, IngredientVersion, LabelVersion, last_row, Recipes,
-  State,
+  Rename, State,
 }
 
 // All that labels are computed from.
 pub spec data Sources {
   ingredients: store.Table<Text, Ingredient, store.InMemory, IngredientIndexes>,
   ingredient_versions: History<IngredientVersion>,
+  renames: History<Rename>,
   recipes: Recipes,
   serving_sizes: store.Table<Text, ServingSize>,
   rounding_tables: store.Table<Int, PerNutrient<RoundingTable>>,
 }
 
 pub spec fn sources(state: State) -> Sources {
-  State { ingredients, ingredient_versions, recipes, serving_sizes, rounding_tables, .. } = state
-  Sources { ingredients, ingredient_versions, recipes, serving_sizes, rounding_tables }
+  State { ingredients, ingredient_versions, renames, recipes, serving_sizes, rounding_tables, .. } =
+    state
+  Sources { ingredients, ingredient_versions, renames, recipes, serving_sizes, rounding_tables }
 }
 
 // The sources as they are now, for a proof to compare with after a revision. It copies nothing.
@@ -36,12 +39,18 @@ pub fn snapshot(state: State) -> ProofOnly<Sources> {
   proof_only(sources(state))
 }
 
+// The name that an ingredient was last given, by a formulator or else by its supplier.
+pub spec fn Sources.name_of(self, id: Str) -> Name? {
+  ingredient = try @ingredients.row(id)
+  last_row(@renames, id)?.name else ingredient.original_name
+}
+
 // An ingredient, as its supplier last declared it. Here and below, `returns` gives a call that
 // panics the value none, since a store's rule can only use a definition that always has one.
 pub spec fn Sources.raw_mix(self, id: Str, water: Bool) -> Frozen<Mix>? {
-  ingredient = try @ingredients.row(id)
+  name = try @name_of(id)
   current = try last_row(@ingredient_versions, id)
-  if entry.of_ingredient(id, ingredient.name, current.declared.parts, water) returns listed {
+  if entry.of_ingredient(id, name, current.declared.parts, water) returns listed {
     if mix.of_ingredient(listed, current.declared) returns made { return Frozen.of(made) }
   }
 
@@ -138,12 +147,13 @@ pub spec fn Sources.contains(self, outer: Str, kind: Kind, id: Str, levels: Int)
     })
 }
 
-// Whether `text` is this ingredient's name, with its supplier's current parts if it has any.
+// Whether `text` is this ingredient's current name, with its supplier's current parts if it has
+// any.
 pub spec fn Sources.is_entry_of(self, ingredient: Str, text: Str) -> Bool {
-  food = @ingredients.row(ingredient) else return false
+  name = @name_of(ingredient) else return false
   current = last_row(@ingredient_versions, ingredient) else return false
-  parts = current.declared.parts else return text == food.name
-  entry.reads(text, food.name, parts)
+  parts = current.declared.parts else return text == name
+  entry.reads(text, name, parts)
 }
 
 // Whether `text` is this ingredient's entry, or names it inside up to `levels` brackets.
@@ -266,6 +276,7 @@ pub spec fn Sources.differs_only_by(self, before: Sources, cause: Cause?) -> Boo
     before.raw_mix(id, water) is none
       or identical(@raw_mix(id, water), before.raw_mix(id, water))
       or (cause is some(:ingredient(revised)) and revised.id == id)
+      or (cause is some(:renamed(renamed)) and renamed == id)
   })
     and (every id: Text {
       identical(@recipes.row(id), before.recipes.row(id))

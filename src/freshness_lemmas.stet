@@ -57,7 +57,7 @@ proof fn unreached_mix_is_same(
   require after.differs_only_by(before, cause)
   require if cause is some(it) { nesting.misses_none(after.recipes, it, reached) }
   require before.recipe_mix(id, depth) is not none
-  require not (reached.has(id) and cause is some(:ingredient(_) | :recipe(_)))
+  require not (reached.has(id) and cause is some(:ingredient(_) | :renamed(_) | :recipe(_)))
   claim identical(after.recipe_mix(id, depth), before.recipe_mix(id, depth))
   decreases depth
 
@@ -84,6 +84,7 @@ proof fn unrevised_ingredient_is_same(
 ) {
   require after.differs_only_by(before, cause), before.raw_mix(id, water) is not none
   require not (cause is some(:ingredient(revised)) and revised.id == id)
+  require not (cause is some(:renamed(renamed)) and renamed == id)
   claim identical(after.raw_mix(id, water), before.raw_mix(id, water))
 }
 

@@ -44,14 +44,15 @@ pub data IngredientView is Json {
 }
 
 pub fn view(state: State, id: Str, version: Int) -> IngredientView {
-  Ingredient { name, supplier } = error.found(state.ingredients.get(id))
+  Ingredient { original_name: name, supplier } = error.found(state.ingredients.get(id))
   IngredientVersion { declared, at } = error.found(state.ingredient_versions.get((id, version)))
   Declaration { per_100g, allergens, parts } = declared
   IngredientView { id, name, supplier, version, per_100g, allergens, parts, at }
 }
 
-fn current_view(state: State, id: Str) -> IngredientView {
-  view(state, id, state.ingredient_versions.count_under(id))
+pub fn current_view(state: State, id: Str) -> IngredientView {
+  shown = view(state, id, state.ingredient_versions.count_under(id))
+  IngredientView { ..shown, name: state.current_name(id) }
 }
 
 // Each handler only passes its inputs on to a function that privacy.stet's proofs cover, so put any
@@ -143,7 +144,7 @@ pub fn add(
 
   declared =
     Declaration { per_100g: new.per_100g, allergens: new.allergens, parts: new.parts }.tidied()
-  state.ingredients.insert(id, Ingredient { supplier, name: new.name })
+  state.ingredients.insert(id, Ingredient { supplier, original_name: new.name })
   _ = append(edit state.ingredient_versions, id, IngredientVersion { declared, at: now })
   proof freshness.unreached_labels_stand(state.labels, sources(old state), sources(state), none, [])
   current_view(state, id)

@@ -16,6 +16,7 @@ import ./preview
 import ./privacy
 import ./recipes
 import ./recompute
+import ./renames
 import ./revision_limits { DailyLimit }
 import ./standards
 import ./state { database }
@@ -30,6 +31,7 @@ fn add_routes(edit router: http.Router<Text>) {
   router.with(http.Options { cpu: 30s, memory: 1 << 30, time_limit: 60s }, group => {
     standards.add_routes(edit group)
     ingredients.add_routes(edit group)
+    renames.add_routes(edit group)
     recipes.add_routes(edit group)
     preview.add_routes(edit group)
   })

@@ -58,7 +58,7 @@ fn add_unchecked_butter(
   declared: Declaration,
 ) -> http.Response {
   database.write(request, caller.by, (state, tx) => {
-    state.ingredients.insert("butter", Ingredient { supplier: tx.user_id, name: "Butter" })
+    state.ingredients.insert("butter", Ingredient { supplier: tx.user_id, original_name: "Butter" })
     _ = append(edit state.ingredient_versions, "butter", IngredientVersion { declared, at: tx.now })
     http.empty(204)
   })
@@ -229,6 +229,7 @@ test "no route takes a name that would print as nothing" with scenarios {
     recipe = recipe_body("Pie", [grams_of(menu.apple, 1)]).replace(`"Pie"`, quoted)
     for reply in [
       company.supplier.post("/ingredients", ingredient),
+      company.rename(menu.apple, name),
       company.formulator.post("/recipes", recipe),
       company.formulator.put("/recipes/{menu.pie}", recipe),
       admin().put("/serving-sizes/piece", "\{\"description\":{quoted},\"grams\":1}"),
@@ -250,6 +251,7 @@ fn set_up_supplier(name: Str) -> Customer {
   expect company.reviewer.post("/labels/{bread}/decisions", decision).status() == 201
   expect company.decide(toast, 1, "rejected").status() == 201
   expect supplier.put("/ingredients/{flour}", declaration("2")).status() == 200
+  expect company.rename(flour, "{name} meal").status() == 200
   malt = post_ingredient(supplier, "{name} malt", with_parts(["{name} barley"])).text_at("id")
   parts = with_parts(["{name} rye"])
   expect company.reviewer.post("/ingredients/{malt}/preview", parts).status() == 200
@@ -267,6 +269,7 @@ fn set_up_supplier(name: Str) -> Customer {
       "/recipes/*",
       "/labels/*",
       "/ingredients/:id/preview",
+      "/ingredients/:id/name",
     ],
   }
 }

@@ -165,11 +165,14 @@ pub fn cycle_made_by(state: State, id: Str, revised: Recipe) -> List<Text>? {
 // Whether `reached` has every recipe whose label may depend on what was revised.
 pub spec fn misses_none(recipes: Recipes, cause: Cause, reached: [Text]) -> Bool {
   match cause {
-    :ingredient(revised) => is_closed(recipes, :outward, reached) and every id: Text {
-      if recipes.row(id) is some(recipe) and recipe.has_line(:ingredient, revised.id) {
-        reached.has(id)
+    :ingredient(Versioned { id: food, .. }) | :renamed(food) => is_closed(
+      recipes, :outward, reached,
+    )
+      and every id: Text {
+        if recipes.row(id) is some(recipe) and recipe.has_line(:ingredient, food) {
+          reached.has(id)
+        }
       }
-    }
     :recipe(revised) => is_closed(recipes, :outward, reached) and reached.has(revised.id)
     :serving_size(size) => every id: Text {
       if recipes.row(id) is some(recipe) and recipe.serving_size == size { reached.has(id) }
@@ -185,8 +188,8 @@ pub fn reached_by(state: State, cause: Cause) -> List<Text> {
   claim misses_none(state.recipes, cause, result)
 
   match cause {
-    :ingredient(revised) => {
-      walk(state, :outward, state.recipes.all_with_key(it => it.ingredient, revised.id).keys())
+    :ingredient(Versioned { id, .. }) | :renamed(id) => {
+      walk(state, :outward, state.recipes.all_with_key(it => it.ingredient, id).keys())
     }
     :recipe(revised) => walk(state, :outward, [revised.id])
 

@@ -49,11 +49,13 @@ pub fn only_ingredients_matter(
 
   other.ingredients = copy one.ingredients
   other.ingredient_versions = copy one.ingredient_versions
+  other.renames = copy one.renames
   first = outcome_of(edit one, by, call)
   second = outcome_of(edit other, by, call)
   proof_only(
     identical(first, second)
       and identical(one.ingredients, other.ingredients)
       and identical(one.ingredient_versions, other.ingredient_versions)
+      and identical(one.renames, other.renames)
   )
 }

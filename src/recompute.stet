@@ -127,9 +127,8 @@ fn Kitchen.mix_for(edit self, state: State, line: Line, depth: ProofOnly<Int>) -
 fn raw_mix(state: State, id: Str, water: Bool) -> Frozen<Mix> {
   claim identical(sources(state).raw_mix(id, water), some(result))
 
-  ingredient = state.ingredients.get(id) else panic("an ingredient is never removed")
   (_, current) = latest(state.ingredient_versions, id)
-  listed = entry.of_ingredient(id, ingredient.name, current.declared.parts, water)
+  listed = entry.of_ingredient(id, state.current_name(id), current.declared.parts, water)
   Frozen.of(mix.of_ingredient(listed, current.declared))
 }
 

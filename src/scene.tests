@@ -105,6 +105,14 @@ pub fn Company.revise(self, ingredient: Str, fat: Str, allergens: [Str] = []) {
   expect @supplier.put("/ingredients/{ingredient}", declaration(fat, allergens)).status() == 200
 }
 
+pub fn Company.rename(self, ingredient: Str, name: Str) -> Reply {
+  @formulator.put("/ingredients/{ingredient}/name", json.object().put("name", name).finish())
+}
+
+pub fn Company.entries(self, id: Str) -> List<Text> {
+  json.decode<List<Text>>(@label(id).json_at("label.ingredients"))
+}
+
 pub fn Company.label(self, id: Str) -> Reply { @reviewer.get("/labels/{id}") }
 
 // Butter is half of the pastry, and the pastry is a tenth of the pie. The salad has neither.

@@ -22,7 +22,11 @@ pub UserIndexes is store.Indexes<Text, User> {
   }
 }
 
-pub data Ingredient { supplier: Text, name: Name }
+// It may have been renamed since, so get its name from `State.current_name`.
+pub data Ingredient { supplier: Text, original_name: Name }
+pub Ingredient is store.Row { original_name as "name" }
+
+pub data Rename { name: Name }
 pub data IngredientVersion { declared: Declaration, at: Moment }
 pub data IngredientIndexes { supplier: store.Index<Text> }
 
@@ -66,13 +70,14 @@ pub type Recipes = store.Table<Text, Recipe, store.InMemory, RecipeIndexes>
 
 pub data Versioned { id: Text, version: Int }
 
-// The revision that gave a label a new version.
+// The revision or rename that gave a label a new version.
 pub type Cause =
   | ingredient(Versioned)
   | recipe(Versioned)
   | serving_size(Text)
   | rounding_tables(Int)
-  | release  // This build of the server prints it differently from the one that saved it.
+  | release        // This build of the server prints it differently from the one that saved it.
+  | renamed(Text)  // the ingredient's id
 
 pub data LabelVersion { label: Label, cause: Cause, at: Moment }
 
@@ -99,6 +104,7 @@ pub type State {
   pub users: store.Table<Text, User, store.InMemory, UserIndexes> = store.Table(),
   pub ingredients: store.Table<Text, Ingredient, store.InMemory, IngredientIndexes> = store.Table(),
   pub ingredient_versions: History<IngredientVersion> = store.Table(),
+  pub renames: History<Rename> = store.Table(),  // by ingredient
   pub serving_sizes: store.Table<Text, ServingSize> = store.Table(),
 
   // By version, counting from 1.
@@ -142,6 +148,14 @@ pub fn append<Row: Copy + Owned>(edit history: History<Row>, id: Str, take row: 
   version
 }
 
+// An ingredient's name after this many renames.
+pub fn State.name_after(self, id: Str, renames: Int) -> Name {
+  ingredient = @ingredients.get(id) else panic("an ingredient is never removed")
+  @renames.get((id, renames))?.name else ingredient.original_name
+}
+
+pub fn State.current_name(self, id: Str) -> Name { @name_after(id, @renames.count_under(id)) }
+
 pub fn State.has_source(self, line: Line) -> Bool {
   match line.kind {
     :ingredient => @ingredients.has(line.id)
@@ -164,6 +178,7 @@ pub State is saved_state.Stored {
       users,
       ingredients,
       ingredient_versions,
+      renames,
       serving_sizes,
       rounding_tables,
       recipes,
@@ -182,6 +197,7 @@ pub State is saved_state.Stored {
 
     history_is_kept = ingredients.all_old_rows(before.ingredients, _ => false)
       and ingredient_versions.all_old_rows(before.ingredient_versions, _ => false)
+      and renames.all_old_rows(before.renames, _ => false)
       and rounding_tables.all_old_rows(before.rounding_tables, _ => false)
       and recipe_versions.all_old_rows(before.recipe_versions, _ => false)
       and labels.all_old_rows(before.labels, _ => false)
@@ -213,6 +229,9 @@ pub State is saved_state.Stored {
     by_formulator = recipes.all_changes(before.recipes, (_, _, _) => is_formulator)
       and recipe_versions.all_changes(before.recipe_versions, (_, _, _) => is_formulator)
     tx.guard_rule("only a formulator writes recipes", by_formulator)
+
+    renamed_by_formulator = renames.all_changes(before.renames, (_, _, _) => is_formulator)
+    tx.guard_rule("only a formulator renames an ingredient", renamed_by_formulator)
 
     is_recorded = recipes.all_changes(before.recipes, (id, _, saved) => {
       saved is not none

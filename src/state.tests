@@ -9,6 +9,10 @@ fn version_of_flour() -> IngredientVersion {
   IngredientVersion { declared, at: Moment.epoch() }
 }
 
+fn rename_flour(edit state: State) {
+  _ = append(edit state.renames, "flour", Rename { name: "Meal" })
+}
+
 fn write_bread(edit state: State, name: Name) {
   lines: List<Line> = [Line { kind: :ingredient, id: "flour", grams: 1 }]
   bread = Recipe { name, serving_size: "slice", yield: 1, lines }
@@ -42,8 +46,9 @@ fn broken_rule(user_id: Str, role: Role, make_edit: fn(edit State)) -> Text {
   before.users.insert("rae", User { name: "Rae", role: :reviewer, token_hash: none })
   before.serving_sizes.insert("slice", ServingSize { description: "1 slice", grams: 25 })
   set_tables(edit before, 1, 1)
-  before.ingredients.insert("flour", Ingredient { supplier: "mill", name: "Flour" })
+  before.ingredients.insert("flour", Ingredient { supplier: "mill", original_name: "Flour" })
   _ = append(edit before.ingredient_versions, "flour", version_of_flour())
+  rename_flour(edit before)
   write_bread(edit before, "Bread")
   print_bread(edit before, "Loaf")
   print_bread(edit before, "Bread")
@@ -60,7 +65,7 @@ fn revise_flour(edit state: State) {
 }
 
 fn add_rye(edit state: State) {
-  state.ingredients.insert("rye", Ingredient { supplier: "mill", name: "Rye" })
+  state.ingredients.insert("rye", Ingredient { supplier: "mill", original_name: "Rye" })
 }
 
 test "each role changes only what's its own" {
@@ -73,6 +78,7 @@ test "each role changes only what's its own" {
   expect (broken_rule("root", role, it => set_tables(edit it, 2, 5)) == "") == (role is :admin)
   expect (broken_rule("mill", role, add_rye) == "") == (role is :supplier)
   expect (broken_rule("mill", role, revise_flour) == "") == (role is :supplier)
+  expect (broken_rule("mill", role, rename_flour) == "") == (role is :formulator)
   expect (broken_rule("fay", role, it => write_bread(edit it, "Bun")) == "")
     == (role is :formulator)
   expect (broken_rule("rae", role, it => approve_bread(edit it, 2)) == "") == (role is :reviewer)
@@ -91,6 +97,7 @@ test "history is never changed or lost" {
     .contains(rule)
   expect broken_rule("fay", :formulator, it => it.recipe_versions.remove(("bread", 1)))
     .contains(rule)
+  expect broken_rule("fay", :formulator, it => it.renames.remove(("flour", 1))).contains(rule)
   expect broken_rule("rae", :reviewer, it => it.decisions.remove(("bread", 1))).contains(rule)
   expect broken_rule("fay", :formulator, it => {
     _ = it.labels.update(("bread", 2), row => { row.label.name = "Cake" })
