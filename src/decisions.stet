@@ -51,7 +51,9 @@ fn record(state: State, id: Str, number: Int) -> Record {
   Record {
     decision: summary(state, id, number, decision),
     label: seen.label,
-    ingredients: decision.basis.ingredients.map(it => ingredients.view(state, it.id, it.version)),
+    ingredients: decision.basis.ingredients.map(it => {
+      ingredients.view(state, it.id, it.version, decision.basis.renames_of(it.id))
+    }),
     recipes: decision.basis.recipes,
     rounding_tables_version: decision.basis.rounding_tables,
   }

@@ -43,16 +43,18 @@ pub data IngredientView is Json {
   at: Moment,
 }
 
-pub fn view(state: State, id: Str, version: Int) -> IngredientView {
-  Ingredient { original_name: name, supplier } = error.found(state.ingredients.get(id))
-  IngredientVersion { declared, at } = error.found(state.ingredient_versions.get((id, version)))
-  Declaration { per_100g, allergens, parts } = declared
-  IngredientView { id, name, supplier, version, per_100g, allergens, parts, at }
+// Shows the name after this many `renames`. With none, it's the name that the version was saved
+// under.
+pub fn view(state: State, id: Str, version: Int, renames: Int?) -> IngredientView {
+  supplier = error.found(state.ingredients.get(id)).supplier
+  saved = error.found(state.ingredient_versions.get((id, version)))
+  name = state.name_after(id, renames else saved.renames)
+  Declaration { per_100g, allergens, parts } = saved.declared
+  IngredientView { id, name, supplier, version, per_100g, allergens, parts, at: saved.at }
 }
 
 pub fn current_view(state: State, id: Str) -> IngredientView {
-  shown = view(state, id, state.ingredient_versions.count_under(id))
-  IngredientView { ..shown, name: state.current_name(id) }
+  view(state, id, state.ingredient_versions.count_under(id), state.renames.count_under(id))
 }
 
 // Each handler only passes its inputs on to a function that privacy.stet's proofs cover, so put any
@@ -82,7 +84,7 @@ fn show_version(caller: AnyUser, request: Request, id: Str, version: Int) -> Ing
 // With no version, it's the current one.
 pub fn visible(state: State, by: SignedIn<Text>, id: Str, version: Int?) -> IngredientView {
   _ = access.ingredient(state, by, id)
-  if version is some(number) { view(state, id, number) } else { current_view(state, id) }
+  if version is some(number) { view(state, id, number, none) } else { current_view(state, id) }
 }
 
 // Whether the ingredient's current version has just these values and allergens.
@@ -204,7 +206,8 @@ pub fn save_revision(
     }
 
     before = freshness.snapshot(state)
-    added = append(edit state.ingredient_versions, id, IngredientVersion { declared, at: now })
+    row = IngredientVersion { declared, at: now, renames: state.renames.count_under(id) }
+    added = append(edit state.ingredient_versions, id, row)
     recompute.reprint(edit state, before, :ingredient(Versioned { id, version: added }), now)
   }
 

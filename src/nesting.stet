@@ -112,6 +112,7 @@ pub fn basis(state: State, recipe_id: Str) -> Basis {
     ingredients: current_versions(state.ingredient_versions, ingredients.keys()),
     recipes: current_versions(state.recipe_versions, recipes),
     rounding_tables: state.rounding_tables.size(),
+    renames: rename_counts(state, ingredients.keys()),
   }
 
   prove every id in recipes {
@@ -139,6 +140,16 @@ fn current_versions<Row: Copy + Owned>(history: History<Row>, ids: [Text]) -> Li
   claim every it in result { ids.has(it.id) }
 
   ids.map(id => Versioned { id, version: history.count_under(id) })
+}
+
+fn rename_counts(state: State, ids: [Text]) -> Map<Text, Int> {
+  var counts = Map<Text, Int>()
+  for id in ids {
+    count = state.renames.count_under(id)
+    if count > 0 { counts[id] = count }
+  }
+
+  counts
 }
 
 // These recipes and all that they contain, with each after the ones that it's made from. If there's

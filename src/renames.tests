@@ -152,3 +152,44 @@ test "a rename by another role, or to a bad name, changes nothing" {
     expect [bar, box].all(id => company.is_at(id, "approved", 1))
   })
 }
+
+test "a decision keeps the names of its own time, through a restart" {
+  with_server(() => {
+    company = new_company()
+    Snacks { sugar, bar, .. } = company.add_snacks()
+
+    // The sugar stays at version 1 throughout.
+    for name in ["Sugar", "Cane sugar"] {
+      expect company.rename(sugar, name).status() == 200
+      company.approve(bar)
+    }
+
+    expect company.rename(sugar, "Beet sugar").status() == 200
+    kill()
+    start([])
+    for at, name in ["Suger", "Sugar", "Cane sugar"] {
+      past = company.reviewer.get("/labels/{bar}/decisions/{at + 1}")
+      expect past.text_at("label.ingredients.1") == name
+      expect past.text_at("ingredients.0.name") == "Oats"
+      expect past.text_at("ingredients.1.name") == name
+      expect past.int_at("ingredients.1.version") == 1
+    }
+  })
+}
+
+test "an ingredient's version keeps the name that it was saved under" {
+  with_server(() => {
+    company = new_company()
+    sugar = company.add_sweetener("Suger")
+    path = "/ingredients/{sugar}"
+    first = company.supplier.get(path).body
+    expect company.rename(sugar, "Sugar").status() == 200
+    expect company.supplier.get("{path}/versions/1").body == first
+
+    second = company.supplier.put(path, declaration("1"))
+    expect second.text_at("name") == "Sugar"
+    expect company.rename(sugar, "Cane sugar").status() == 200
+    expect company.supplier.get("{path}/versions/1").body == first
+    expect company.supplier.get("{path}/versions/2").body == second.body
+  })
+}

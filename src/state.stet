@@ -27,7 +27,9 @@ pub data Ingredient { supplier: Text, original_name: Name }
 pub Ingredient is store.Row { original_name as "name" }
 
 pub data Rename { name: Name }
-pub data IngredientVersion { declared: Declaration, at: Moment }
+
+// `renames` is how many the ingredient had had when this version was saved.
+pub data IngredientVersion { declared: Declaration, at: Moment, renames: Int = 0 }
 pub data IngredientIndexes { supplier: store.Index<Text> }
 
 pub IngredientIndexes is store.Indexes<Text, Ingredient> {
@@ -82,7 +84,14 @@ pub type Cause =
 pub data LabelVersion { label: Label, cause: Cause, at: Moment }
 
 // The versions that a label was computed from.
-pub data Basis { ingredients: List<Versioned>, recipes: List<Versioned>, rounding_tables: Int }
+pub data Basis {
+  ingredients: List<Versioned>,
+  recipes: List<Versioned>,
+  rounding_tables: Int,
+  renames: Map<Text, Int> = Map(),  // how many each of those ingredients had had, if any
+}
+
+pub fn Basis.renames_of(self, ingredient: Str) -> Int { @renames.get(ingredient) else 0 }
 
 pub type Verdict = approved | rejected
 pub type Comment = Text where it.size <= 4_000
