@@ -1,6 +1,6 @@
 // Works out labels from what's stored. Every label is computed afresh from the suppliers' values,
 // so there's no cached number to go stale.
-import error
+import error { Sentence }
 import ./approval
 import ./entry
 import ./freshness { current_label, is_up_to_date, Sources, sources }
@@ -12,10 +12,11 @@ import ./state { append, Cause, LabelVersion, latest, State }
 import ./workload
 
 pub data Computed { label: Label, workload: Int }
+pub data Budget { most: Int, refusal: Sentence }
 
 // The label that each of these recipes should have now. A recipe that several share is cooked once.
 // It fails as soon as their workloads pass `budget`, if there is one.
-pub fn labels_of(state: State, ids: [Text], budget: Int? = none) -> Map<Text, Computed> {
+pub fn labels_of(state: State, ids: [Text], budget: Budget? = none) -> Map<Text, Computed> {
   claim if succeeds {
     every id in ids { result.has(id) }
   }
@@ -51,7 +52,7 @@ pub fn labels_of(state: State, ids: [Text], budget: Int? = none) -> Map<Text, Co
     if wanted.has(id) {
       cost = workload.of_recipe(parts, made)
       spent += cost
-      if budget is some(most) and spent > most { fail error.conflict(workload.refusal) }
+      if budget is some(it) and spent > it.most { fail error.conflict(it.refusal) }
 
       size = state.serving_sizes.get(recipe.serving_size) else panic("a size is never removed")
       printed = label.print(recipe.name, made, size, tables)
@@ -140,15 +141,21 @@ pub fn reprint(edit state: State, before: ProofOnly<Sources>, cause: Cause, now:
     is_up_to_date(state.labels, sources(state))
   }
 
-  // Only a recipe is ever refused.
-  claim succeeds or cause is :recipe(_)
+  // Only a recipe or a rename is ever refused.
+  claim succeeds or cause is :recipe(_) | :renamed(_)
 
   reached = nesting.reached_by(state, cause)
   proof freshness.unreached_labels_stand(state.labels, before, sources(state), cause, reached)
 
-  // Each level of brackets can multiply a label's length, so a recipe that `State.rules` would
+  // Each level of brackets can multiply a label's length, so a change that `State.rules` would
   // refuse has to be stopped sooner, before its labels fill the memory.
-  budget = if cause is :recipe(_) { some(max(workload.limit, state.total_workload)) } else { none }
+  most = max(workload.limit, state.total_workload)
+  budget = match cause {
+    :recipe(_) => some(Budget { most, refusal: workload.refusal })
+    :renamed(_) => some(Budget { most, refusal: workload.rename_refusal })
+    else => none
+  }
+
   recomputed = labels_of(state, reached, budget)
   for id, computed in recomputed {
     invariant identical(sources(state), sources(old state))

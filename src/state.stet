@@ -276,13 +276,13 @@ pub State is saved_state.Stored {
     kept_adds_up = tx.keeps_rule("the workloads add up", adds_up)
     proved require kept_adds_up
 
-    // A formulator's request can break this one, and then gets 409 with the message. Nothing else
-    // is refused for it, since a release may find that the saved recipes are over the limit.
-    fits = recipes.all_changes(before.recipes, (_, _, _) => {
-      total_workload <= workload.limit or total_workload <= before.total_workload
-    })
-
+    // A formulator's request can break these two, and then gets 409 with the message. Nothing else
+    // is refused for them, since a release may find that the saved recipes are over the limit.
+    has_room = total_workload <= workload.limit or total_workload <= before.total_workload
+    fits = recipes.all_changes(before.recipes, (_, _, _) => has_room)
     tx.guard_rule("one change can recompute every label", fits, message: workload.refusal)
+    name_fits = renames.all_changes(before.renames, (_, _, _) => has_room)
+    tx.guard_rule("a new name leaves room for that", name_fits, message: workload.rename_refusal)
 
     // No label is ever out of date. This one is only proved, since checking it would mean computing
     // the labels twice. Every start makes it so, and package.stet lets no route skip the proof.

@@ -153,3 +153,13 @@ test "the workloads add up, and stay within the limit" {
     .contains("too many")
   expect broken_rule("fay", :formulator, it => it.workloads.put("bread", 1)).contains("add up")
 }
+
+test "a rename stays within the workload limit" {
+  amount = each(workload.limit, workload.limit + 1)
+  broken = broken_rule("fay", :formulator, it => {
+    rename_flour(edit it)
+    set_workload(edit it, amount)
+  })
+
+  expect if amount == workload.limit { broken == "" } else { broken.contains("With that name") }
+}

@@ -95,6 +95,12 @@ class Company:
         assert status == 409 and "too many recipes" in reply["message"], (status, reply)
         return list(self.recipes)[-1]
 
+    def rename(self, id, name):
+        status, reply = self.send(self.formulator, "PUT", f"/ingredients/{id}/name", {"name": name})
+        if status == 200:
+            self.ingredients[id]["name"] = name
+        return status, reply
+
     def label(self, id):
         return self.call(self.reviewer, "GET", f"/labels/{id}")
 
@@ -127,7 +133,7 @@ class Company:
 
     def check_revision(self, ingredient, top):
         """Adds an allergen to an ingredient that's in every recipe, and then kills the server."""
-        decision = {"label_version": 1, "verdict": "approved"}
+        decision = {"label_version": self.label(top)["version"], "verdict": "approved"}
         self.call(self.reviewer, "POST", f"/labels/{top}/decisions", decision)
         values = self.ingredients[ingredient]["per_100g"]
         values.update(fat=99.999999, carbohydrate=2.000001, sugars=1.999999, protein=2.999999)

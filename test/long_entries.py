@@ -62,9 +62,44 @@ def brackets_double(company):
     assert compared["difference"]["ingredients"]["to"] == label["ingredients"]
 
 
+def check_too_long(company, id, top):
+    def shown():
+        return company.call(company.supplier, "GET", f"/ingredients/{id}"), company.label(top)
+
+    before = shown()
+    status, reply = company.rename(id, "n" * 200)
+    assert (status, reply["error"]) == (409, "conflict") and "With that name" in reply["message"], reply
+    assert shown() == before
+
+
+def names_grow(company):
+    """A full server takes a longer name only once there's room, and a revision still fits."""
+    salt, pepper = company.add_ingredient("s"), company.add_ingredient("p")
+    peppered = [company.add_recipe([salt, pepper]) for _ in range(200)]
+    others = [company.add_ingredient(f"{i:x<199}.") for i in range(99)]
+    base = company.add_recipe([salt] + others)
+    company.fill(lambda: company.recipe([base]))
+    check_too_long(company, salt, base)
+    check_too_long(company, pepper, peppered[0])  # Its own labels would fit, but not with the rest.
+
+    assert company.rename(pepper, "P")[0] == 200
+    for id, name in zip(others, "ab"):
+        assert company.rename(id, name)[0] == 200
+    assert company.rename(salt, "n" * 200)[0] == 200
+    company.check_label(peppered[0])
+    company.check_revision(salt, base)
+
+
+def name_doubles(company):
+    """The labels would be over a gigabyte long if the innermost name grew."""
+    salt = company.add_ingredient("s")
+    company.add_recipe([salt])
+    check_too_long(company, salt, company.fill(lambda: doubled(company)))
+
+
 if __name__ == "__main__":
     random.seed(1)
-    for scene in (parts_grow, brackets_double):
+    for scene in (parts_grow, brackets_double, names_grow, name_doubles):
         with Company() as company:
             company.set_up()
             scene(company)
