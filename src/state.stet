@@ -257,6 +257,15 @@ pub State is saved_state.Stored {
 
     tx.guard_rule("a label gets a new version only if it reads differently", reads_differently)
 
+    only_names_differ = labels.all_changes(before.labels, ((id, version), _, added) => {
+      row = added else return true
+      if row.cause is not :renamed(_) { return true }
+      before.labels.get((id, version - 1)) is some(earlier)
+        and row.label == Label { ..earlier.label, ingredients: row.label.ingredients }
+    })
+
+    tx.guard_rule("a rename changes only a label's ingredient list", only_names_differ)
+
     by_reviewer = decisions.all_changes(before.decisions, (_, _, added) => {
       tx.role == Role.reviewer.rank and added?.reviewer == some(tx.user_id)
     })

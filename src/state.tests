@@ -128,6 +128,26 @@ test "a label gets a new version only if it reads differently" {
     .contains("reads differently")
 }
 
+// Gives the bread's label a new version, for a rename, with this slip in it.
+fn reprint_for_rename(edit state: State, slip: fn(edit Label)) {
+  var printed = Label { ..latest(state.labels, "bread").1.label, ingredients: ["Meal"] }
+  slip(edit printed)
+  row = LabelVersion { label: printed, cause: :renamed("flour"), at: Moment.epoch() }
+  _ = append(edit state.labels, "bread", row)
+}
+
+test "a rename changes no nutrient or allergen" {
+  rule = "a rename changes only"
+  expect broken_rule("fay", :formulator, it => reprint_for_rename(edit it, _ => {})) == ""
+  expect broken_rule("fay", :formulator, it => {
+    reprint_for_rename(edit it, printed => { printed.nutrients.fat = "2 g" })
+  }).contains(rule)
+
+  expect broken_rule("fay", :formulator, it => {
+    reprint_for_rename(edit it, printed => { printed.allergens = [:soy] })
+  }).contains(rule)
+}
+
 test "a decision is about the label's current version" {
   expect broken_rule("rae", :reviewer, it => approve_bread(edit it, each(1, 3)))
     .contains("current version")
