@@ -35,6 +35,25 @@ test "whatever fails, a revision and the approvals that it ends are saved togeth
   })
 }
 
+test "whatever fails, a rename and the approvals that it ends are saved together" with scenarios {
+  with_server(() => {
+    company = new_company()
+    menu = company.add_menu()
+    for id in [menu.pastry, menu.pie] { company.approve(id) }
+    reply = simulate(() => company.rename(menu.butter, "Ghee"))
+
+    is_saved = company.supplier.get("/ingredients/{menu.butter}").text_at("name") == "Ghee"
+    if reply.end is :status(200) { expect is_saved }
+    for id in [menu.pastry, menu.pie] {
+      expect company.entries(id).has("Ghee") == is_saved
+      expect company.status(id) == if is_saved { "pending" } else { "approved" }
+    }
+
+    expect company.rename(menu.butter, "Ghee").status() == 200
+    expect company.label(menu.pie).int_at("version") == 2
+  })
+}
+
 type Misprint = name | serving | nutrient | order | allergens
 
 fn misprint(edit label: Label, how: Misprint) {
@@ -314,6 +333,7 @@ test "a supplier is sent the same, whatever the recipes and decisions are" with 
 
     company.revise(flour, "1.1", ["wheat"])  // too little to show on a label
     company.revise(flour, "9", ["wheat", "soy"])
+    expect company.rename(salt, "Sea salt").status() == 200
     company.revise(salt, "0", ["celery"])
     expect dairy.put("/ingredients/{cream}", declaration("40", ["milk"])).status() == 200
     _ = add_ingredient(dairy, "Whey", "0", ["milk"])

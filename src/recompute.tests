@@ -37,7 +37,8 @@ fn random_line(edit rng: random.Rng, among: Int) -> (Int, Int, Bool) {
   (rng.below(among), 1 + rng.below(4), rng.below(3) == 0)
 }
 
-// Only jam has parts. There are few to choose from, so the two jams often read the same.
+// Only what began as jam has parts. There are few to choose from, so the two jams often read the
+// same.
 fn random_parts(edit rng: random.Rng, name: Str) -> List<Text> {
   if name != "Jam" { return [] }
   List.filled_by(1 + rng.below(2), _ => Text(["fig", "Fig", "sugar"][rng.below(3)]))
@@ -139,7 +140,7 @@ fn World.revise_food(edit self, edit rng: random.Rng) {
   }
 
   sends_parts = rng.below(3) > 0
-  if sends_parts { food.parts = random_parts(edit rng, food.name) }
+  if sends_parts { food.parts = random_parts(edit rng, food_names[at]) }
   sent = if sends_parts { food } else { Food { ..food, parts: [] } }
   body = "\{{declared_members(sent)}}"
   path = "/ingredients/{@food_ids[at]}"
@@ -161,6 +162,17 @@ fn World.revise_food(edit self, edit rng: random.Rng) {
   expect changed.size + preview.int_at("unchanged.size")
     == dishes.count(dish => @model.foods_in(dish).has(at))
   expect @company.supplier.put(path, body).status() == 200
+}
+
+// The new name is often another food's, or the same as before.
+fn World.rename_food(edit self, edit rng: random.Rng) {
+  at = rng.below(food_names.size)
+  names = food_names + ["Agar", "Dish"]
+  name = names[rng.below(names.size)]
+  before = @company.supplier.get("/ingredients/{@food_ids[at]}").body
+  expect @company.rename(@food_ids[at], name).body
+    == before.replace(json.quote(@model.foods[at].name), json.quote(name))
+  @model.foods[at].name = name
 }
 
 // Renames a dish, moves it to another serving size, or makes it in a new way.
@@ -262,11 +274,12 @@ test "labels, decisions and previews agree with the model" (seed: u64) with scen
     var rng = random.new(seed)
     var world = new_world(edit rng)
     world.check_labels()
-    for _ in 0..25 {
-      match rng.below(11) {
+    for _ in 0..30 {
+      match rng.below(13) {
         0..=3 => world.revise_food(edit rng)
         4..=6 => world.revise_dish(edit rng)
         7 => world.revise_standards(edit rng)
+        8 | 9 => world.rename_food(edit rng)
         else => for at in 0..dish_count {
           if rng.below(2) == 0 {
             world.decide(at, ["approved", "approved", "rejected"][rng.below(3)])

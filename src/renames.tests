@@ -1,3 +1,4 @@
+import tasks
 import server/scenarios { anonymous, kill, start }
 import ./scene {
   add_ingredient, admin, bracketed, Company, declaration, declaration_of, grams_of, new_company,
@@ -191,5 +192,33 @@ test "an ingredient's version keeps the name that it was saved under" {
     expect company.rename(sugar, "Cane sugar").status() == 200
     expect company.supplier.get("{path}/versions/1").body == first
     expect company.supplier.get("{path}/versions/2").body == second.body
+  })
+}
+
+test "renames, a revision and an approval that arrive together lose nothing" {
+  with_server(() => {
+    company = new_company()
+    menu = company.add_menu()
+    statuses = simulate(only: [], () => tasks.map_index(4, i => {
+      reply = match i {
+        0 => company.rename(menu.butter, "Ghee")
+        1 => company.rename(menu.butter, "Cream")
+        2 => company.supplier.put("/ingredients/{menu.butter}", declaration("80", ["milk", "soy"]))
+        else => company.decide(menu.pie, 1, "approved")
+      }
+
+      reply.status()
+    }))
+
+    expect statuses[..3].all(status => status == 200)
+    butter = company.supplier.get("/ingredients/{menu.butter}")
+    expect butter.text_at("name") is "Ghee" | "Cream" and butter.int_at("version") == 2
+    expect company.entries(menu.pie).has(butter.text_at("name"))
+    expect company.label(menu.pie).json_at("label.allergens") == `["milk","soy","wheat"]`
+    expect company.is_at(menu.pie, "pending", 4)
+    if statuses[3] != 409 {
+      past = company.reviewer.get("/labels/{menu.pie}/decisions/1")
+      expect past.text_at("ingredients.2.name") == "Butter"
+    }
   })
 }
