@@ -100,6 +100,7 @@ fn admit_decision(state: State, tx: Tx, id: Str, new: NewDecision) -> Decision {
   }
 
   claim if succeeds { nesting.is_basis_of(result.basis, state, id) }
+  claim if succeeds { nesting.has_current_names(result.basis, state) }
 
   if new.label_version != state.labels.count_under(id) {
     fail error.conflict("that isn't the label's current version", code: "stale_version")

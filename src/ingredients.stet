@@ -14,7 +14,7 @@ import ./paging { Page, Wanted }
 import ./recompute
 import ./revision_limits { DailyLimit }
 import ./state {
-  Versioned, append, database, last_row, latest, Ingredient, IngredientVersion, State,
+  Versioned, append, database, last_row, latest, History, Ingredient, IngredientVersion, State,
 }
 
 // Suppliers are outsiders, so what they can store is limited.
@@ -195,16 +195,11 @@ pub fn save_revision(
   }
 
   claim if fails { identical(state, old state) }
+  claim identical(state.renames, (old state).renames)
 
   _ = access.ingredient(state, by, id)
-  (_, current) = latest(state.ingredient_versions, id)
-  declared = current.declared.revised_by(sent)
-  if declared != current.declared {
-    if not declared.is_warning_after(current.declared) {
-      revision_limits.check(state.ingredient_versions, id, now, limit)
-      if over_key_limit is some(refusal) { fail refusal }
-    }
-
+  admitted = admit_revision(state.ingredient_versions, id, sent, now, limit, over_key_limit)
+  if admitted is some(declared) {
     before = freshness.snapshot(state)
     row = IngredientVersion { declared, at: now, renames: state.renames.count_under(id) }
     added = append(edit state.ingredient_versions, id, row)
@@ -212,4 +207,25 @@ pub fn save_revision(
   }
 
   current_view(state, id)
+}
+
+// The declaration to save, or none if it's the current one. This isn't handed the whole State, so
+// privacy.stet's proof needn't look inside it.
+fn admit_revision(
+  versions: History<IngredientVersion>,
+  id: Str,
+  sent: Declaration,
+  now: Moment,
+  limit: DailyLimit,
+  over_key_limit: error.Error?,
+) -> Declaration? {
+  (_, current) = latest(versions, id)
+  declared = current.declared.revised_by(sent)
+  if declared == current.declared { return none }
+  if not declared.is_warning_after(current.declared) {
+    revision_limits.check(versions, id, now, limit)
+    if over_key_limit is some(refusal) { fail refusal }
+  }
+
+  declared
 }

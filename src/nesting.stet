@@ -89,9 +89,16 @@ pub spec fn is_basis_of(found: Basis, state: State, recipe_id: Str) -> Bool {
     }
 }
 
+pub spec fn has_current_names(found: Basis, state: State) -> Bool {
+  every it in found.ingredients {
+    found.renames_of(it.id) == state.renames.count_in(:under(it.id))
+  }
+}
+
 // The current version of everything that this recipe's label is computed from.
 pub fn basis(state: State, recipe_id: Str) -> Basis {
   claim is_basis_of(result, state, recipe_id)
+  claim has_current_names(result, state)
 
   recipes = walk(state, :inward, [Text(recipe_id)])
   var ingredients = Set<Text>()
@@ -143,6 +150,10 @@ fn current_versions<Row: Copy + Owned>(history: History<Row>, ids: [Text]) -> Li
 }
 
 fn rename_counts(state: State, ids: [Text]) -> Map<Text, Int> {
+  claim every id in ids {
+    (result.get(id) else 0) == state.renames.count_in(:under(id))
+  }
+
   var counts = Map<Text, Int>()
   for id in ids {
     count = state.renames.count_under(id)

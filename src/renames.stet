@@ -5,7 +5,7 @@ import json { Json }
 import server/http { Request, Response }
 import server/verbs { Verbs }
 import ./access { Formulator }
-import ./freshness
+import ./freshness { sources }
 import ./ingredients
 import ./name { check_visible, Name }
 import ./recompute
@@ -26,6 +26,17 @@ fn rename(caller: Formulator, request: Request, id: Str, sent: NewName) -> Respo
 }
 
 fn save(edit state: State, id: Str, name: Name, now: Moment) {
+  claim if succeeds { sources(state).name_of(id) == some(name) }
+  claim every other: Text {
+    other == id or sources(state).name_of(other) == sources(old state).name_of(other)
+  }
+
+  // No supplier, version, value, allergen or part changes, and those are all that limits count.
+  claim identical(state.ingredients, (old state).ingredients)
+    and identical(state.ingredient_versions, (old state).ingredient_versions)
+
+  claim if sources(old state).name_of(id) == some(name) { succeeds and identical(state, old state) }
+
   if not state.ingredients.has(id) { fail error.not_found() }
   if name == state.current_name(id) { return }
 
