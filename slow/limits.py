@@ -1,5 +1,5 @@
 #!/usr/bin/env python3
-"""Fills the server to its workload limit in the costliest ways, and has a supplier revise it all.
+"""Fills the server to its workload limit in the costliest ways, and has it all revised and renamed.
 
 It takes about 15 minutes. Run it with the built server's path in PROGRAM, and a free port in PORT.
 """
@@ -104,8 +104,20 @@ def watered(company):
     grow_parts(company, jam, company.fill(lambda: company.recipe([next(reversed(company.recipes)), jam])))
 
 
+def rename_everywhere(company):
+    """Each scene's first ingredient is in every recipe. A name of the same length needs no room."""
+    id, ingredient = next(iter(company.ingredients.items()))
+    name = "z" * len(ingredient["name"].encode())
+    started = time.monotonic()
+    assert company.rename(id, name)[0] == 200
+    print(f"{len(company.recipes)} labels got a new name in {time.monotonic() - started:.2f} s")
+    shown = company.label(next(reversed(company.recipes)))
+    assert shown["cause"] == {"renamed": id} and name in "".join(shown["label"]["ingredients"])
+
+
 random.seed(1)
 for scene in (many, tangled, lopsided, crowded, nested_brackets, huge_entries, repeated_entries, watered):
     with Company() as company:
         company.set_up()
         scene(company)
+        rename_everywhere(company)
