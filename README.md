@@ -1,6 +1,6 @@
 # Recipe label approval
 
-An HTTP service that computes food labels from nested recipes and records reviewers' approvals. When a supplier revises an ingredient, just the labels that would read differently lose their approval.
+An HTTP service that computes food labels from nested recipes and records reviewers' approvals. When a supplier revises an ingredient, or a formulator renames one, just the labels that would read differently lose their approval.
 
 ## Running it
 
@@ -39,7 +39,7 @@ call $reviewer GET "/labels/$ghee/compare?from=1"
 call $reviewer GET /labels/$ghee/decisions/1
 ```
 
-Back up data/ before you upgrade from a release without parts and marks, since that release can't read the newer data.
+Back up data/ before you upgrade from a release without renames, since that release can't read the newer data.
 
 ### When the server is full
 Every version of every label stays in memory, and nothing can be deleted. The daily limit only slows that growth. A revision that changes 5,000 labels adds about 5 MB, so ten a day would fill a 1 GB server in about two weeks, and sooner if several ingredients are revised like that. Large revisions from any supplier, even warnings, then get 507 or 503, and their labels stay approved. An admin should:
@@ -59,15 +59,16 @@ Every version of every label stays in memory, and nothing can be deleted. The da
 | `GET /serving-sizes`, `/rounding-tables`, `/rounding-tables/versions/:n` | employees | |
 | `POST /ingredients` | supplier | `name`, `per_100g`, `allergens` and maybe `parts` |
 | `PUT /ingredients/:id` | its supplier | A revision: `per_100g`, `allergens` and maybe new `parts`. It gets 429 past the daily limit, and 409 past 10,000 versions, unless it's a *warning*, which adds allergens and removes none |
-| `GET /ingredients`, `/ingredients/:id`, `/ingredients/:id/versions/:n` | employees, and its supplier | |
+| `PUT /ingredients/:id/name` | formulator | A new `name`, which labels print at once. It isn't a revision, so the `version` stays. It gets 409 if the labels would pass the workload limit (NOTES.md) |
+| `GET /ingredients`, `/ingredients/:id`, `/ingredients/:id/versions/:n` | employees, and its supplier | The first two show the current name, and a version shows the one that it was saved under |
 | `POST /ingredients/:id/preview` | employees | Takes a revision, saves nothing, and lists the labels that would be `changed` (how, and whether each `loses_approval`) and `unchanged` |
 | `POST /recipes`, `PUT /recipes/:id` | formulator | `name`, `serving_size`, `yield` and `lines`, each with a `kind` (`ingredient` or `recipe`), `id`, `grams` and maybe a mark, `water` or `brackets`. A circular recipe gets 409 with its `cycle` |
 | `GET /recipes`, `/recipes/:id`, `/recipes/:id/versions/:n` | employees | |
 | `GET /labels`, `/labels/:id` | employees | The current label, by its recipe's id, and its `status`: `pending`, `approved` or `rejected`. `/labels?status=pending` is the review queue. `last_approved_version` is the one to compare with, and skips an approval that was overturned |
-| `GET /labels/:id/versions`, `/labels/:id/versions/:n` | employees | Each version, with the revision that was its `cause`, or `"release"` if an upgrade of the server changed it |
+| `GET /labels/:id/versions`, `/labels/:id/versions/:n` | employees | Each version, with the revision that was its `cause`, or `{"renamed": "<the ingredient's id>"}`, or `"release"` if an upgrade of the server changed it |
 | `GET /labels/:id/compare?from=1&to=2` | employees | What differs. `to` defaults to the current version |
 | `POST /labels/:id/decisions` | reviewer | `label_version`, `verdict` (`approved` or `rejected`) and maybe a `comment`. Any version but the current one gets 409. To overturn the decision in force, give its number as `replaces` |
-| `GET /labels/:id/decisions`, `/labels/:id/decisions/:n` | employees | Past decisions. A single one comes with its label and the ingredient versions behind it |
+| `GET /labels/:id/decisions`, `/labels/:id/decisions/:n` | employees | Past decisions. A single one comes with its label and the ingredient versions behind it, under the names that they had then |
 | `GET /healthz` | anyone | |
 
 - **Nutrients:** `energy` in kcal, `cholesterol` and `sodium` in mg, and `fat`, `saturated_fat`, `trans_fat`, `carbohydrate`, `fiber`, `sugars` and `protein` in g.
@@ -80,10 +81,11 @@ Every version of every label stays in memory, and nothing can be deleted. The da
 
 ## What's proved, and what isn't
 Proved, for calls that return, and trusting Stet's libraries:
-- **No label is ever out of date.** After each start, and after any route's change, every recipe's label is the one that cooking it from scratch would give, from the current ingredients, recipes, serving size and rounding tables (src/freshness.stet).
-- So a label names every ingredient that's anywhere inside its recipe, as an entry or in an entry's brackets, and has every allergen that their suppliers now declare.
+- **No label is ever out of date.** After each start, and after any route's change, every recipe's label is the one that cooking it from scratch would give, from the current ingredients, names, recipes, serving size and rounding tables (src/freshness.stet).
+- So a label names every ingredient that's anywhere inside its recipe, by its current name, as an entry or in an entry's brackets, and has every allergen that their suppliers now declare.
 - A label has an entry for each ingredient and each recipe in brackets on its own lines, or on those of a recipe that's flattened into it. That entry reads the same as the name with just the supplier's current parts, if there are any, or with just the entries on that recipe's own current label.
 - When a supplier's ingredient or revision is accepted, its current version has just the values, allergens and parts that they sent, or the parts that it had if they sent none. A revision that's refused changes nothing.
+- When a rename is accepted, the ingredient's current name is the one that was sent. No other name changes, and nor does any ingredient's supplier, version, values, allergens or parts. Saving the current name again changes nothing, and a revision renames nothing.
 - No limit on how many revisions, or how often, refuses a warning. Its supplier is only refused if it has new values that contradict each other, a part that would print as nothing, or parts for an ingredient that has none. The body has to be well formed, which covers the number and size of its parts.
 - No route gives an ingredient values that contradict each other, unless they're its current ones. Which values do is only tested.
 - Given an ingredient's revision times, in any order, the daily limit picks the one that has to be 24 hours old before there's room. Finding those times, and the 429 and `Retry-After` that follow, are only tested.
@@ -93,8 +95,8 @@ Proved, for calls that return, and trusting Stet's libraries:
 - When a recomputed label is saved, an approved one stays approved exactly when it reads the same.
 - A decision is accepted only for the version that the reviewer named, while that's the current one. A label counts as approved exactly when the last decision approved its current version.
 - The last approved version was approved, and not rejected afterward. That it's the latest such version is only tested.
-- A decision records the current version of the rounding tables, of its recipe, and of every recipe and ingredient inside that.
-- No route changes or removes a past decision, or a past version of an ingredient, a recipe, a label or the rounding tables. None removes a user or a serving size.
+- A decision records the current version of the rounding tables, of its recipe, and of every recipe and ingredient inside that, and how many renames each of those ingredients has had. Showing the names from that is only tested.
+- No route changes or removes a past decision or rename, or a past version of an ingredient, a recipe, a label or the rounding tables. None removes a user or a serving size.
 - What a supplier is sent on listing, reading, adding or revising ingredients, refusals included, doesn't depend on any recipe, label, decision or standard (src/privacy.stet).
 - A comparison lists every allergen that was added.
 
@@ -104,20 +106,22 @@ Where the proofs stop:
 - The one about what a supplier is sent covers the four functions that their handlers call, and takes the time and a new ingredient's id as given. It doesn't cover the store's own refusals, or timing: a revision takes longer when it reaches more labels.
 
 Checked on every change, which saves nothing if it fails:
-- Each role writes only what's its own.
+- Each role writes only what's its own, so only a formulator renames an ingredient.
 - A label gets a new version only if it reads differently.
-- No recipe is saved that takes the total further past the workload limit (NOTES.md).
+- A version whose cause is a rename differs from the one before only in its ingredient list, and so in no nutrient or allergen.
+- No recipe or rename is saved that takes the total further past the workload limit (NOTES.md).
 - While labels are recomputed: that no recipe contains itself, that each is cooked after those inside it, and that a common divisor really divides. It's proved that no cycle can be saved past those checks.
 
 Only tested:
-- Previews, the 409 for a circular recipe, that a decision is only overturned by naming it, and that a decision records nothing extra. Random histories are compared with a plain model, over every nutrient, parts, both marks, two serving sizes and both verdicts.
+- Previews, the 409 for a circular recipe, that a decision is only overturned by naming it, and that a decision records nothing extra. Random histories are compared with a plain model, over every nutrient, parts, both marks, renames, two serving sizes and both verdicts.
 - The 400s for too many or too long parts and for a mark on the wrong line, and that replies show parts and marks.
+- A rename's reply, refusals and `cause`, that the daily limit doesn't refuse one, and that past versions and decisions show the names of their own time.
 - That a label with no parts or marks reads as it did before there were any. `stet check` shows that older data still opens.
-- That the workload allows for any parts that a supplier could send, and is what it was for a recipe with no parts or marks. test/long_entries.py fills the server and then grows the parts.
+- That the workload allows for any parts that a supplier could send, and is what it was for a recipe with no parts or marks. test/long_entries.py fills the server and then grows the parts and the names.
 - Turning a rounded amount or a serving size into text, each nutrient's field and unit, which spelling of an ingredient is printed, and the rest of a comparison.
 - That a supplier can read only their own ingredients, and can't use the employees' routes. Pairs of servers that differ in one recipe or decision have to send suppliers the same bytes, on every route.
-- That a revision and its labels are saved together, through crashes, disk faults and races.
+- That a revision or a rename and its labels are saved together, through crashes, disk faults and races.
 - The daily limit, against a model, through restarts and a clock that's set back, and with revisions that arrive together.
 - That contradictory values which an earlier release saved stay readable and in use.
 - A supplier's quotas, that a bad `REVISIONS_PER_DAY` stops the start, and that a token which is revoked during a request saves nothing (test/suppliers.py).
-- Size. test/full_size.py checks 5,000 recipes, and nesting 1,000 deep, against Python's fractions. A revision that changes all 5,000 labels takes under half a second. slow/limits.py fills the server to its limit, where one takes 1 to 3 s, or up to about 9 s if every label lists 2,000 ingredients, or megabytes of parts in rare characters. Other writes wait meanwhile, and a start takes about as long.
+- Size. test/full_size.py checks 5,000 recipes, and nesting 1,000 deep, against Python's fractions. A revision that changes all 5,000 labels takes under half a second. slow/limits.py fills the server to its limit, where one takes 1 to 3 s, or up to about 9 s if every label lists 2,000 ingredients, or megabytes of parts in rare characters. Other writes wait meanwhile, and a rename or a start takes about as long.
