@@ -184,17 +184,18 @@ pub fn cycle_made_by(state: State, id: Str, revised: Recipe) -> List<Text>? {
   if cooking_order(draft, [Text(id)]) is :cycle(cycle) { cycle } else { none }
 }
 
+spec fn has_every_use(recipes: Recipes, ingredient: Str, reached: [Text]) -> Bool {
+  is_closed(recipes, :outward, reached) and every id: Text {
+    if recipes.row(id) is some(recipe) and recipe.has_line(:ingredient, ingredient) {
+      reached.has(id)
+    }
+  }
+}
+
 // Whether `reached` has every recipe whose label may depend on what was revised.
 pub spec fn misses_none(recipes: Recipes, cause: Cause, reached: [Text]) -> Bool {
   match cause {
-    :ingredient(Versioned { id: food, .. }) | :renamed(food) => is_closed(
-      recipes, :outward, reached,
-    )
-      and every id: Text {
-        if recipes.row(id) is some(recipe) and recipe.has_line(:ingredient, food) {
-          reached.has(id)
-        }
-      }
+    :ingredient(Versioned { id, .. }) | :renamed(id) => has_every_use(recipes, id, reached)
     :recipe(revised) => is_closed(recipes, :outward, reached) and reached.has(revised.id)
     :serving_size(size) => every id: Text {
       if recipes.row(id) is some(recipe) and recipe.serving_size == size { reached.has(id) }
