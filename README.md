@@ -80,37 +80,45 @@ Every version of every label stays in memory, and nothing can be deleted. The da
 - **A rounding table:** a value under `zero_below` prints as 0, and any other under `less_than` prints as in "less than 1 g". Both are optional. The rest go to the nearest multiple of their band's `step`, and a tie goes up. A band runs from its `from` up to the next band's, and the first is from 0.
 
 ## What's proved, and what isn't
-Proved, for calls that return, and trusting Stet's libraries:
-- **No label is ever out of date.** After each start, and after any route's change, every recipe's label is the one that cooking it from scratch would give, from the current ingredients, names, recipes, serving size and rounding tables (src/freshness.stet).
-- So a label names every ingredient that's anywhere inside its recipe, by its current name, as an entry or in an entry's brackets, and has every allergen that their suppliers now declare.
-- A label has an entry for each ingredient and each recipe in brackets on its own lines, or on those of a recipe that's flattened into it. That entry reads the same as the name with just the supplier's current parts, if there are any, or with just the entries on that recipe's own current label.
+Proved, trusting Stet's libraries, and within the limits that follow this list.
+
+Labels:
+- **No label is ever out of date.** Recomputing all labels, as each start does, gives every recipe the label that cooking it from scratch would, from the current ingredients, names, recipes, serving size and rounding tables. Every route's change keeps that true (src/freshness.stet).
+- So a label has every allergen that suppliers now declare for anything inside its recipe, however deep. It also names each of those ingredients, as an entry or in an entry's brackets, by a text that matches its current name.
+- An ingredient with parts has an entry that matches its name with just the supplier's current parts in brackets. A recipe in brackets has one that matches its name with just the entries on its own current label.
+- Cooking a recipe gives exactly the weighted average of its lines divided by its yield, for every nutrient and every ingredient's weight. It adds or drops no entry or allergen, and nor does printing. Parts and marks change no nutrient or allergen.
+- Entries that match are listed once, by their combined weight. The heaviest comes first, and ties go by text. Added water weighs its share of what's left.
+- Each nutrient is the exact amount in one serving, rounded as its own table says. "Less than" is never chosen falsely.
+
+Ingredients:
 - When a supplier's ingredient or revision is accepted, its current version has just the values, allergens and parts that they sent, or the parts that it had if they sent none. A revision that's refused changes nothing.
 - When a rename is accepted, the ingredient's current name is the one that was sent. No other name changes, and nor does any ingredient's supplier, version, values, allergens or parts. Saving the current name again changes nothing, and a revision renames nothing.
-- No limit on how many revisions, or how often, refuses a warning. Its supplier is only refused if it has new values that contradict each other, a part that would print as nothing, or parts for an ingredient that has none. The body has to be well formed, which covers the number and size of its parts.
-- No route gives an ingredient values that contradict each other, unless they're its current ones. Which values do is only tested.
-- Given an ingredient's revision times, in any order, the daily limit picks the one that has to be 24 hours old before there's room. Finding those times, and the 429 and `Retry-After` that follow, are only tested.
-- Cooking one recipe gives exactly the weighted average of its lines divided by its yield, for every nutrient and every ingredient's weight. It has exactly its lines' entries and allergens, and the label prints those. A line brings the same nutrients and allergens whatever its parts or its mark.
-- Entries are listed once each, heaviest first, and ties go by their whole text. Added water weighs its share of what's left. Texts that read the same count as one, by their combined weight. Which texts read the same is only tested.
-- Each nutrient is the exact amount in one serving, rounded as its own table says. "Less than" is never chosen falsely.
-- When a recomputed label is saved, an approved one stays approved exactly when it reads the same.
+- No limit on how many revisions, or how often, refuses a warning. A well-formed one is only refused for new values that contradict each other, a part that would print as nothing, or parts for an ingredient that has none.
+- No route gives an ingredient values that contradict each other, unless they're its current ones. Which values contradict each other is only tested.
+- Given the times of an ingredient's revisions, in any order, the daily limit works out just when there's room for another. Finding those times, and the 429 and `Retry-After` that follow, are only tested.
+- What a supplier is sent on listing, reading, adding or revising ingredients, refusals included, doesn't depend on any recipe, label, decision, serving size or rounding table (src/privacy.stet).
+
+Approvals and history:
+- An approved label that's recomputed stays approved exactly when its text is identical, character for character. So a difference that nobody can see, such as how an accent was typed, also reopens it (REVIEWS.md).
 - A decision is accepted only for the version that the reviewer named, while that's the current one. A label counts as approved exactly when the last decision approved its current version.
-- The last approved version was approved, and not rejected afterward. That it's the latest such version is only tested.
-- A decision records the current version of the rounding tables, of its recipe, and of every recipe and ingredient inside that, and how many renames each of those ingredients has had. Showing the names from that is only tested.
+- If a label shows a `last_approved_version`, that version was approved, and not rejected afterward. That it's the latest such version is only tested.
+- A decision records the current version of the rounding tables, of its recipe, and of every recipe and ingredient inside that. It also records which of its names each ingredient had then.
 - No route changes or removes a past decision or rename, or a past version of an ingredient, a recipe, a label or the rounding tables. None removes a user or a serving size.
-- What a supplier is sent on listing, reading, adding or revising ingredients, refusals included, doesn't depend on any recipe, label, decision or standard (src/privacy.stet).
-- A comparison lists every allergen that was added.
+- A comparison of two labels lists every allergen that was added.
 
 Where the proofs stop:
-- The first one doesn't show that a revision is accepted. One that can't be recomputed fails and saves nothing, and only tests show that valid ones go through.
-- The one about warnings doesn't cover the store's own refusals, as when it's full. That a warning gets past the store's limit on idempotency keys is only tested.
-- The one about what a supplier is sent covers the four functions that their handlers call, and takes the time and a new ingredient's id as given. It doesn't cover the store's own refusals, or timing: a revision takes longer when it reaches more labels.
+- Two texts *match* if they differ only in case, spacing, how an accent was typed, or invisible characters. So a label that has both `SUGAR` and `Sugar` prints just one of them, even after a rename. Which texts match, and which would print as nothing, is only tested, and a few blank characters get through (REVIEWS.md).
+- They cover what's computed and saved. That a request is read correctly, that a reply shows what was saved, and that a start really runs the recomputing, are only tested.
+- Except for warnings, they don't show that a valid request is accepted. Only tests do.
+- They don't cover a request that panics or runs out of time or memory, or one that the store refuses, as when it's full. Such a request saves nothing, even if it's a warning. That a warning gets past the store's limit on idempotency keys is only tested.
+- The one about what a supplier is sent takes the time and a new ingredient's id as given. It doesn't cover timing: a revision takes longer when it reaches more labels.
 
 Checked on every change, which saves nothing if it fails:
 - Each role writes only what's its own, so only a formulator renames an ingredient.
-- A label gets a new version only if it reads differently.
+- A label gets a new version only if its text has changed.
 - A version whose cause is a rename differs from the one before only in its ingredient list, and so in no nutrient or allergen.
 - No recipe or rename is saved that takes the total further past the workload limit (NOTES.md).
-- While labels are recomputed: that no recipe contains itself, that each is cooked after those inside it, and that a common divisor really divides. It's proved that no cycle can be saved past those checks.
+- While labels are recomputed: that no recipe contains itself, that each is cooked after those inside it, and that shortening a fraction leaves no remainder. It's proved that, with those checks, no circular recipe can be saved.
 
 Only tested:
 - Previews, the 409 for a circular recipe, that a decision is only overturned by naming it, and that a decision records nothing extra. Random histories are compared with a plain model, over every nutrient, parts, both marks, renames, two serving sizes and both verdicts.
