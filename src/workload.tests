@@ -1,6 +1,11 @@
+import bytes { Bytes }
+import random
 import ./entry
-import ./food { Amount, Declaration, PartNames, per_nutrient }
-import ./label
+import ./food { Allergen, Amount, Declaration, Millionths, PartNames, per_nutrient }
+import ./label { ServingSize }
+import ./mix { Grams, Yield }
+import ./rounding { Band, RoundingTable }
+import ./state { LabelVersion, Versioned }
 
 fn raw(name: Str, id: Str = "id", parts: PartNames? = none) -> Frozen<Mix> {
   declared = Declaration { per_100g: per_nutrient<Amount>(_ => 1), allergens: [] }
@@ -96,4 +101,79 @@ fn bracketed_jams(one: PartNames, other: PartNames) -> entry.Entry {
 test "a recipe in brackets allows for just the longest that its list could become" {
   expect bracketed_jams(["a"], ["a"]).max_size
     == bracketed_jams(longest_parts(), longest_parts().reversed()).text.size
+}
+
+// What suppliers declare, at its smallest or its largest.
+fn extreme(is_largest: Bool) -> Declaration {
+  Declaration {
+    per_100g: per_nutrient<Amount>(it => if is_largest { Millionths(it.most) } else { 0 }),
+    allergens: Allergen.all.filter(_ => is_largest),
+    parts: if is_largest { longest_parts() } else { ["a"] },
+  }
+}
+
+const odd_grams: List<Grams> = [0.000001, 1, 100, 999_999_999.999_999]
+const odd_yields: List<Yield> = [0.000001, 0.000001, 0.01, 0.999_999, 1]
+
+// Draws recipes that are each made of the one before, and maybe of others and of ingredients, with
+// any marks. The same seed gives the same recipes, whatever is declared.
+fn draw_recipes(seed: u64, declared: Declaration) -> List<(List<Part>, Frozen<Mix>)> {
+  var rng = random.new(seed), recipes = List<(List<Part>, Frozen<Mix>)>()
+  for _ in 0..8 {
+    level = recipes.size
+    var mixes = List<Frozen<Mix>>()
+    for at in 0..[1, 1, 2, 3][rng.below(4)] {
+      if level == 0 or (at > 0 and rng.below(4) > 0) {
+        id = rng.below(4)
+        parts = if id < 2 { declared.parts } else { none }
+        listed = entry.of_ingredient("{id}", "Jam", parts, is_added_water: rng.below(4) == 0)
+        mixes.push(Frozen.of(mix.of_ingredient(listed, declared)))
+      } else {
+        inner = if at == 0 { level - 1 } else { rng.below(level) }
+        made = recipes[inner].1
+        has_brackets = rng.below(3) == 0
+        mixes.push(
+          if has_brackets { Frozen.of(label.in_brackets("r{inner}", "R", made)) } else { made }
+        )
+      }
+    }
+
+    parts = mixes.map(it => Part { grams: odd_grams[rng.below(odd_grams.size)], mix: it })
+    yield = odd_yields[rng.below(odd_yields.size)]
+    recipes.push((parts, Frozen.of(mix.cook(parts, yield))))
+
+    // It takes a long run of levels at one yield to make the numbers long.
+    for _ in 0..[0, 0, 1, 60][rng.below(4)] {
+      again: List<Part> = [Part { grams: 1, mix: recipes[recipes.size - 1].1 }]
+      recipes.push((again, Frozen.of(mix.cook(again, yield))))
+    }
+  }
+
+  recipes
+}
+
+data SavedRow is Bytes { key: (Text, Int), row: LabelVersion }
+
+// The size of this label's row, with the longest name, the largest serving and the finest rounding.
+fn largest_row(made: Mix) -> Int {
+  size = ServingSize { description: "d".repeat(200), grams: 999_999_999.999_999 }
+  tables = per_nutrient(_ => RoundingTable { bands: [Band { from: 0, step: 0.000001 }] })
+  (id, version) = ("i".repeat(36), Int.max_value())
+  row = LabelVersion {
+    label: label.print("n".repeat(200), made, size, tables),
+    cause: :ingredient(Versioned { id, version }),
+    at: Moment.from_seconds(4_000_000_000),
+  }
+
+  bytes.encode(SavedRow { key: (id, version), row }).size
+}
+
+test "however a recipe is built, it's charged for the largest revision of it" (seed: u64) {
+  set_time_limit(120s)
+  accepted = draw_recipes(seed, extreme(is_largest: false))
+  for at, (parts, made) in draw_recipes(seed, extreme(is_largest: true)) {
+    charged = of_recipe(accepted[at].0, accepted[at].1)
+    expect of_recipe(parts, made) == charged
+    expect largest_row(made) * per_saved_byte + word_products(parts, made) <= charged
+  }
 }
