@@ -17,7 +17,7 @@
 11. Brackets always hold exactly the supplier's current parts, or the entries on that recipe's own current label.
 12. Parts and marks never change a nutrient or an allergen, and never drop an ingredient from a label.
 13. A label that uses no parts or marks reads as it did before there were any, and keeps its approval through the upgrade.
-14. The workload limit refuses recipes and renames, and never a supplier's revision.
+14. No recipes that the service accepts can make a supplier's revision too large to save. The workload limit refuses recipes and renames, and never a revision.
 15. Current labels always go by each ingredient's current name, however deep it's nested.
 16. A rename never changes a nutrient or an allergen.
 
@@ -51,4 +51,4 @@
 - Neither limit applies to a preview, or to a `PUT` that says the same as the current version.
 - A caller may use 100,000 idempotency keys in a day, and a write with another gets 429 `too_many`. A warning, or an ingredient's `PUT` that changes nothing, is still taken, but its key isn't remembered.
 - Depth has no limit of its own, but all recipes together have a workload limit, so that any revision can be saved in one change. It's some 20,000 ordinary recipes, or a chain of over 1,000 that each add an ingredient. A recipe that would pass it gets 409, and one that alone takes over 30 s may get 422. A rename that would pass it, by lengthening entries or splitting one, gets 409 too.
-- That limit counts each ingredient with parts as if they were as long as they can be, and each entry with brackets as if it combined with no other. So fewer recipes fit if they use parts or marks.
+- That limit counts each ingredient with parts as if they were as long as they can be, and each entry with brackets as if it combined with no other. Low yields count inside brackets too. So fewer recipes fit if they use parts or marks.

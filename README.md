@@ -125,7 +125,7 @@ Only tested:
 - The 400s for too many or too long parts and for a mark on the wrong line, and that replies show parts and marks.
 - A rename's reply, refusals and `cause`, that the daily limit doesn't refuse one, and that past versions and decisions show the names of their own time.
 - That a label with no parts or marks reads as it did before there were any. `stet check` shows that older data still opens.
-- That the workload allows for any parts that a supplier could send, and is what it was for a recipe with no parts or marks. test/long_entries.py fills the server and then grows the parts and the names.
+- That the workload allows for any values and parts that a supplier could send, and is what it was for a recipe with no parts or marks. Random recipes are compared with their largest revision. test/long_entries.py and test/low_yields.py fill the server, and then grow the parts, the names and the amounts.
 - Turning a rounded amount or a serving size into text, each nutrient's field and unit, which spelling of an ingredient is printed, and the rest of a comparison.
 - That a supplier can read only their own ingredients, and can't use the employees' routes. Pairs of servers that differ in one recipe or decision have to send suppliers the same bytes, on every route.
 - That a revision or a rename and its labels are saved together, through crashes, disk faults and races.

@@ -13,11 +13,17 @@ pub type Yield = Millionths where 0 < it <= 1
 // reduced one by one, and weights are compared as they are.
 pub type Mix {
   pub readonly denominator: Nat,
-  pub readonly nutrients: PerNutrient<Nat>,   // millionths in each 100 g
+  pub readonly nutrients: PerNutrient<Nat>,  // millionths in each 100 g
   pub readonly ingredients: Map<Entry, Nat>,  // the grams that went into each gram
+  pub readonly raw_weight: Nat,  // the same for all of them together, even those in brackets
   pub readonly allergens: List<Allergen>,
 }
   claim not @denominator.is_zero()
+
+  // Whatever suppliers declare, the raw weight limits how large a nutrient can be.
+  claim every it: Nutrient {
+    @nutrients.get(it).value() <= 100_000_000_000 * @raw_weight.value()
+  }
 
 // One of a mix's numbers.
 pub type Measure = nutrient(Nutrient) | ingredient(Entry)
@@ -53,6 +59,7 @@ pub fn of_ingredient(listed: Entry, declared: Declaration) -> Mix {
     denominator: nat(1),
     nutrients: per_nutrient(nutrient => nat(declared.per_100g.get(nutrient).units)),
     ingredients: Map.of_pairs([(listed, nat(1))]),
+    raw_weight: nat(1),
     allergens: declared.allergens,
   }
 }
@@ -68,6 +75,7 @@ pub fn Mix.listed_as(self, listed: Entry) -> Mix {
     denominator: @denominator,
     nutrients: @nutrients,
     ingredients: Map.of_pairs([(listed, @denominator)]),
+    raw_weight: @raw_weight,
     allergens: @allergens,
   }
 }
@@ -101,6 +109,7 @@ fn Mix.scale(edit self, up: Nat, down: Nat) {
   @denominator = @denominator.mul(down)
   if up.to_u64() == some(1) { return }
   @nutrients = per_nutrient(nutrient => @nutrients.get(nutrient).mul(up))
+  @raw_weight = @raw_weight.mul(up)
   for _, edit grams in @ingredients { grams = grams.mul(up) }
 }
 
@@ -162,7 +171,13 @@ fn Mix.add_numerators(edit self, factor: Nat, other: Mix) {
     @ingredients.has(it) == ((old @ingredients).has(it) or other.ingredients.has(it))
   }
 
+  prove every it: Nutrient {
+    other.nutrients.get(it).value() * factor.value()
+      <= 100_000_000_000 * other.raw_weight.value() * factor.value()
+  }
+
   @nutrients = per_nutrient(it => @nutrients.get(it).add(other.nutrients.get(it).mul(factor)))
+  @raw_weight = @raw_weight.add(other.raw_weight.mul(factor))
   add_weights(edit @ingredients, factor, other.ingredients)
 }
 
@@ -241,6 +256,7 @@ pub fn cook(parts: [Part], yield: Yield) -> Mix {
     denominator: nat(1),
     nutrients: per_nutrient(_ => Nat.zero()),
     ingredients: Map(),
+    raw_weight: Nat.zero(),
     allergens: [],
   }
 

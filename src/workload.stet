@@ -52,8 +52,10 @@ pub fn of_recipe(parts: [Part], made: Mix) -> Int {
   mixing + looking_up + ranking + label_bytes * per_saved_byte
 }
 
+// The nutrients depend on suppliers, so the raw weight stands for them. It's a sum of weights, and
+// is let off the one word that adding can carry. So it only counts if brackets hide those weights.
 fn longest_number(made: Mix) -> Int {
-  var words = made.denominator.limbs.size
+  var words = max(made.denominator.limbs.size, made.raw_weight.limbs.size - 1)
   for _, weight in made.ingredients { words = max(words, weight.limbs.size) }
   words
 }
