@@ -5,13 +5,14 @@ import server/request_search
 import server/scenarios { anonymous, kill, set_disk_fault, start }
 import server/two_worlds
 import server/verbs { Verbs }
-import ./food { Declaration }
+import ./food { Declaration, Nutrient, per_nutrient }
 import ./label { Label }
+import ./recipe { Recipe }
 import ./scene {
   add_ingredient, added_water, admin, bracketed, declaration, declaration_of, grams_of, nested,
   new_company, new_user, post_ingredient, recipe_body, with_parts, with_server,
 }
-import ./state { append, Ingredient, IngredientVersion, latest }
+import ./state { append, Ingredient, IngredientVersion, LabelVersion, latest, RecipeVersion }
 
 test "whatever fails, a revision and the approvals that it ends are saved together" with scenarios {
   with_server(() => {
@@ -69,6 +70,7 @@ fn misprint(edit label: Label, how: Misprint) {
 fn add_earlier_routes(edit router: http.Router<Text>) {
   add_routes(edit router)
   router.write("PUT /unchecked-butter", add_unchecked_butter)
+  router.write("POST /unchecked-recipes/:copies", add_unchecked_recipes)
 }
 
 fn add_unchecked_butter(
@@ -83,8 +85,35 @@ fn add_unchecked_butter(
   })
 }
 
+// Saves copies of a recipe, with blank labels and no workload, and replies with the last one's id.
+fn add_unchecked_recipes(
+  caller: access.Formulator,
+  request: http.Request,
+  copies: Int,
+  sent: Recipe,
+) -> http.Response {
+  nutrients = per_nutrient(_ => Text())
+  blank = Label { name: sent.name, serving: "", nutrients, ingredients: [], allergens: [] }
+  database.write(request, caller.by, (state, tx) => {
+    var id = ""
+    for _ in 0..copies {
+      id = tx.new_id()
+      state.recipes.put(id, sent)
+      _ = append(edit state.recipe_versions, id, RecipeVersion {
+        recipe: sent,
+        by: tx.user_id,
+        at: tx.now,
+      })
+
+      _ = append(edit state.labels, id, LabelVersion { label: blank, cause: :release, at: tx.now })
+    }
+
+    http.text(201, id)
+  })
+}
+
 // Stands in for an earlier release, which printed the pie's label in another way, and took values
-// that contradict each other.
+// that contradict each other and recipes past the workload limit.
 fn earlier_release(how: Misprint) {
   with saved_state.Store = database.open() {
     database.change(rules.no_caller(), (state, _) => {
@@ -179,6 +208,39 @@ test "a slip that an earlier release saved stays in use, and holds up no allerge
     approval = company.reviewer.get("/labels/{pat}/decisions/1")
     expect approval.int_at("ingredients.0.version") == 1
     expect approval.json_at("ingredients.0.per_100g.fat") == "8.100000"
+  })
+}
+
+// These labels come to over 80 MB, and the upgrade has to reprint all but one.
+test "saved recipes that are past the workload limit open, and can be brought down" with scenarios {
+  set_time_limit(5m)
+  scenarios.run(either_release, settings: [scene.admin_setting, "MISPRINT=name"], () => {
+    company = new_company()
+    ones = Nutrient.all.map(it => (it, "1"))
+    salt = post_ingredient(company.supplier, "Salt", declaration_of(ones)).text_at("id")
+    plain = company.add_recipe("Plain", [grams_of(salt, 100)])
+    company.approve(plain)
+    var top = company.add_recipe("Brine", [grams_of(salt, 100)])
+    for _ in 0..400 {
+      reduced = recipe_body("Brine", [nested(top, 100)], 0.000001)
+      top = company.formulator.post("/unchecked-recipes/1", reduced).body
+    }
+
+    b = company.formulator.post("/unchecked-recipes/1", recipe_body("B", [
+      bracketed(top, 100),
+    ])).body
+    of_b = recipe_body("Bar", [nested(b, 100)])
+    bar = company.formulator.post("/unchecked-recipes/3000", of_b).body
+
+    start(["MISPRINT=none"])
+    expect company.status(plain) == "approved" and company.entries(bar) == ["Brine (Salt)"]
+    expect company.formulator.post("/recipes", of_b).status() == 409
+
+    company.revise_recipe(top, "Brine", [grams_of(salt, 100)])
+    warning = declaration_of(ones, ["peanuts"])
+    expect company.supplier.put("/ingredients/{salt}", warning).status() == 200
+    expect company.status(plain) == "pending" and company.label(plain).contains("peanuts")
+    expect company.formulator.post("/recipes", of_b).status() == 201
   })
 }
 
