@@ -54,9 +54,14 @@ fn main() {
   daily_limit = DailyLimit.from_settings()
   http_config = http.Config { max_body: 65_536, logged_params: ["id"] }
 
+  // The workload limit keeps changes small. But an earlier release may have saved recipes that are
+  // past it, and their labels still have to be reprinted.
+  store_options = saved_state.Options { max_change_bytes: system.no_limit }
+
   // Check the settings first, since opening the data may upgrade it, and that can't be undone.
   http_config.validate(host)
-  with saved_state.Store = database.open(), settings.Given = settings.give(daily_limit) {
+  with saved_state.Store = database.open(store_options),
+      settings.Given = settings.give(daily_limit) {
     reprint_saved_labels()
     cores.each(config.core_count(port), _ => {
       http.serve(

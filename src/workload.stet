@@ -1,14 +1,14 @@
 // The limit on all recipes together. A revision recomputes every label that it reaches in one
-// change, which has limits on its time and its size. So a recipe or a rename is refused if it would
-// take the total past what one change can do. Otherwise it would be a supplier's revision that
-// failed, later, and labels would stay approved without a new allergen.
+// change, which has limits on its time and its memory. So a recipe or a rename is refused if it
+// would take the total past what one change can do. Otherwise it would be a supplier's revision
+// that failed, later, and labels would stay approved without a new allergen.
 //
 // A recipe's workload doesn't depend on suppliers' values or parts, or on the company's standards,
 // so only writing a recipe or renaming an ingredient can raise it, or a release that counts it
 // differently. The unit is about one product of two 64-bit words.
 import ./mix { Mix, Part }
 
-// Some seconds of computing, or nearly the 64 MiB that one change may write.
+// Some seconds of computing, or nearly 64 MiB of labels.
 pub const limit = 5_000_000_000
 
 pub const refusal = "There would be too many recipes, or too deeply nested, to recompute together."
