@@ -170,3 +170,24 @@ test "brackets nest, and combine with whatever reads the same" {
       == ["Chips (Sugar, Chocolate (carob), Chocolate (Sugar, Cocoa mass), Cocoa mass)"]
   })
 }
+
+test "a name's Turkish capitals, or another apostrophe or hyphen, don't split its entry" {
+  with_server(() => {
+    company = new_company()
+    oats = grams_of(company.add_plain("Oats"), 40)
+    for (one, other) in [
+      ("Pirinç", "PİRİNÇ"),
+      ("Ayçiçek yağı", "AYÇİÇEK YAĞI"),
+      ("Milk", "MILK"),
+      ("Baker's yeast", "Baker\u{2019}s yeast"),
+      ("Semi-skimmed milk", "Semi\u{2011}skimmed milk"),
+    ] {
+      lines = [oats, grams_of(company.add_plain(one), 30), grams_of(company.add_plain(other), 30)]
+      listed = company.entries(company.add_recipe("Pilaf", lines))
+      expect listed.size == 2 and (listed[0] == one or listed[0] == other) and listed[1] == "Oats"
+    }
+
+    lines = [oats, grams_of(company.add_plain("Pâte"), 30), grams_of(company.add_plain("Pâté"), 30)]
+    expect company.entries(company.add_recipe("Pilaf", lines)) == ["Oats", "Pâte", "Pâté"]
+  })
+}
