@@ -151,6 +151,13 @@ fn Model.flattened(self, at: Int, weight: Fraction) -> List<Item> {
   found
 }
 
+// The histories only draw ASCII, and the characters that are named here.
+fn lower_case(text: Str) -> Text { text.replace("İ", "i\u{307}").lower_ascii() }
+
+fn matched_by(text: Str) -> Text {
+  text.replace("İ", "i").replace("ı", "i").replace("’", "'").lower_ascii()
+}
+
 fn Model.entries(self, at: Int) -> List<Text> {
   items = @flattened(at, fraction(1, 1))
   var left = fraction(1, 1), added = fraction(0, 1)
@@ -161,16 +168,18 @@ fn Model.entries(self, at: Int) -> List<Text> {
   var weights = Map<Text, Fraction>()
   for item in items {
     grams = if item.is_water { left.times(item.grams.over(added)) } else { item.grams }
-    key = item.text.lower_ascii()
+    key = matched_by(item.text)
     weights[key] = grams.plus(weights.get(key) else fraction(0, 1))
   }
 
-  var listed = weights.entry_list().sorted_by(entry => entry.key[..])
-  listed.sort_with((a, b) => b.value.is_below(a.value))
   spellings = items.map(item => item.text).sorted()
-  listed.map(entry => {
-    spellings.first_where(text => text.lower_ascii() == entry.key) else panic("it was added")
+  var listed = weights.keys().map(key => {
+    spellings.first_where(text => matched_by(text) == key) else panic("it was added")
   })
+
+  listed.sort_by(text => lower_case(text))
+  listed.sort_with((a, b) => weights[matched_by(b)].is_below(weights[matched_by(a)]))
+  listed
 }
 
 pub fn Model.printed(self, at: Int) -> Printed {

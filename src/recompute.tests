@@ -9,7 +9,7 @@ import ./scene {
   admin, Company, grams_of, nested, new_company, recipe_body, serving_size, with_daily_limit,
 }
 
-const food_names: List<Text> = ["Oil", "Salt", "Salt", "salt", "Water", "Jam", "Jam"]
+const food_names: List<Text> = ["Oil", "OİL", "Salt", "Salt", "salt", "Water", "Jam", "Jam"]
 const size_ids: List<Text> = ["piece", "slice"]
 const dish_count = 5
 
@@ -41,7 +41,7 @@ fn random_line(edit rng: random.Rng, among: Int) -> (Int, Int, Bool) {
 // same.
 fn random_parts(edit rng: random.Rng, name: Str) -> List<Text> {
   if name != "Jam" { return [] }
-  List.filled_by(1 + rng.below(2), _ => Text(["fig", "Fig", "sugar"][rng.below(3)]))
+  List.filled_by(1 + rng.below(2), _ => Text(["fig", "FİG", "Fig", "sugar"][rng.below(4)]))
 }
 
 // Few grams and round yields make ties likely, both in rounding and in the order of ingredients.
@@ -167,7 +167,7 @@ fn World.revise_food(edit self, edit rng: random.Rng) {
 // The new name is often another food's, or the same as before.
 fn World.rename_food(edit self, edit rng: random.Rng) {
   at = rng.below(food_names.size)
-  names = food_names + ["Agar", "Dish"]
+  names = food_names + ["Agar", "Dish", "Oıl", "Jam's", "Jam’s"]
   name = names[rng.below(names.size)]
   before = @company.supplier.get("/ingredients/{@food_ids[at]}").body
   expect @company.rename(@food_ids[at], name).body
