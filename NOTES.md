@@ -16,7 +16,7 @@
 10. Whether the limits on revisions or the checks on values refuse a supplier, and what the refusal says, never depends on any recipe, label or decision.
 11. Brackets always hold exactly the supplier's current parts, or the entries on that recipe's own current label.
 12. Parts and marks never change a nutrient or an allergen, and never drop an ingredient from a label.
-13. A label that uses no parts or marks reads as it did before there were any, and keeps its approval through the upgrade.
+13. An upgrade reopens only the labels that now print differently. Parts and marks change no label that doesn't use them.
 14. No recipes that the service accepts can make a supplier's revision too large to save. The workload limit refuses recipes and renames, and never a revision.
 15. Current labels always go by each ingredient's current name, however deep it's nested.
 16. A rename never changes a nutrient or an allergen.
@@ -35,7 +35,7 @@
 - Revising a recipe, a serving size or the rounding tables reopens labels by the same rule as a supplier's revision. A rejected label goes back to pending in the same way.
 - A decision records the versions that were current when it was made. Later revisions that leave the label alone don't change that record.
 - A `PUT` that says the same as the current version adds no version. Otherwise the later of two `PUT`s wins, and both are kept.
-- Entries whose whole texts read the same are printed once, in one of their spellings, by their combined weight. That ignores case, the kind and number of spaces, how an accent was typed, and invisible characters. Synonyms, and look-alike letters from another alphabet, stay apart. Equal weights are in order of text.
+- Entries whose whole texts read the same are printed once, in one of their spellings, by their combined weight. That ignores case, the kind and number of spaces, how an accent was typed, and invisible characters, and counts each of README.md's three groups as one character. Any dot above an i is taken for the dot of `İ`. Equal weights are in order of the text that's printed, and there the groups don't count.
 - A name or a part that would print as nothing is refused.
 - A start recomputes every label. One that a new release prints differently is reopened, with the cause `release`. If that can't be saved, the server doesn't start.
 - A rename isn't a revision. The ingredient keeps its id, supplier, version number, values, allergens and parts, and the limits on revisions neither count a rename nor refuse one. The name may be another ingredient's. Sending exactly the current name changes nothing, but a change of case is a rename. A revision keeps the current name, and gets 400 if it sends one.

@@ -74,6 +74,10 @@ Every version of every label stays in memory, and nothing can be deleted. The da
 - **Nutrients:** `energy` in kcal, `cholesterol` and `sodium` in mg, and `fat`, `saturated_fat`, `trans_fat`, `carbohydrate`, `fiber`, `sugars` and `protein` in g.
 - **Values that contradict each other** get 400. Saturated and trans fat together may pass fat by at most 1 g, and sugars may pass carbohydrate by at most 1 g. Fat, carbohydrate and protein together may be at most 105 g.
 - **Allergens:** `celery`, `crustaceans`, `eggs`, `fish`, `gluten`, `lupin`, `milk`, `molluscs`, `mustard`, `peanuts`, `sesame`, `soy`, `sulphites`, `tree_nuts` and `wheat`.
+- **Entries that match** are listed once, by their combined weight, in one of their spellings. Two texts *match* if they differ only in case, spacing, how an accent was typed, or invisible characters. A name's language is unknown, so each of these groups also counts as one character. Other accents, synonyms and look-alike letters stay apart.
+  - `i`, `I`, `ı` and `İ`
+  - the apostrophes U+0027, U+2018, U+2019 and U+02BC
+  - the hyphens U+002D, U+2010 and U+2011
 - **Parts** say what a bought ingredient is made of, and print as in `Chocolate (sugar, cocoa mass)`. They're 1 to 30 names, of at most 500 bytes together. A revision that leaves them out keeps them, and an ingredient that was created without any can't be given any.
 - **`"brackets": true`**, on a recipe's line, prints that recipe as one entry that weighs the line's grams, as in `Pastry (Flour, Butter, Water)`. Other recipes are flattened.
 - **`"water": true`**, on an ingredient's line, ranks it by what's left after cooking: the finished weight, less all else that went in. Several such lines share that, and are listed even if it's nothing.
@@ -107,7 +111,7 @@ Approvals and history:
 - A comparison of two labels lists every allergen that was added.
 
 Where the proofs stop:
-- Two texts *match* if they differ only in case, spacing, how an accent was typed, or invisible characters. So a label that has both `SUGAR` and `Sugar` prints just one of them, even after a rename. Which texts match, and which would print as nothing, is only tested, and a few blank characters get through (REVIEWS.md).
+- `SUGAR` and `Sugar` match, so a label that has both prints just one of them, even after a rename. Which texts match, and which would print as nothing, is only tested, and a few blank characters get through (REVIEWS.md).
 - They cover what's computed and saved. That a request is read correctly, that a reply shows what was saved, and that a start really runs the recomputing, are only tested.
 - Except for warnings, they don't show that a valid request is accepted. Only tests do.
 - They don't cover a request that panics or runs out of time or memory, or one that the store refuses, as when it's full. Such a request saves nothing, even if it's a warning. That a warning gets past the store's limit on idempotency keys is only tested.

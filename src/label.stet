@@ -4,7 +4,7 @@ import json { Json }
 import ./entry { Entry }
 import ./food { Allergen, Nutrient, per_nutrient, PerNutrient }
 import ./mix { Grams, Mix }
-import ./name { Name, name_key }
+import ./name { join_groups, Name, name_key, sort_key }
 import ./rounding { RoundingTable }
 import ./water { rank_in }
 
@@ -70,19 +70,18 @@ pub spec fn lists_ingredients(listed: [Text], made: Mix) -> Bool {
     and (every shown in listed { has_text(made.ingredients, shown) })
     // None comes twice, and none comes before a heavier one.
     and every later in 0..listed.size {
-      every earlier in 0..later {
-        comes_before(name_key(listed[earlier]), name_key(listed[later]), made)
-      }
+      every earlier in 0..later { comes_before(listed[earlier], listed[later], made) }
     }
 }
 
 spec fn comes_before(a: Str, b: Str, made: Mix) -> Bool {
   weights = made.ingredients.entry_list()
-  (of_a, of_b) = (combined_weight(made, weights, a), combined_weight(made, weights, b))
-  a != b and (of_a > of_b or (of_a == of_b and a < b))
+  of_a = combined_weight(made, weights, name_key(a))
+  of_b = combined_weight(made, weights, name_key(b))
+  name_key(a) != name_key(b) and (of_a > of_b or (of_a == of_b and sort_key(a) < sort_key(b)))
 }
 
-data Combined { name: Text, weight: Nat }
+data Combined { name: Text, sort_key: Text, weight: Nat }
 
 // Heaviest first, and ties by name.
 pub fn ingredient_list(made: Mix) -> List<Text> {
@@ -91,7 +90,7 @@ pub fn ingredient_list(made: Mix) -> List<Text> {
   var listed = combine(made).entry_list()
   listed.sort_with((a, b) => {
     order = a.value.weight.compare(b.value.weight)
-    order > 0 or (order == 0 and a.key < b.key)
+    order > 0 or (order == 0 and a.value.sort_key < b.value.sort_key)
   })
 
   listed.map(group => group.value.name)
@@ -104,6 +103,7 @@ fn combine(made: Mix) -> Map<Text, Combined> {
   claim every key, group in result {
     has_text(made.ingredients, group.name)
       and name_key(group.name) == key
+      and sort_key(group.name) == group.sort_key
       and group.weight.value() == combined_weight(made, made.ingredients.entry_list(), key)
   }
 
@@ -117,7 +117,9 @@ fn combine(made: Mix) -> Map<Text, Combined> {
     // Each entry so far has a group, even if it weighs nothing.
     invariant every i in 0..done { entries.has(name_key(weights.entry_list()[i].key.text)) }
     invariant every key, group in entries {
-      has_text(weights, group.name) and name_key(group.name) == key
+      has_text(weights, group.name)
+        and name_key(group.name) == key
+        and sort_key(group.name) == group.sort_key
     }
 
     invariant every key: Text {
@@ -125,10 +127,10 @@ fn combine(made: Mix) -> Map<Text, Combined> {
         == if entries.get(key) is some(group) { group.weight.value() } else { 0 }
     }
 
-    name = listed.text
-    edit group = entries.get_or_insert(name_key(name), Combined { name, weight: Nat.zero() })
+    alone = Combined { name: listed.text, sort_key: sort_key(listed.text), weight: Nat.zero() }
+    edit group = entries.get_or_insert(join_groups(alone.sort_key), alone)
+    if alone.name < group.name { group = Combined { ..alone, weight: group.weight } }
     group.weight = group.weight.add(added_water.rank(listed, weight))
-    if name < group.name { group.name = name }
     spec done += 1
   }
 

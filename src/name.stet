@@ -12,9 +12,12 @@ fn is_name(text: Str) -> Bool {
     and not text.char_list().any(char => char.is_unsafe_to_print())
 }
 
-// Two names have the same key if they differ only in case, in how their spaces and accents were
-// typed, or in characters that print as nothing.
-pub fn name_key(name: Str) -> Text {
+// Entries combine if they have the same key.
+pub fn name_key(name: Str) -> Text { join_groups(sort_key(name)) }
+
+// The name without regard to case, to how its spaces and accents were typed, or to characters that
+// print as nothing.
+pub fn sort_key(name: Str) -> Text {
   var seen = ""
   for char in name.chars {
     if char.is_space() {
@@ -25,6 +28,26 @@ pub fn name_key(name: Str) -> Text {
   }
 
   unicode.name_key(seen)
+}
+
+// Counts Turkish's four i's as one character, since a name's language is unknown. So it does the
+// apostrophes, and the hyphens. In a sort key, İ has become an i with an accent, which is its dot.
+pub fn join_groups(sort_key: Str) -> Text {
+  if sort_key.is_ascii() { return sort_key }
+
+  var joined = "", is_on_i = false
+  for char in unicode.nfd(sort_key).chars {
+    is_on_i = char is 'i' | 'ı' or (is_on_i and unicode.category(char) is :nonspacing_mark)
+    match char {
+      'ı' => joined.push('i')
+      '\u{307}' if is_on_i => {}
+      '\u{2018}' | '\u{2019}' | '\u{2bc}' => joined.push('\'')
+      '\u{2010}' | '\u{2011}' => joined.push('-')
+      else => joined.push_char(char)
+    }
+  }
+
+  joined
 }
 
 // Call this on each name that's sent. It isn't part of `Name`, since a saved name that broke its
