@@ -36,7 +36,7 @@
 - A decision records the versions that were current when it was made. Later revisions that leave the label alone don't change that record.
 - A `PUT` that says the same as the current version adds no version. Otherwise the later of two `PUT`s wins, and both are kept.
 - Entries whose whole texts read the same are printed once, in one of their spellings, by their combined weight. That ignores case, the kind and number of spaces, how an accent was typed, and invisible characters, and counts each of README.md's three groups as one character. Any dot above an i is taken for the dot of `İ`. Equal weights are in order of the text that's printed, and there the groups don't count.
-- A name or a part that would print as nothing is refused.
+- A list of parts is let off the need for letters or numbers only if all of it is the same as the current one. A saved name or description that has none gets 400 if it's sent again.
 - A start recomputes every label. One that a new release prints differently is reopened, with the cause `release`. If that can't be saved, the server doesn't start.
 - A rename isn't a revision. The ingredient keeps its id, supplier, version number, values, allergens and parts, and the limits on revisions neither count a rename nor refuse one. The name may be another ingredient's. Sending exactly the current name changes nothing, but a change of case is a rename. A revision keeps the current name, and gets 400 if it sends one.
 - A rename reopens labels by the same rule as a revision, with the cause `renamed`. It doesn't touch any supplier's parts, even those that spell the old name.

@@ -74,6 +74,7 @@ Every version of every label stays in memory, and nothing can be deleted. The da
 - **Nutrients:** `energy` in kcal, `cholesterol` and `sodium` in mg, and `fat`, `saturated_fat`, `trans_fat`, `carbohydrate`, `fiber`, `sugars` and `protein` in g.
 - **Values that contradict each other** get 400. Saturated and trans fat together may pass fat by at most 1 g, and sugars may pass carbohydrate by at most 1 g. Fat, carbohydrate and protein together may be at most 105 g.
 - **Allergens:** `celery`, `crustaceans`, `eggs`, `fish`, `gluten`, `lupin`, `milk`, `molluscs`, `mustard`, `peanuts`, `sesame`, `soy`, `sulphites`, `tree_nuts` and `wheat`.
+- **A name, a part or a serving size's description** needs at least one letter or number, of any script, or it gets 400. Invisible characters, such as U+3164, don't count. Saved text stays in use, and a revision or a preview may resend an ingredient's current parts, whatever they are.
 - **Entries that match** are listed once, by their combined weight, in one of their spellings. Two texts *match* if they differ only in case, spacing, how an accent was typed, or invisible characters. A name's language is unknown, so each of these groups also counts as one character. Other accents, synonyms and look-alike letters stay apart.
   - `i`, `I`, `ı` and `İ`
   - the apostrophes U+0027, U+2018, U+2019 and U+02BC
@@ -97,7 +98,7 @@ Labels:
 Ingredients:
 - When a supplier's ingredient or revision is accepted, its current version has just the values, allergens and parts that they sent, or the parts that it had if they sent none. A revision that's refused changes nothing.
 - When a rename is accepted, the ingredient's current name is the one that was sent. No other name changes, and nor does any ingredient's supplier, version, values, allergens or parts. Saving the current name again changes nothing, and a revision renames nothing.
-- No limit on how many revisions, or how often, refuses a warning. A well-formed one is only refused for new values that contradict each other, a part that would print as nothing, or parts for an ingredient that has none.
+- No limit on how many revisions, or how often, refuses a warning. A well-formed one is only refused for new values that contradict each other, new parts of which one has no letter or number, or parts for an ingredient that has none.
 - No route gives an ingredient values that contradict each other, unless they're its current ones. Which values contradict each other is only tested.
 - Given the times of an ingredient's revisions, in any order, the daily limit works out just when there's room for another. Finding those times, and the 429 and `Retry-After` that follow, are only tested.
 - What a supplier is sent on listing, reading, adding or revising ingredients, refusals included, doesn't depend on any recipe, label, decision, serving size or rounding table (src/privacy.stet).
@@ -111,7 +112,7 @@ Approvals and history:
 - A comparison of two labels lists every allergen that was added.
 
 Where the proofs stop:
-- `SUGAR` and `Sugar` match, so a label that has both prints just one of them, even after a rename. Which texts match, and which would print as nothing, is only tested, and a few blank characters get through (REVIEWS.md).
+- `SUGAR` and `Sugar` match, so a label that has both prints just one of them, even after a rename. Which texts match, and which have a letter or a number, is only tested.
 - They cover what's computed and saved. That a request is read correctly, that a reply shows what was saved, and that a start really runs the recomputing, are only tested.
 - Except for warnings, they don't show that a valid request is accepted. Only tests do.
 - They don't cover a request that panics or runs out of time or memory, or one that the store refuses, as when it's full. Such a request saves nothing, even if it's a warning. That a warning gets past the store's limit on idempotency keys is only tested.
@@ -134,6 +135,6 @@ Only tested:
 - That a supplier can read only their own ingredients, and can't use the employees' routes. Pairs of servers that differ in one recipe or decision have to send suppliers the same bytes, on every route.
 - That a revision or a rename and its labels are saved together, through crashes, disk faults and races.
 - The daily limit, against a model, through restarts and a clock that's set back, and with revisions that arrive together.
-- That contradictory values which an earlier release saved stay readable and in use, and that recipes which it saved past the workload limit open and can be brought down.
+- That contradictory values and blank parts which an earlier release saved stay readable and in use, and that recipes which it saved past the workload limit open and can be brought down.
 - A supplier's quotas, that a bad `REVISIONS_PER_DAY` stops the start, and that a token which is revoked during a request saves nothing (test/suppliers.py).
 - Size. test/full_size.py checks 5,000 recipes, and nesting 1,000 deep, against Python's fractions. A revision that changes all 5,000 labels takes under half a second. slow/limits.py fills the server to its limit, where one takes 1 to 3 s, or up to about 9 s if every label lists 2,000 ingredients, or megabytes of parts in rare characters. Other writes wait meanwhile, and a rename or a start takes about as long.

@@ -1,7 +1,7 @@
 // What a supplier declares about an ingredient.
 import error { Sentence }
 import json { Json }
-import ./name { check_visible, Name, name_key }
+import ./name { check_visible, is_visible, Name }
 
 // A nutrient's value, in that nutrient's unit.
 pub type Millionths = Decimal(6)
@@ -124,12 +124,14 @@ pub type PartNames = List<Name>
 
 pub spec fn are_visible(parts: PartNames) -> Bool {
   opaque
-  every part in parts { not name_key(part).is_empty() }
+  every part in parts { is_visible(part) }
 }
 
-pub fn check_parts(sent: PartNames?) {
-  claim succeeds == if sent is some(parts) { are_visible(parts) } else { true }
+// As with values, an ingredient's `current` parts aren't checked again.
+pub fn check_parts(sent: PartNames?, current: PartNames?) {
+  claim succeeds == (sent == current or if sent is some(parts) { are_visible(parts) } else { true })
 
+  if sent == current { return }
   parts = sent else return
   for part in parts { check_visible("parts", part) }
 }
@@ -155,7 +157,7 @@ pub fn Declaration.tidied(self) -> Declaration {
 // The declaration that a revision would put in this one's place, unless it's refused.
 pub fn Declaration.revised_by(self, sent: Declaration) -> Declaration {
   check_values(sent.per_100g, @per_100g)
-  check_parts(sent.parts)
+  check_parts(sent.parts, @parts)
   if sent.parts is not none and @parts is none {
     fail error.bad_request("an ingredient that was created without parts can't be given any")
   }

@@ -139,7 +139,7 @@ pub fn add(
 
   check_visible("name", new.name)
   check_values(new.per_100g, current: none)
-  check_parts(new.parts)
+  check_parts(new.parts, current: none)
   if state.ingredients.count_by(it => it.supplier, supplier) >= max_ingredients_per_supplier {
     fail error.conflict("you have too many ingredients", code: "quota")
   }
@@ -184,13 +184,14 @@ pub fn save_revision(
   }
 
   // Nothing in an ingredient's past keeps its supplier from adding an allergen. Only new values
-  // that contradict each other do, or parts that no revision of it could have.
+  // that contradict each other do, or new parts that no revision of it could have.
   claim if supplies(old state, by.id, id) and warns(old state, id, sent.allergens) {
     succeeds
       == ((contradiction(sent.per_100g) is none
           or last_row(old state.ingredient_versions, id)?.declared.per_100g == some(sent.per_100g))
         and if sent.parts is some(parts) {
-          current_parts(old state, id) is not none and food.are_visible(parts)
+          current_parts(old state, id) is some(current)
+            and (parts == current or food.are_visible(parts))
         })
   }
 

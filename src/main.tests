@@ -211,6 +211,35 @@ test "a slip that an earlier release saved stays in use, and holds up no allerge
   })
 }
 
+test "a blank part that an earlier release saved stays in use, and holds up no allergen"
+    with scenarios {
+  scenarios.run(either_release, settings: [scene.admin_setting, "MISPRINT=name"], () => {
+    company = new_company()
+    saved: List<Text> = ["cream", "\u{2800}"]
+    expect company.supplier.put("/unchecked-butter", with_parts(saved)).status() == 204
+    pat = company.add_recipe("Pat", [grams_of("butter", 100)])
+    company.approve(pat)
+
+    start(["MISPRINT=none"])
+    expect company.status(pat) == "approved"
+      and company.entries(pat) == ["Butter (cream, \u{2800})"]
+
+    path = "/ingredients/butter"
+    warning = with_parts(saved, ["peanuts"])
+    expect company.reviewer.post("{path}/preview", warning).status() == 200
+    expect company.supplier.put(path, warning).int_at("version") == 2
+    expect company.status(pat) == "pending" and company.label(pat).contains("peanuts")
+
+    salted = with_parts(saved + ["salt"], ["peanuts"])
+    expect company.reviewer.post("{path}/preview", salted).status() == 400
+    expect company.supplier.put(path, salted).status() == 400
+    expect company.supplier.put(path, with_parts(["cream"], ["peanuts"])).int_at("version") == 3
+
+    // Those parts are no longer current.
+    expect company.supplier.put(path, warning).status() == 400
+  })
+}
+
 // These labels come to over 80 MB, and the upgrade has to reprint all but one.
 test "saved recipes that are past the workload limit open, and can be brought down" with scenarios {
   set_time_limit(5m)

@@ -50,13 +50,21 @@ pub fn join_groups(sort_key: Str) -> Text {
   joined
 }
 
+// Unicode has no list of the characters that print as a blank, so a name needs one that doesn't.
+pub fn is_visible(name: Str) -> Bool {
+  name.char_list().any(char => {
+    is_number = unicode.category(char) is :decimal_number | :letter_number | :other_number
+    (unicode.is_letter(char) or is_number) and not unicode.is_default_ignorable(char)
+  })
+}
+
 // Call this on each name that's sent. It isn't part of `Name`, since a saved name that broke its
 // type's rule would keep the server from starting.
 pub fn check_visible(field: Str, name: Name) {
-  claim fails == name_key(name).is_empty()
+  claim succeeds == is_visible(name)
 
-  visible = if name_key(name).is_empty() { none } else { some(name) }
-  _ = error.check_field(field, visible, "would print as nothing")
+  visible = if is_visible(name) { some(name) } else { none }
+  _ = error.check_field(field, visible, "needs at least one letter or number")
 }
 
 expect is_name("Crème fraîche (30% fat)")
