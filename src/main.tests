@@ -1,5 +1,5 @@
 // Tests that cover every route, or the whole server through faults.
-import json
+import json { Json }
 import server/access_test { Customer }
 import server/request_search
 import server/scenarios { anonymous, kill, set_disk_fault, start }
@@ -71,6 +71,7 @@ fn add_earlier_routes(edit router: http.Router<Text>) {
   add_routes(edit router)
   router.write("PUT /unchecked-butter", add_unchecked_butter)
   router.write("POST /unchecked-recipes/:copies", add_unchecked_recipes)
+  router.write("PUT /unchecked-labels/:id", set_unchecked_entries)
 }
 
 fn add_unchecked_butter(
@@ -109,6 +110,23 @@ fn add_unchecked_recipes(
     }
 
     http.text(201, id)
+  })
+}
+
+data Entries is Json { entries: List<Text> }
+
+// Saves a recipe's label again, with these entries.
+fn set_unchecked_entries(
+  caller: access.Formulator,
+  request: http.Request,
+  id: Str,
+  sent: Entries,
+) -> http.Response {
+  database.write(request, caller.by, (state, _) => {
+    var row = latest(state.labels, id).1
+    row.label.ingredients = sent.entries
+    _ = append(edit state.labels, id, row)
+    http.empty(204)
   })
 }
 
@@ -169,6 +187,36 @@ test "just the labels that an earlier release printed differently are reopened" 
     expect company.label(menu.pie).text_at("cause") == "release"
     expect ids.map(id => company.status(id)) == ["approved", "pending", "approved"]
     expect company.reviewer.get("/labels/{menu.pie}/decisions/1").json_at("label") == wrong
+  })
+}
+
+test "an upgrade reopens a label whose entries now combine, and none that prints the same"
+    with scenarios {
+  scenarios.run(either_release, settings: [scene.admin_setting, "MISPRINT=name"], () => {
+    company = new_company()
+    lines = [("Oats", 40), ("Pirinç", 30), ("PİRİNÇ", 30), ("Cre\u{300}me", 100)].map(
+      ((name, grams)) => { grams_of(add_ingredient(company.supplier, name, "0"), grams) }
+    )
+
+    pilaf = company.add_recipe("Pilaf", lines[..3])
+    (tart, flan) = (company.add_recipe("Tart", lines[3..]), company.add_recipe("Flan", lines[3..]))
+    apart = Entries { entries: ["Oats", "Pirinç", "PİRİNÇ"] }
+    for (id, saved) in [
+      (pilaf, apart),
+      (flan, Entries { entries: ["Cream"] }),
+      (flan, Entries { entries: ["\u{feff}Cr\u{e8}me"] }),
+    ] {
+      expect company.formulator.put("/unchecked-labels/{id}", json.encode(saved)).status() == 204
+    }
+
+    for id in [pilaf, tart, flan] { company.approve(id) }
+
+    start(["MISPRINT=none"])
+    expect company.is_at(pilaf, "pending", 3) and company.label(pilaf).text_at("cause") == "release"
+    expect company.entries(pilaf) == ["Pirinç", "Oats"]
+    approval = company.reviewer.get("/labels/{pilaf}/decisions/1")
+    expect approval.json_at("label.ingredients") == json.encode(apart.entries)
+    expect company.is_at(tart, "approved", 1) and company.is_at(flan, "approved", 3)
   })
 }
 

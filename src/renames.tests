@@ -11,10 +11,6 @@ fn Company.add_sweetener(self, name: Str) -> Text {
   post_ingredient(@supplier, name, declaration_of([(:carbohydrate, "100")])).text_at("id")
 }
 
-fn Company.is_at(self, id: Str, status: Str, version: Int) -> Bool {
-  @status(id) == status and @label(id).int_at("version") == version
-}
-
 data Snacks { sugar: Text, oats: Text, bar: Text, box: Text, porridge: Text }
 
 // All three labels are approved, and the sugar is misspelled.

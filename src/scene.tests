@@ -129,6 +129,10 @@ pub fn Company.add_menu(self) -> Menu {
 
 pub fn Company.status(self, id: Str) -> Text { @label(id).text_at("status") }
 
+pub fn Company.is_at(self, id: Str, status: Str, version: Int) -> Bool {
+  @status(id) == status and @label(id).int_at("version") == version
+}
+
 pub fn Company.decide(self, id: Str, version: Int, verdict: Str, replaces: Int? = none) -> Reply {
   body =
     json.object().put("label_version", version).put("verdict", verdict).put("replaces", replaces)
