@@ -123,3 +123,12 @@ test "the groups don't change the order of equal weights" {
     each(("Bakers", "Baker’s"), ("Jam", "ıspanak"), ("Irmik", "İncir"), ("Ez", "Éa"))
   expect label_of([(second, 1), (first, 1)]).ingredients == [first, second]
 }
+
+test "how a name was typed doesn't decide which spelling of it is printed" {
+  (plain, other) =
+    each(("Éclair", "éclair"), ("éclair", "Éclair"), ("Crème A", "Crème a"), ("Crème a", "Crème A"))
+  retyped = each(unicode.nfd(plain), "\u{feff}{plain}")
+  listed = label_of([(retyped, 1), (other, 1)]).ingredients
+  expect listed.map(it => unicode.nfc(it.trim_prefix("\u{feff}")))
+    == label_of([(plain, 1), (other, 1)]).ingredients
+}

@@ -85,16 +85,37 @@ fn Table.print(self, amount: Fraction, unit: Str) -> Text {
 
 pub data Printed {
   name: Text,
+  description: Text,
   grams: Int,
   nutrients: List<Text>,
   ingredients: List<Text>,
   allergens: List<Text>,
 }
 
+// The histories only draw ASCII, and the characters that are named here and in `matched_by`.
+fn as_seen(text: Str) -> Text {
+  text
+    .replace("\u{200b}", "")
+    .replace("\u{2060}", "")
+    .replace("\u{feff}", "")
+    .replace("e\u{300}", "è")
+}
+
+// What a reviewer would see.
+pub fn Printed.seen(self) -> Printed {
+  Printed {
+    ..self,
+    name: as_seen(@name),
+    description: as_seen(@description),
+    ingredients: @ingredients.map(it => as_seen(it)),
+  }
+}
+
 pub data Model {
   foods: List<Food>,
   dishes: List<Dish>,
   serving_grams: List<Int>,
+  descriptions: List<Text>,
   tables: List<Table>,
 }
 
@@ -151,11 +172,10 @@ fn Model.flattened(self, at: Int, weight: Fraction) -> List<Item> {
   found
 }
 
-// The histories only draw ASCII, and the characters that are named here.
-fn lower_case(text: Str) -> Text { text.replace("İ", "i\u{307}").lower_ascii() }
+fn lower_case(text: Str) -> Text { as_seen(text).replace("İ", "i\u{307}").lower_ascii() }
 
 fn matched_by(text: Str) -> Text {
-  text.replace("İ", "i").replace("ı", "i").replace("’", "'").lower_ascii()
+  as_seen(text).replace("İ", "i").replace("ı", "i").replace("’", "'").lower_ascii()
 }
 
 fn Model.entries(self, at: Int) -> List<Text> {
@@ -172,7 +192,7 @@ fn Model.entries(self, at: Int) -> List<Text> {
     weights[key] = grams.plus(weights.get(key) else fraction(0, 1))
   }
 
-  spellings = items.map(item => item.text).sorted()
+  spellings = items.map(item => item.text).sorted_by(text => (as_seen(text), text))
   var listed = weights.keys().map(key => {
     spellings.first_where(text => matched_by(text) == key) else panic("it was added")
   })
@@ -197,6 +217,7 @@ pub fn Model.printed(self, at: Int) -> Printed {
 
   Printed {
     name: @dishes[at].name,
+    description: @descriptions[@dishes[at].size],
     grams: serving,
     nutrients: List.filled_by(nutrients.size, i => @tables[i].print(amounts[i], nutrients[i].1)),
     ingredients: @entries(at),

@@ -9,7 +9,10 @@ import ./scene {
   admin, Company, grams_of, nested, new_company, recipe_body, serving_size, with_daily_limit,
 }
 
-const food_names: List<Text> = ["Oil", "OİL", "Salt", "Salt", "salt", "Water", "Jam", "Jam"]
+const food_names: List<Text> = [
+  "Oil", "OİL", "Salt", "Salt", "salt", "Crème", "CrèMe", "Water", "Jam", "Jam",
+]
+
 const size_ids: List<Text> = ["piece", "slice"]
 const dish_count = 5
 
@@ -37,11 +40,25 @@ fn random_line(edit rng: random.Rng, among: Int) -> (Int, Int, Bool) {
   (rng.below(among), 1 + rng.below(4), rng.below(3) == 0)
 }
 
+// The same text, typed in a way that may be different and can't be seen.
+fn retyped(edit rng: random.Rng, text: Str) -> Text {
+  match rng.below(6) {
+    0 => text.replace("è", "e\u{300}")
+    1 => text.replace("è", "e\u{200b}\u{300}")
+    2 => "\u{feff}{text}"
+    3 => "{text}\u{2060}"
+    else => text
+  }
+}
+
 // Only what began as jam has parts. There are few to choose from, so the two jams often read the
 // same.
 fn random_parts(edit rng: random.Rng, name: Str) -> List<Text> {
   if name != "Jam" { return [] }
-  List.filled_by(1 + rng.below(2), _ => Text(["fig", "FİG", "Fig", "sugar"][rng.below(4)]))
+  List.filled_by(1 + rng.below(2), _ => {
+    part = ["fig", "FİG", "Fig", "crème"][rng.below(4)]
+    retyped(edit rng, part)
+  })
 }
 
 // Few grams and round yields make ties likely, both in rounding and in the order of ingredients.
@@ -102,13 +119,14 @@ fn World.send_tables(self) {
 }
 
 fn World.send_size(self, at: Int) {
-  body = serving_size("{@model.serving_grams[at]}")
+  body = serving_size("{@model.serving_grams[at]}").replace("1 piece", @model.descriptions[at])
   expect admin().put("/serving-sizes/{size_ids[at]}", body).status() == 200
 }
 
 fn new_world(edit rng: random.Rng) -> World {
   tables = List.filled_by(nutrients.size, _ => random_table(edit rng))
-  model = Model { foods: [], dishes: [], serving_grams: [100, 30], tables }
+  descriptions: List<Text> = ["1 piece", "1 piece"]
+  model = Model { foods: [], dishes: [], serving_grams: [100, 30], descriptions, tables }
   var world = World { company: new_company(), model, tables_version: 2 }
   world.send_tables()
   world.send_size(1)
@@ -152,7 +170,7 @@ fn World.revise_food(edit self, edit rng: random.Rng) {
 
   @model.foods[at] = food
   dishes = List.filled_by(dish_count, dish => dish)
-  changed = dishes.filter(dish => @model.printed(dish) != @dishes[dish].label.printed)
+  changed = dishes.filter(dish => @model.printed(dish).seen() != @dishes[dish].label.printed.seen())
   previewed = List.filled_by(preview.int_at("changed.size"), i => {
     (preview.text_at("changed.{i}.id"), preview.json_at("changed.{i}.loses_approval") == "true")
   })
@@ -168,7 +186,8 @@ fn World.revise_food(edit self, edit rng: random.Rng) {
 fn World.rename_food(edit self, edit rng: random.Rng) {
   at = rng.below(food_names.size)
   names = food_names + ["Agar", "Dish", "Oıl", "Jam's", "Jam’s"]
-  name = names[rng.below(names.size)]
+  drawn = if rng.below(3) == 0 { food_names[at] } else { names[rng.below(names.size)] }
+  name = retyped(edit rng, drawn)
   before = @company.supplier.get("/ingredients/{@food_ids[at]}").body
   expect @company.rename(@food_ids[at], name).body
     == before.replace(json.quote(@model.foods[at].name), json.quote(name))
@@ -180,7 +199,10 @@ fn World.revise_dish(edit self, edit rng: random.Rng) {
   at = rng.below(dish_count)
   current = @model.dishes[at]
   dish = match rng.below(5) {
-    0 => Dish { ..current, name: ["Dish", "Stew"][rng.below(2)] }
+    0 => {
+      name = ["Dish", "Pièce"][rng.below(2)]
+      Dish { ..current, name: retyped(edit rng, name) }
+    }
     1 => Dish { ..current, size: (current.size + 1) % size_ids.size }
     else => random_dish(edit rng, dish_count)
   }
@@ -203,6 +225,8 @@ fn World.revise_standards(edit self, edit rng: random.Rng) {
   } else {
     at = rng.below(size_ids.size)
     @model.serving_grams[at] = [30, 100][rng.below(2)]
+    description = ["1 piece", "1 pièce"][rng.below(2)]
+    @model.descriptions[at] = retyped(edit rng, description)
     @send_size(at)
   }
 }
@@ -238,14 +262,15 @@ fn World.decide(edit self, at: Int, verdict: Str) {
 
 fn World.check_labels(edit self) {
   for at, edit dish in @dishes {
-    printed = @model.printed(at)
-    if printed != dish.label.printed {
-      dish.label = Expected { printed, version: dish.label.version + 1 }
+    fresh = @model.printed(at)
+    if fresh.seen() != dish.label.printed.seen() {
+      dish.label = Expected { printed: fresh, version: dish.label.version + 1 }
     }
 
+    printed = dish.label.printed
     shown = @company.label(dish.id)
     expect shown.text_at("label.name") == printed.name
-    expect shown.text_at("label.serving") == "1 piece ({printed.grams} g)"
+    expect shown.text_at("label.serving") == "{printed.description} ({printed.grams} g)"
     expect nutrients.map(((name, _)) => shown.text_at("label.nutrients.{name}"))
       == printed.nutrients
     expect shown.json_at("label.ingredients") == json.encode(printed.ingredients)

@@ -124,7 +124,8 @@ test "a recipe is the last of its versions" {
 
 test "a label gets a new version only if it reads differently" {
   expect broken_rule("mill", :supplier, it => print_bread(edit it, "Loaf")) == ""
-  expect broken_rule("mill", :supplier, it => print_bread(edit it, "Bread"))
+  same = each("Bread", "Bre\u{200b}ad")
+  expect broken_rule("mill", :supplier, it => print_bread(edit it, same))
     .contains("reads differently")
 }
 
