@@ -7,14 +7,14 @@
 1. A label's numbers are exact through every nested recipe and yield, and are rounded once, for printing.
 2. A label never leaves out an allergen or an ingredient, however deep it's nested.
 3. No label is ever out of date. A revision or a rename, and every label that it changes, are saved together.
-4. A label loses its approval exactly when its printed content changes, and an approval covers only the content that the reviewer saw.
+4. A label loses its approval exactly when it would print differently (README.md gives the limit), and an approval covers only the content that the reviewer saw.
 5. Past approvals, and the ingredient versions behind them, are never changed or lost.
 6. Only its supplier revises an ingredient, only formulators write recipes and rename ingredients, and only reviewers decide. A supplier sees nothing but their own ingredients.
 7. No recipe contains itself.
 8. No limit on how many revisions, or how often, ever refuses a *warning*, which is a revision that adds at least one allergen and removes none. It's saved whole, values and parts included.
 9. A refused revision changes no ingredient, label or approval.
 10. Whether the limits on revisions or the checks on values refuse a supplier, and what the refusal says, never depends on any recipe, label or decision.
-11. Brackets always hold exactly the supplier's current parts, or the entries on that recipe's own current label.
+11. Brackets always hold exactly the supplier's current parts, or the entries on that recipe's own current label. Here and in rule 15, texts that print the same count as one.
 12. Parts and marks never change a nutrient or an allergen, and never drop an ingredient from a label.
 13. An upgrade reopens only the labels that now print differently. Parts and marks change no label that doesn't use them.
 14. No recipes that the service accepts can make a supplier's revision too large to save. The workload limit refuses recipes and renames, and never a revision.
@@ -28,6 +28,8 @@
 - An ingredient's line that's marked `water` is ranked by what's left. For each label, after flattening, that's the finished weight less the weight before cooking of everything else, and at least 0. Added waters share it by how much of each went in, and are listed even if nothing is left.
 - A mark on the wrong kind of line gets 400. `false` is the same as leaving it out.
 - An ingredient that was created with `parts` is printed as in `Chocolate (sugar, cocoa mass)`. They're 1 to 30 names, of at most 500 bytes together, and belong to its version. A revision or a preview that leaves them out, or sends null, keeps the current ones. One that sends parts for an ingredient without any gets 400, even if it's a warning. That comes after the 404 for another supplier's ingredient, and before the limits.
+- A label that's kept because it prints the same keeps its saved text, until something else gives it a new version. A comparison leaves out a name, a serving or a list that prints the same, even between past versions.
+- Which spelling of a combined entry is printed doesn't depend on how accents were typed, or on zero-width characters.
 - An approval doesn't come back when a label returns to content that was once approved. A reviewer has to approve it again.
 - A fourth role, the admin, keeps the serving sizes, the rounding tables and the users.
 - Every recipe has a label, and so a serving size, even if it's only used inside others. No recipe is taken until the rounding tables are set.

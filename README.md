@@ -75,6 +75,7 @@ Every version of every label stays in memory, and nothing can be deleted. The da
 - **Values that contradict each other** get 400. Saturated and trans fat together may pass fat by at most 1 g, and sugars may pass carbohydrate by at most 1 g. Fat, carbohydrate and protein together may be at most 105 g.
 - **Allergens:** `celery`, `crustaceans`, `eggs`, `fish`, `gluten`, `lupin`, `milk`, `molluscs`, `mustard`, `peanuts`, `sesame`, `soy`, `sulphites`, `tree_nuts` and `wheat`.
 - **A name, a part or a serving size's description** needs at least one letter or number, of any script, or it gets 400. Invisible characters, such as U+3164, don't count. Saved text stays in use, and a revision or a preview may resend an ingredient's current parts, whatever they are.
+- **A label keeps its version and its status** if it *prints the same*, whatever the cause. That means that its texts differ only in how an accent or a Korean syllable was typed, as one character or several, or in the zero-width characters U+200B, U+2060 and U+FEFF. The revision or rename is still saved. Any other difference reopens the label, even if it's hard to see: case, spacing, another invisible character, or a look-alike such as the kelvin sign for K.
 - **Entries that match** are listed once, by their combined weight, in one of their spellings. Two texts *match* if they differ only in case, spacing, how an accent was typed, or invisible characters. A name's language is unknown, so each of these groups also counts as one character. Other accents, synonyms and look-alike letters stay apart.
   - `i`, `I`, `ı` and `İ`
   - the apostrophes U+0027, U+2018, U+2019 and U+02BC
@@ -88,7 +89,7 @@ Every version of every label stays in memory, and nothing can be deleted. The da
 Proved, trusting Stet's libraries, and within the limits that follow this list.
 
 Labels:
-- **No label is ever out of date.** Recomputing all labels, as each start does, gives every recipe the label that cooking it from scratch would, from the current ingredients, names, recipes, serving size and rounding tables. Every route's change keeps that true (src/freshness.stet).
+- **No label is ever out of date.** Recomputing all labels, as each start does, leaves every recipe with a label that prints the same as the one that cooking it from scratch would give, from the current ingredients, names, recipes, serving size and rounding tables. Every route's change keeps that true (src/freshness.stet).
 - So a label has every allergen that suppliers now declare for anything inside its recipe, however deep. It also names each of those ingredients, as an entry or in an entry's brackets, by a text that matches its current name.
 - An ingredient with parts has an entry that matches its name with just the supplier's current parts in brackets. A recipe in brackets has one that matches its name with just the entries on its own current label.
 - Cooking a recipe gives exactly the weighted average of its lines divided by its yield, for every nutrient and every ingredient's weight. It adds or drops no entry or allergen, and nor does printing. Parts and marks change no nutrient or allergen.
@@ -104,7 +105,7 @@ Ingredients:
 - What a supplier is sent on listing, reading, adding or revising ingredients, refusals included, doesn't depend on any recipe, label, decision, serving size or rounding table (src/privacy.stet).
 
 Approvals and history:
-- An approved label that's recomputed stays approved exactly when its text is identical, character for character. So a difference that nobody can see, such as how an accent was typed, also reopens it (REVIEWS.md).
+- An approved label that's recomputed stays approved exactly when it prints the same, and so never if an allergen, an amount or the number of entries has changed.
 - A decision is accepted only for the version that the reviewer named, while that's the current one. A label counts as approved exactly when the last decision approved its current version.
 - If a label shows a `last_approved_version`, that version was approved, and not rejected afterward. That it's the latest such version is only tested.
 - A decision records the current version of the rounding tables, of its recipe, and of every recipe and ingredient inside that. It also records which of its names each ingredient had then.
@@ -112,7 +113,8 @@ Approvals and history:
 - A comparison of two labels lists every allergen that was added.
 
 Where the proofs stop:
-- `SUGAR` and `Sugar` match, so a label that has both prints just one of them, even after a rename. Which texts match, and which have a letter or a number, is only tested.
+- `SUGAR` and `Sugar` match, so a label that has both prints just one of them, even after a rename. Which texts match, which print the same, and which have a letter or a number, is only tested.
+- What's said above of a label's entries is proved of the freshly computed label. The saved one prints the same as that, but may be typed differently.
 - They cover what's computed and saved. That a request is read correctly, that a reply shows what was saved, and that a start really runs the recomputing, are only tested.
 - Except for warnings, they don't show that a valid request is accepted. Only tests do.
 - They don't cover a request that panics or runs out of time or memory, or one that the store refuses, as when it's full. Such a request saves nothing, even if it's a warning. That a warning gets past the store's limit on idempotency keys is only tested.
@@ -120,8 +122,8 @@ Where the proofs stop:
 
 Checked on every change, which saves nothing if it fails:
 - Each role writes only what's its own, so only a formulator renames an ingredient.
-- A label gets a new version only if its text has changed.
-- A version whose cause is a rename differs from the one before only in its ingredient list, and so in no nutrient or allergen.
+- A label gets a new version only if it prints differently.
+- A version whose cause is a rename prints differently from the one before only in its ingredient list, and so in no nutrient or allergen.
 - No recipe or rename is saved that takes the total further past the workload limit (NOTES.md).
 - While labels are recomputed: that no recipe contains itself, that each is cooked after those inside it, and that shortening a fraction leaves no remainder. It's proved that, with those checks, no circular recipe can be saved.
 

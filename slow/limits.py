@@ -12,8 +12,8 @@ sys.path.insert(0, os.path.join(os.path.dirname(__file__), "..", "test"))
 from full_size import ADMIN, SERVING_GRAMS, Company
 from long_entries import doubled, in_brackets
 
-# 500 bytes of a musical note, which is three characters when names are compared.
-SLOWEST_PARTS = ["\U0001d160" * 5] * 5 + ["\U0001d160" * 4] * 25
+# 500 bytes, mostly of a musical note, which is three characters when names are compared.
+SLOWEST_PARTS = ["a" + "\U0001d160" * 4] * 29 + ["abc\U0001d160"]
 
 
 def many(company):

@@ -2,6 +2,7 @@
 import json { Json }
 import ./food { Allergen, Nutrient }
 import ./label { Label }
+import ./typing { all_print_same, prints_same }
 
 pub data Change<T> { from: T, to: T }
 pub Change<T: Json> is Json
@@ -18,8 +19,8 @@ pub data Difference is Json {
   allergens_removed: List<Allergen>,
 }
 
-fn change<T: Equal + Copy + Owned>(from: T, to: T) -> Change<T>? {
-  if from == to { none } else { Change { from, to } }
+fn change<T: Copy + Owned>(from: T, to: T, is_same: fn(T, T) -> Bool) -> Change<T>? {
+  if is_same(from, to) { none } else { Change { from, to } }
 }
 
 pub fn between(from: Label, to: Label) -> Difference {
@@ -33,10 +34,10 @@ pub fn between(from: Label, to: Label) -> Difference {
   })
 
   Difference {
-    name: change(from.name, to.name),
-    serving: change(from.serving, to.serving),
+    name: change(from.name, to.name, (a, b) => prints_same(a, b)),
+    serving: change(from.serving, to.serving, (a, b) => prints_same(a, b)),
     nutrients: nutrients.filter(it => it.from != it.to),
-    ingredients: change(from.ingredients, to.ingredients),
+    ingredients: change(from.ingredients, to.ingredients, (a, b) => all_print_same(a, b)),
     allergens_added: to.allergens.filter(allergen => not from.allergens.has(allergen)),
     allergens_removed: from.allergens.filter(allergen => not to.allergens.has(allergen)),
   }

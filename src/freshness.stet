@@ -98,7 +98,10 @@ pub spec fn Sources.inner_mix(self, id: Str, brackets: Bool, depth: Int) -> Froz
   made = try @recipe_mix(id, depth)
   if not brackets { return made }
   recipe = try @recipes.row(id)
-  if label.in_brackets(id, recipe.name, made) returns whole { return Frozen.of(whole) }
+  if label.ingredient_list(made) returns listed {
+    if label.in_brackets(id, recipe.name, made, listed) returns whole { return Frozen.of(whole) }
+  }
+
   none
 }
 
@@ -122,11 +125,22 @@ pub spec fn current_label(labels: History<LabelVersion>, id: Str) -> Label? {
   last_row(labels, id)?.label
 }
 
-pub spec fn Sources.is_shown_by(self, labels: History<LabelVersion>, id: Str) -> Bool {
-  current_label(labels, id) is some(shown) and @gives(id, shown)
+// A saved label stands for any that differs from it only in how its texts were typed.
+pub spec fn stands_for(saved: Label?, fresh: Label) -> Bool {
+  opaque
+  shown = saved else return false
+  if shown == fresh { return true }
+  if shown.prints_like(fresh) returns is_alike { return is_alike }
+  false
 }
 
-// Every recipe has a label, which is the one that it would be given now.
+pub spec fn Sources.is_shown_by(self, labels: History<LabelVersion>, id: Str) -> Bool {
+  any fresh: Label {
+    @gives(id, fresh) and stands_for(current_label(labels, id), fresh)
+  }
+}
+
+// Every recipe has a label, which prints like the one that it would be given now.
 pub spec fn is_up_to_date(labels: History<LabelVersion>, from: Sources) -> Bool {
   opaque
   every id: Text {
@@ -186,16 +200,17 @@ pub proof fn label_hides_nothing(
   levels: Int,
 ) {
   require is_up_to_date(labels, from), from.contains(id, :ingredient, ingredient, levels)
-  claim current_label(labels, id) is some(shown) and from.is_on_label(ingredient, shown, levels)
+  claim any fresh: Label {
+    stands_for(current_label(labels, id), fresh)
+      and current_label(labels, id)?.allergens == some(fresh.allergens)
+      and from.is_on_label(ingredient, fresh, levels)
+  }
 
-  if current_label(labels, id) is some(shown) {
-    prove every depth: Int {
-      if identical(from.label(id, depth), some(shown)) {
-        from.is_on_label(ingredient, shown, levels)
-      }
-    } by {
-      mix_has_ingredient(from, id, ingredient, levels, levels, depth)
-    }
+  prove from.is_shown_by(labels, id)
+  prove every fresh: Label, depth: Int {
+    if identical(from.label(id, depth), some(fresh)) { from.is_on_label(ingredient, fresh, levels) }
+  } by {
+    mix_has_ingredient(from, id, ingredient, levels, levels, depth)
   }
 }
 
@@ -222,8 +237,10 @@ pub spec fn Sources.is_entry_for(
   opaque
   match line.kind {
     :ingredient => @is_entry_of(line.id, text)
-    :recipe =>
-      current_label(labels, line.id) is some(own) and entry.reads(text, own.name, own.ingredients)
+    :recipe => any own: Label {
+      stands_for(current_label(labels, line.id), own)
+        and entry.reads(text, own.name, own.ingredients)
+    }
   }
 }
 
@@ -237,20 +254,21 @@ pub proof fn brackets_are_current(
 ) {
   require is_up_to_date(labels, from), from.flattens_to(id, line, levels)
   require line.kind is :ingredient or line.brackets
-  claim current_label(labels, id) is some(shown) and any text: Text {
-    label.names(shown.ingredients, text) and from.is_entry_for(labels, line, text)
+  claim any fresh: Label, text: Text {
+    stands_for(current_label(labels, id), fresh)
+      and label.names(fresh.ingredients, text)
+      and from.is_entry_for(labels, line, text)
   }
 
-  if current_label(labels, id) is some(shown) {
-    prove every depth: Int {
-      if identical(from.label(id, depth), some(shown)) {
-        any text: Text {
-          label.names(shown.ingredients, text) and from.is_entry_for(labels, line, text)
-        }
+  prove from.is_shown_by(labels, id)
+  prove every fresh: Label, depth: Int {
+    if identical(from.label(id, depth), some(fresh)) {
+      any text: Text {
+        label.names(fresh.ingredients, text) and from.is_entry_for(labels, line, text)
       }
-    } by {
-      mix_has_entry(labels, from, id, line, levels, depth)
     }
+  } by {
+    mix_has_entry(labels, from, id, line, levels, depth)
   }
 }
 

@@ -17,12 +17,10 @@ pub proof fn unreached_labels_stand(
     }
   }
 
-  prove every id: Text {
-    if not reached.has(id) and before.is_shown_by(labels, id) { after.is_shown_by(labels, id) }
+  prove every id: Text, fresh: Label {
+    if not reached.has(id) and before.gives(id, fresh) { after.gives(id, fresh) }
   } by {
-    if current_label(labels, id) is some(shown) {
-      unreached_label_is_same(before, after, cause, reached, id, shown)
-    }
+    unreached_label_is_same(before, after, cause, reached, id, fresh)
   }
 }
 
@@ -175,15 +173,14 @@ proof fn line_has_entry(labels: History<LabelVersion>, from: Sources, line: Line
 
   if line.kind is :recipe and from.line_mix(line, depth) is some(made) {
     prove from.is_shown_by(labels, line.id)
-    if current_label(labels, line.id) is some(own) {
-      prove every own_depth: Int {
-        if identical(from.label(line.id, own_depth), some(own)) {
-          from.has_entry_for(labels, line, made)
-        }
-      } by {
-        deeper_is_same(from, line.id, min(depth, own_depth), max(depth, own_depth))
-        prove any it, _ in made.ingredients { entry.reads(it.text, own.name, own.ingredients) }
+    prove every own: Label, own_depth: Int {
+      if identical(from.label(line.id, own_depth), some(own))
+          and stands_for(current_label(labels, line.id), own) {
+        from.has_entry_for(labels, line, made)
       }
+    } by {
+      deeper_is_same(from, line.id, min(depth, own_depth), max(depth, own_depth))
+      prove any it, _ in made.ingredients { entry.reads(it.text, own.name, own.ingredients) }
     }
   }
 }

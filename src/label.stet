@@ -6,11 +6,12 @@ import ./food { Allergen, Nutrient, per_nutrient, PerNutrient }
 import ./mix { Grams, Mix }
 import ./name { join_groups, Name, name_key, sort_key }
 import ./rounding { RoundingTable }
+import ./typing { all_print_same, prints_same }
 import ./water { rank_in }
 
 pub data ServingSize is Json { description: Name, grams: Grams }
 
-// All that's printed, and nothing else. Two labels read the same exactly when these are equal.
+// All that's printed, and nothing else. Compare two by `prints_like`, and not by `==`.
 pub data Label is Json {
   name: Text,
   serving: Text,
@@ -19,9 +20,26 @@ pub data Label is Json {
   allergens: List<Allergen>,
 }
 
+pub fn Label.prints_like(self, other: Label) -> Bool {
+  // An approval never outlasts a change to an allergen, an amount or the number of entries.
+  claim if result {
+    @allergens == other.allergens
+      and @nutrients == other.nutrients
+      and @ingredients.size == other.ingredients.size
+  }
+
+  Label { name, serving, nutrients, ingredients, allergens } = other
+  @allergens == allergens
+    and @nutrients == nutrients
+    and prints_same(@name, name)
+    and prints_same(@serving, serving)
+    and all_print_same(@ingredients, ingredients)
+}
+
 pub fn print(name: Str, made: Mix, size: ServingSize, tables: PerNutrient<RoundingTable>) -> Label {
   claim result.name == name and result.allergens == made.allergens
-  claim lists_ingredients(result.ingredients, made) and result.ingredients == ingredient_list(made)
+  claim lists_ingredients(result.ingredients, made)
+  claim ingredient_list(made) returns _ and result.ingredients == ingredient_list(made)
 
   // Each nutrient is the exact amount in one serving, rounded by its own table, in its own unit.
   claim every it: Nutrient {
@@ -41,13 +59,13 @@ pub fn print(name: Str, made: Mix, size: ServingSize, tables: PerNutrient<Roundi
   }
 }
 
-// A recipe as one entry, which has its own ingredient list in brackets.
-pub fn in_brackets(id: Str, name: Str, made: Mix) -> Mix {
+// A recipe as one entry, which has its own ingredient list, `listed`, in brackets.
+pub fn in_brackets(id: Str, name: Str, made: Mix, listed: [Text]) -> Mix {
   claim result.denominator == made.denominator and result.nutrients == made.nutrients
   claim result.allergens == made.allergens
-  claim any it, _ in result.ingredients { entry.reads(it.text, name, ingredient_list(made)) }
+  claim any it, _ in result.ingredients { entry.reads(it.text, name, listed) }
 
-  made.listed_as(entry.of_recipe(id, name, ingredient_list(made), made.ingredients.keys()))
+  made.listed_as(entry.of_recipe(id, name, listed, made.ingredients.keys()))
 }
 
 // The weight of all the entries that have this key, with added water counted by what's left of it.
@@ -78,7 +96,7 @@ spec fn comes_before(a: Str, b: Str, made: Mix) -> Bool {
   weights = made.ingredients.entry_list()
   of_a = combined_weight(made, weights, name_key(a))
   of_b = combined_weight(made, weights, name_key(b))
-  name_key(a) != name_key(b) and (of_a > of_b or (of_a == of_b and sort_key(a) < sort_key(b)))
+  name_key(a) != name_key(b) and (of_a > of_b or (of_a == of_b and sort_key(a) <= sort_key(b)))
 }
 
 data Combined { name: Text, sort_key: Text, weight: Nat }
@@ -94,6 +112,13 @@ pub fn ingredient_list(made: Mix) -> List<Text> {
   })
 
   listed.map(group => group.value.name)
+}
+
+// Which of two spellings to print. If that went by their bytes, retyping one could change it.
+fn is_preferred(spelling: Str, other: Str) -> Bool {
+  if spelling == other { return false }
+  order = typing.compare(spelling, other)
+  order < 0 or (order == 0 and spelling < other)
 }
 
 // Names that read the same, such as two suppliers' sugar, make one entry, or else splitting an
@@ -128,9 +153,19 @@ fn combine(made: Mix) -> Map<Text, Combined> {
     }
 
     alone = Combined { name: listed.text, sort_key: sort_key(listed.text), weight: Nat.zero() }
-    edit group = entries.get_or_insert(join_groups(alone.sort_key), alone)
-    if alone.name < group.name { group = Combined { ..alone, weight: group.weight } }
-    group.weight = group.weight.add(added_water.rank(listed, weight))
+    matched_by = join_groups(alone.sort_key)
+    prove name_key(listed.text) == matched_by
+    rank = added_water.rank(listed, weight)
+    prove rank.value() == rank_in(made, listed, weight)
+    prove every key: Text {
+      combined_weight(made, weights.entry_list()[..done + 1], key)
+        == combined_weight(made, weights.entry_list()[..done], key)
+          + if key == matched_by { rank.value() } else { 0 }
+    }
+
+    edit group = entries.get_or_insert(matched_by, alone)
+    if is_preferred(alone.name, group.name) { group = Combined { ..alone, weight: group.weight } }
+    group.weight = group.weight.add(rank)
     spec done += 1
   }
 

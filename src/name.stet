@@ -13,7 +13,10 @@ fn is_name(text: Str) -> Bool {
 }
 
 // Entries combine if they have the same key.
-pub fn name_key(name: Str) -> Text { join_groups(sort_key(name)) }
+pub spec fn name_key(name: Str) -> Text {
+  opaque
+  join_groups(sort_key(name))
+}
 
 // The name without regard to case, to how its spaces and accents were typed, or to characters that
 // print as nothing.
@@ -33,21 +36,33 @@ pub fn sort_key(name: Str) -> Text {
 // Counts Turkish's four i's as one character, since a name's language is unknown. So it does the
 // apostrophes, and the hyphens. In a sort key, İ has become an i with an accent, which is its dot.
 pub fn join_groups(sort_key: Str) -> Text {
-  if sort_key.is_ascii() { return sort_key }
+  if not has_grouped(sort_key) { return sort_key }
 
-  var joined = "", is_on_i = false
-  for char in unicode.nfd(sort_key).chars {
-    is_on_i = char is 'i' | 'ı' or (is_on_i and unicode.category(char) is :nonspacing_mark)
-    match char {
-      'ı' => joined.push('i')
-      '\u{307}' if is_on_i => {}
-      '\u{2018}' | '\u{2019}' | '\u{2bc}' => joined.push('\'')
-      '\u{2010}' | '\u{2011}' => joined.push('-')
-      else => joined.push_char(char)
-    }
+  var joined = "", letter: Char = ' '
+  for char in sort_key.chars {
+    if char == dot_above and unicode.nfd("{letter}").starts_with("i") { continue }
+    if unicode.category(char) is not :nonspacing_mark { letter = counts_as(char) }
+    joined.push_char(counts_as(char))
   }
 
-  joined
+  unicode.nfc(joined)
+}
+
+const dot_above: Char = '\u{307}'
+
+table counts_as(char: Char) -> Char {
+  'ı'                                   => 'i'
+  '\u{2018}' or '\u{2019}' or '\u{2bc}' => '\''
+  '\u{2010}' or '\u{2011}'              => '-'
+  else                                  => char
+}
+
+fn has_grouped(sort_key: Str) -> Bool {
+  for char in sort_key.chars {
+    if char == dot_above or counts_as(char) != char { return true }
+  }
+
+  false
 }
 
 // Unicode has no list of the characters that print as a blank, so a name needs one that doesn't.

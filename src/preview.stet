@@ -43,8 +43,8 @@ fn reach(state: State, ingredient: Str, declared: Declaration) -> Reach {
   for id, computed in recompute.labels_of(draft, reached) {
     printed = computed.label
     (_, current) = latest(state.labels, id)
-    if printed == current.label {
-      found.unchanged.push(Unchanged { id, name: printed.name })
+    if current.label.prints_like(printed) {
+      found.unchanged.push(Unchanged { id, name: current.label.name })
     } else {
       found.changed.push(Changed {
         id,

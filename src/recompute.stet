@@ -3,12 +3,12 @@
 import error { Sentence }
 import ./approval
 import ./entry
-import ./freshness { current_label, is_up_to_date, Sources, sources }
+import ./freshness { current_label, is_up_to_date, Sources, sources, stands_for }
 import ./label { Label }
 import ./mix { Mix, Part }
 import ./nesting
 import ./recipe { Line, Lines }
-import ./state { append, Cause, LabelVersion, latest, State }
+import ./state { append, Cause, is_shown, LabelVersion, latest, State }
 import ./workload
 
 pub data Computed { label: Label, workload: Int }
@@ -67,7 +67,14 @@ pub fn labels_of(state: State, ids: [Text], budget: Budget? = none) -> Map<Text,
     }
 
     if kitchen.uses_left.has((id, true)) {
-      kitchen.cooked[(id, true)] = Frozen.of(label.in_brackets(id, recipe.name, made))
+      listed = if wanted.has(id) {
+        labels[id].label.ingredients
+      } else {
+        label.ingredient_list(made)
+      }
+
+      prove label.ingredient_list(made) returns _ and identical(label.ingredient_list(made), listed)
+      kitchen.cooked[(id, true)] = Frozen.of(label.in_brackets(id, recipe.name, made, listed))
     }
 
     if kitchen.uses_left.has((id, false)) { kitchen.cooked[(id, false)] = made }
@@ -160,12 +167,11 @@ pub fn reprint(edit state: State, before: ProofOnly<Sources>, cause: Cause, now:
   for id, computed in recomputed {
     invariant identical(sources(state), sources(old state))
     invariant every it: Text {
-      current_label(state.labels, it)
-        == if recomputed.get(it) is some(done) and not _rest.has(it) {
-          some(done.label)
-        } else {
-          current_label(old state.labels, it)
-        }
+      if recomputed.get(it) is some(done) and not _rest.has(it) {
+        stands_for(current_label(state.labels, it), done.label)
+      } else {
+        current_label(state.labels, it) == current_label(old state.labels, it)
+      }
     }
 
     record_workload(edit state, id, computed.workload)
@@ -182,12 +188,12 @@ pub fn reprint_all(edit state: State, now: Moment) {
 }
 
 fn save_label(edit state: State, id: Str, take row: LabelVersion) {
-  claim current_label(state.labels, id) == some((old row).label)
+  claim stands_for(current_label(state.labels, id), (old row).label)
 
-  // An approved label stays approved exactly when it reads the same.
+  // An approved label stays approved exactly when it prints the same.
   claim if approval.status(old state, id) is :approved {
     (approval.status(state, id) is :approved)
-      == (current_label(old state.labels, id) == some((old row).label))
+      == stands_for(current_label(old state.labels, id), (old row).label)
   }
 
   // No other label is touched.
@@ -199,9 +205,7 @@ fn save_label(edit state: State, id: Str, take row: LabelVersion) {
     other == id or current_label(state.labels, other) == current_label(old state.labels, other)
   }
 
-  if state.labels.get((id, state.labels.count_under(id)))?.label != some(row.label) {
-    _ = append(edit state.labels, id, row)
-  }
+  if not is_shown(state.labels, id, row.label) { _ = append(edit state.labels, id, row) }
 }
 
 fn record_workload(edit state: State, id: Str, amount: Int) {

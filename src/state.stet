@@ -157,6 +157,11 @@ pub fn append<Row: Copy + Owned>(edit history: History<Row>, id: Str, take row: 
   version
 }
 
+// Whether the recipe has a label, whose current version prints like this one.
+pub fn is_shown(labels: History<LabelVersion>, id: Str, printed: Label) -> Bool {
+  labels.get((id, labels.count_under(id))) is some(current) and current.label.prints_like(printed)
+}
+
 // An ingredient's name after this many renames.
 pub fn State.name_after(self, id: Str, renames: Int) -> Name {
   ingredient = @ingredients.get(id) else panic("an ingredient is never removed")
@@ -251,8 +256,8 @@ pub State is saved_state.Stored {
     proved require kept_is_recorded
 
     reads_differently = labels.all_changes(before.labels, ((id, version), _, added) => {
-      added?.label != before.labels.get((id, before.labels.count_under(id)))?.label
-        and version == before.labels.count_under(id) + 1
+      row = added else return false
+      version == before.labels.count_under(id) + 1 and not is_shown(before.labels, id, row.label)
     })
 
     tx.guard_rule("a label gets a new version only if it reads differently", reads_differently)
@@ -261,7 +266,7 @@ pub State is saved_state.Stored {
       row = added else return true
       if row.cause is not :renamed(_) { return true }
       before.labels.get((id, version - 1)) is some(earlier)
-        and row.label == Label { ..earlier.label, ingredients: row.label.ingredients }
+        and row.label.prints_like(Label { ..earlier.label, ingredients: row.label.ingredients })
     })
 
     tx.guard_rule("a rename changes only a label's ingredient list", only_names_differ)

@@ -95,7 +95,7 @@ test "a recipe with added water is charged for ranking its long weights" {
 fn bracketed_jams(one: PartNames, other: PartNames) -> entry.Entry {
   jams = [raw("Jam", "one", one), raw("Jam", "other", other)]
   made = mix.cook(jams.map(it => Part { grams: 1, mix: it }), 1)
-  label.in_brackets("id", "Filling", made).ingredients.keys()[0]
+  label.in_brackets("id", "Filling", made, label.ingredient_list(made)).ingredients.keys()[0]
 }
 
 test "a recipe in brackets allows for just the longest that its list could become" {
@@ -133,7 +133,11 @@ fn draw_recipes(seed: u64, declared: Declaration) -> List<(List<Part>, Frozen<Mi
         made = recipes[inner].1
         has_brackets = rng.below(3) == 0
         mixes.push(
-          if has_brackets { Frozen.of(label.in_brackets("r{inner}", "R", made)) } else { made }
+          if has_brackets {
+            Frozen.of(label.in_brackets("r{inner}", "R", made, label.ingredient_list(made)))
+          } else {
+            made
+          }
         )
       }
     }
