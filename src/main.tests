@@ -345,6 +345,13 @@ test "a supplier who has used up their idempotency keys can still add an allerge
 
     feed = company.supplier.with_header("idempotency-key", "third")
     expect feed.put(path, declaration("70", ["milk"])).text_at("error") == "too_many"
+    swap = feed.put(path, declaration("80", ["soy"]))
+    expect swap.status() == 429 and swap.text_at("error") == "too_many"
+    expect swap.header("retry-after") == "86400"
+    expect swap.text_at("message").contains("too many idempotency keys")
+    expect swap.text_at("message").contains("adds allergens and removes none would be taken")
+    expect company.status(menu.pie) == "approved"
+
     warning = declaration("80", ["milk", "peanuts"])
     expect feed.put(path, warning).status() == 200
     expect company.status(menu.pie) == "pending" and company.label(menu.pie).contains("peanuts")
