@@ -1,11 +1,12 @@
 // Tests that cover every route, or the whole server through faults.
 import json { Json }
+import random
 import server/access_test { Customer }
 import server/request_search
 import server/scenarios { anonymous, kill, set_disk_fault, start }
 import server/two_worlds
 import server/verbs { Verbs }
-import ./food { Declaration, Nutrient, per_nutrient }
+import ./food { Allergen, Declaration, Nutrient, per_nutrient }
 import ./label { Label }
 import ./recipe { Recipe }
 import ./scene {
@@ -362,6 +363,31 @@ test "a supplier who has used up their idempotency keys can still add an allerge
     cream = add_ingredient(new_user("Dairy", "supplier"), "Cream", "30")
     foreign = feed.put("/ingredients/{cream}", warning)
     expect foreign.status() == 404 and foreign.body == feed.put("/ingredients/none", warning).body
+  })
+}
+
+// test/suppliers.py has the quota on versions, which is too high to reach here.
+test "whichever limit refuses a revision, it says what would be taken, and that is" (seed: u64)
+    with scenarios {
+  set_time_limit(120s)
+  var rng = random.new(seed)
+  per_day = "REVISIONS_PER_DAY={1 + rng.below(6)}"
+  scenarios.run(main_with_two_keys, settings: [scene.admin_setting, per_day], () => {
+    mill = new_user("Mill", "supplier")
+    path = "/ingredients/{add_ingredient(mill, "Cocoa", "0")}"
+    for step in 0..10 {
+      feed = if rng.below(3) == 0 { mill } else { mill.with_header("idempotency-key", "{step}") }
+      fat = "{rng.below(2)}"
+      reply =
+        feed.put(path, declaration(fat, ["eggs", "milk", "soy"].filter(_ => rng.below(2) == 0)))
+      if reply.status() == 200 { continue }
+      expect reply.text_at("message").contains("adds allergens and removes none would be taken")
+
+      current = json.decode<List<Text>>(mill.get(path).json_at("allergens"))
+      added = Allergen.all.first_where(it => not current.has(it.name)) else panic("there are 15")
+      expect feed.put(path, declaration(fat, current.map(it => it[..]) + [added.name])).status()
+        == 200
+    }
   })
 }
 
