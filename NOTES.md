@@ -51,7 +51,7 @@
 - A revision that isn't a warning gets 429 `too_often` if its ingredient has `REVISIONS_PER_DAY` or more that are less than 24 hours old. That also says that a warning would be taken, and `Retry-After` has the seconds until this one would be, rounded up. Every saved revision counts, warnings too, but creating the ingredient doesn't. Where both limits apply, the reply is the 409.
 - If the server's clock is set back, a revision that's now dated in the future counts until 24 hours after its date. `Retry-After` is never over a day, so a retry may then be told to wait again.
 - Neither limit applies to a preview, or to a `PUT` that says the same as the current version.
-- A caller may use 100,000 idempotency keys in a day, and a write with another gets 429 `too_many`. A warning, or an ingredient's `PUT` that changes nothing, is still taken, but its key isn't remembered.
+- A caller may use 100,000 idempotency keys in a day, and a write with another gets 429 `too_many`. A warning, or an ingredient's `PUT` that changes nothing, is still taken, but its key isn't remembered. Any other revision's 429 says that a warning would be taken.
 - Depth has no limit of its own, but all recipes together have a workload limit, so that any revision can be saved in one change. It's some 20,000 ordinary recipes, or a chain of over 1,000 that each add an ingredient. A recipe that would pass it gets 409, and one that alone takes over 30 s may get 422. A rename that would pass it, by lengthening entries or splitting one, gets 409 too.
 - Saved recipes that are past that limit still open. Until formulators bring them under it, a recipe or a rename is taken only if it doesn't raise the total, and a revision is still saved unless it runs out of time or memory.
 - That limit counts each ingredient with parts as if they were as long as they can be, and each entry with brackets as if it combined with no other. Low yields count inside brackets too. So fewer recipes fit if they use parts or marks.

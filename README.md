@@ -58,7 +58,7 @@ Every version of every label stays in memory, and nothing can be deleted. The da
 | `PUT /rounding-tables` | admin | A table for each nutrient |
 | `GET /serving-sizes`, `/rounding-tables`, `/rounding-tables/versions/:n` | employees | |
 | `POST /ingredients` | supplier | `name`, `per_100g`, `allergens` and maybe `parts` |
-| `PUT /ingredients/:id` | its supplier | A revision: `per_100g`, `allergens` and maybe new `parts`. It gets 429 past the daily limit, and 409 past 10,000 versions, unless it's a *warning*, which adds allergens and removes none |
+| `PUT /ingredients/:id` | its supplier | A revision: `per_100g`, `allergens` and maybe new `parts`. It gets 429 past the daily limit or 100,000 idempotency keys in a day, and 409 past 10,000 versions, unless it's a *warning*, which adds allergens and removes none |
 | `PUT /ingredients/:id/name` | formulator | A new `name`, which labels print at once. It isn't a revision, so the `version` stays. It gets 409 if the labels would pass the workload limit (NOTES.md) |
 | `GET /ingredients`, `/ingredients/:id`, `/ingredients/:id/versions/:n` | employees, and its supplier | The first two show the current name, and a version shows the one that it was saved under |
 | `POST /ingredients/:id/preview` | employees | Takes a revision, saves nothing, and lists the labels that would be `changed` (how, and whether each `loses_approval`) and `unchanged` |
@@ -136,6 +136,7 @@ Only tested:
 - Turning a rounded amount or a serving size into text, each nutrient's field and unit, which spelling of an ingredient is printed, and the rest of a comparison.
 - That a supplier can read only their own ingredients, and can't use the employees' routes. Pairs of servers that differ in one recipe or decision have to send suppliers the same bytes, on every route.
 - That a revision or a rename and its labels are saved together, through crashes, disk faults and races.
+- That each limit's refusal of a revision says that a warning would be taken.
 - The daily limit, against a model, through restarts and a clock that's set back, and with revisions that arrive together.
 - That contradictory values and blank parts which an earlier release saved stay readable and in use, and that recipes which it saved past the workload limit open and can be brought down.
 - A supplier's quotas, that a bad `REVISIONS_PER_DAY` stops the start, and that a token which is revoked during a request saves nothing (test/suppliers.py).

@@ -225,7 +225,7 @@ fn admit_revision(
   if declared == current.declared { return none }
   if not declared.is_warning_after(current.declared) {
     revision_limits.check(versions, id, now, limit)
-    if over_key_limit is some(refusal) { fail refusal }
+    if over_key_limit is some(refusal) { fail revision_limits.too_many_keys(refusal) }
   }
 
   declared

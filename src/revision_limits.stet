@@ -35,6 +35,16 @@ pub fn check(versions: History<IngredientVersion>, id: Str, now: Moment, limit: 
   }
 }
 
+// The store's refusal of one more idempotency key, in words that a supplier can act on.
+pub fn too_many_keys(refusal: error.Error) -> error.Error {
+  explained = error.new(
+    429,
+    "too many idempotency keys were used in the last 24 hours, but {exemption()}",
+    code: "too_many",
+  )
+  error.with_retry_after(explained, refusal.wait())
+}
+
 fn exemption() -> Sentence {
   "a revision that adds allergens and removes none would be taken"
 }
