@@ -1,7 +1,7 @@
 # Notes
 
 ## Open questions about the spec
-- **May a rename be refused on a server that's near its workload limit?** The ticket gives no such refusal. But a longer name can make the labels too large to save in one change, and a supplier's warning would then fail (rules 8 and 14). So for now, a rename that would pass the limit gets 409. Counting every name as 200 bytes would avoid that on a new server, but far fewer recipes would fit.
+- **May a supplier change some parts and keep a saved one that has no letter or number?** They may "resend an ingredient's current parts". For now that means the whole list, as it does for the ten values. So any other list with such a part gets 400, even in a warning.
 
 ## Rules that must always hold
 1. A label's numbers are exact through every nested recipe and yield, and are rounded once, for printing.
@@ -38,7 +38,7 @@
 - A decision records the versions that were current when it was made. Later revisions that leave the label alone don't change that record.
 - A `PUT` that says the same as the current version adds no version. Otherwise the later of two `PUT`s wins, and both are kept.
 - Entries whose whole texts read the same are printed once, in one of their spellings, by their combined weight. That ignores case, the kind and number of spaces, how an accent was typed, and invisible characters, and counts each of README.md's three groups as one character. Any dot above an i is taken for the dot of `İ`. Equal weights are in order of the text that's printed, and there the groups don't count.
-- A list of parts is let off the need for letters or numbers only if all of it is the same as the current one. A saved name or description that has none gets 400 if it's sent again.
+- A saved name or description that has no letter or number gets 400 if it's sent again, as in a recipe's `PUT`.
 - A start recomputes every label. One that a new release prints differently is reopened, with the cause `release`. If that can't be saved, the server doesn't start.
 - A rename isn't a revision. The ingredient keeps its id, supplier, version number, values, allergens and parts, and the limits on revisions neither count a rename nor refuse one. The name may be another ingredient's. Sending exactly the current name changes nothing, but a change of case is a rename. A revision keeps the current name, and gets 400 if it sends one.
 - A rename reopens labels by the same rule as a revision, with the cause `renamed`. It doesn't touch any supplier's parts, even those that spell the old name.

@@ -133,11 +133,11 @@ Only tested:
 - A rename's reply, refusals and `cause`, that the daily limit doesn't refuse one, and that past versions and decisions show the names of their own time.
 - That a label with no parts or marks reads as it did before there were any. `stet check` shows that older data still opens.
 - That the workload allows for any values and parts that a supplier could send, and is what it was for a recipe with no parts or marks. Random recipes are compared with their largest revision. test/long_entries.py and test/low_yields.py fill the server, and then grow the parts, the names and the amounts.
-- Turning a rounded amount or a serving size into text, each nutrient's field and unit, which spelling of an ingredient is printed, and the rest of a comparison.
+- Turning a rounded amount or a serving size into text, each nutrient's field and unit, which spelling of an ingredient is printed and that retyping doesn't change that, and the rest of a comparison.
 - That a supplier can read only their own ingredients, and can't use the employees' routes. Pairs of servers that differ in one recipe or decision have to send suppliers the same bytes, on every route.
 - That a revision or a rename and its labels are saved together, through crashes, disk faults and races.
 - That each limit's refusal of a revision says that a warning would be taken.
 - The daily limit, against a model, through restarts and a clock that's set back, and with revisions that arrive together.
 - That contradictory values and blank parts which an earlier release saved stay readable and in use, and that recipes which it saved past the workload limit open and can be brought down.
 - A supplier's quotas, that a bad `REVISIONS_PER_DAY` stops the start, and that a token which is revoked during a request saves nothing (test/suppliers.py).
-- Size. test/full_size.py checks 5,000 recipes, and nesting 1,000 deep, against Python's fractions. A revision that changes all 5,000 labels takes under half a second. slow/limits.py fills the server to its limit, where one takes 1 to 3 s, or up to about 9 s if every label lists 2,000 ingredients, or megabytes of parts in rare characters. Other writes wait meanwhile, and a rename or a start takes about as long.
+- Size. test/full_size.py checks 5,000 recipes, and nesting 1,000 deep, against Python's fractions. A revision that changes all 5,000 labels takes under half a second. slow/limits.py fills the server to its limit, where one takes 1 to 3 s, or up to about 12 s if every label lists 2,000 ingredients, or megabytes of parts in rare characters. Other writes wait meanwhile, and a rename or a start takes about as long.

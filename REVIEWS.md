@@ -1,4 +1,5 @@
 # Reviews
+The four bugs below have since been fixed, and so have the second review's two choices. The owner settled the first review's choices as built.
 
 ## 2027-01-07, of 605062d
 Two small bugs, both about text that nobody can see. I found no wrong number, missing allergen, stale approval, leak or panic.

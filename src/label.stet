@@ -157,6 +157,8 @@ fn combine(made: Mix) -> Map<Text, Combined> {
     prove name_key(listed.text) == matched_by
     rank = added_water.rank(listed, weight)
     prove rank.value() == rank_in(made, listed, weight)
+
+    // This entry adds to its own group's weight, and to no other.
     prove every key: Text {
       combined_weight(made, weights.entry_list()[..done + 1], key)
         == combined_weight(made, weights.entry_list()[..done], key)

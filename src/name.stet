@@ -19,7 +19,7 @@ pub spec fn name_key(name: Str) -> Text {
 }
 
 // The name without regard to case, to how its spaces and accents were typed, or to characters that
-// print as nothing.
+// print as nothing. Equal weights are listed in its order.
 pub fn sort_key(name: Str) -> Text {
   var seen = ""
   for char in name.chars {
@@ -33,8 +33,8 @@ pub fn sort_key(name: Str) -> Text {
   unicode.name_key(seen)
 }
 
-// Counts Turkish's four i's as one character, since a name's language is unknown. So it does the
-// apostrophes, and the hyphens. In a sort key, İ has become an i with an accent, which is its dot.
+// Counts each of three groups as one character: Turkish's four i's, since a name's language is
+// unknown, the apostrophes and the hyphens. In a sort key, İ has become an i and a dot above.
 pub fn join_groups(sort_key: Str) -> Text {
   if not has_grouped(sort_key) { return sort_key }
 
