@@ -131,7 +131,7 @@ Only tested:
 - Previews, the 409 for a circular recipe, that a decision is only overturned by naming it, and that a decision records nothing extra. Random histories are compared with a plain model, over every nutrient, parts, both marks, renames, two serving sizes and both verdicts.
 - The 400s for too many or too long parts and for a mark on the wrong line, and that replies show parts and marks.
 - A rename's reply, refusals and `cause`, that the daily limit doesn't refuse one, and that past versions and decisions show the names of their own time.
-- That a label with no parts or marks reads as it did before there were any. `stet check` shows that older data still opens.
+- That parts and marks change no label that doesn't use them, and that an upgrade reopens just the labels that print differently. `stet check` shows that older data still opens.
 - That the workload allows for any values and parts that a supplier could send, and is what it was for a recipe with no parts or marks. Random recipes are compared with their largest revision. test/long_entries.py and test/low_yields.py fill the server, and then grow the parts, the names and the amounts.
 - Turning a rounded amount or a serving size into text, each nutrient's field and unit, which spelling of an ingredient is printed and that retyping doesn't change that, and the rest of a comparison.
 - That a supplier can read only their own ingredients, and can't use the employees' routes. Pairs of servers that differ in one recipe or decision have to send suppliers the same bytes, on every route.
