@@ -57,6 +57,23 @@ test "a decision is overturned only by a reviewer who names it" {
   })
 }
 
+test "a comment has up to 4,000 bytes, and is shown whole" {
+  with_server(() => {
+    company = new_company()
+    pie = company.add_menu().pie
+    path = "/labels/{pie}/decisions"
+    longest = "é".repeat(2_000)
+    expect company.reviewer.post(path, approval_with(longest + "a")).status() == 400
+    expect company.status(pie) == "pending"
+    expect company.reviewer.post(path, approval_with(longest)).status() == 201
+    expect company.reviewer.get("{path}/1").text_at("decision.comment") == longest
+  })
+}
+
+fn approval_with(comment: Str) -> Text {
+  json.object().put("label_version", 1).put("verdict", "approved").put("comment", comment).finish()
+}
+
 test "a reopened label isn't compared with a version whose approval was overturned" {
   with_server(() => {
     company = new_company()

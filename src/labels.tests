@@ -116,3 +116,55 @@ test "a comparison has what differs between two versions, and nothing else" {
     expect company.reviewer.get("{path}?from=5").status() == 404
   })
 }
+
+// Returns Bar, whose three versions were approved, rejected and approved.
+fn Company.add_reviewed_bar(self) -> Text {
+  cocoa = add_ingredient(@supplier, "Cocoa", "10", ["milk"])
+  bar = @add_recipe("Bar", [grams_of(cocoa, 100)])
+  @approve(bar)
+  @revise(cocoa, "20", ["soy"])
+  expect @decide(bar, 2, "rejected").status() == 201
+  @revise(cocoa, "30", ["soy"])
+  @approve(bar)
+  bar
+}
+
+test "a label's versions and decisions come newest first, a page at a time" {
+  (list, number) = each(("versions", "version"), ("decisions", "number"))
+  with_server(() => {
+    company = new_company()
+    path = "/labels/{company.add_reviewed_bar()}/{list}"
+    first = company.reviewer.get("{path}?limit=2")
+    expect first.int_at("items.size") == 2
+    expect first.int_at("items.0.{number}") == 3 and first.int_at("items.1.{number}") == 2
+    second = company.reviewer.get("{path}?limit=2&from={first.text_at("next")}")
+    expect second.int_at("items.size") == 1 and second.int_at("items.0.{number}") == 1
+    expect second.json_at("next") == "null"
+    if list == "decisions" {
+      expect first.json_at("items.0.is_in_force") == "true"
+      expect first.json_at("items.1.is_in_force") == "false"
+      expect second.json_at("items.0.is_in_force") == "false"
+    }
+
+    expect company.reviewer.get("{path}?limit=200").int_at("items.size") == 3
+    for limit in [0, 201] {
+      expect company.reviewer.get("{path}?limit={limit}").status() == 400
+    }
+  })
+}
+
+test "a comparison may go backward, or stay on one version, but needs a version to start from" {
+  with_server(() => {
+    company = new_company()
+    path = "/labels/{company.add_reviewed_bar()}/compare"
+    expect company.reviewer.get("{path}?from=3&to=1").json_at("difference")
+      == `{"nutrients":[{"nutrient":"fat","from":"30 g","to":"10 g"}],`
+        + `"allergens_added":["milk"],"allergens_removed":["soy"]}`
+
+    same = company.reviewer.get("{path}?from=3")
+    expect same.int_at("to") == 3
+    expect same.json_at("difference")
+      == `{"nutrients":[],"allergens_added":[],"allergens_removed":[]}`
+    expect company.reviewer.get(path).status() == 400
+  })
+}

@@ -1,8 +1,8 @@
 import tasks
 import server/scenarios
 import ./scene {
-  add_ingredient, admin, new_user, serving_size, grams_of, nested, new_company, recipe_body,
-  with_server,
+  add_ingredient, admin, bracketed, new_user, serving_size, grams_of, nested, new_company,
+  recipe_body, with_server,
 }
 
 with scenarios
@@ -47,6 +47,17 @@ test "a recipe needs known lines, a known serving size and a yield from above 0 
   })
 }
 
+test "a recipe has 1 to 100 lines" {
+  (count, status) = each((0, 400), (100, 201), (101, 400))
+  with_server(() => {
+    company = new_company()
+    line = grams_of(add_ingredient(company.supplier, "Flour", "0"), 1)
+    lines = List.filled(count, json.encode(line)).join(",")
+    body = recipe_body("Dough", [line]).replace(json.encode(line), lines)
+    expect company.formulator.post("/recipes", body).status() == status
+  })
+}
+
 test "a recipe that would contain itself is refused, with the cycle" {
   with_server(() => {
     company = new_company()
@@ -60,6 +71,24 @@ test "a recipe that would contain itself is refused, with the cycle" {
       expect reply.int_at("cycle.size") == length and reply.contains(inner)
     }
 
+    expect company.formulator.get("/recipes/{dough}").int_at("version") == 1
+  })
+}
+
+test "a cycle through brackets is refused too, in order, and costs no approval" {
+  with_server(() => {
+    company = new_company()
+    sugar = add_ingredient(company.supplier, "Sugar", "0")
+    dough = company.add_recipe("Dough", [grams_of(sugar, 100)])
+    company.approve(dough)
+    bread = company.add_recipe("Bread", [bracketed(dough, 100)])
+    crumbs = company.add_recipe("Crumbs", [nested(bread, 100)])
+
+    circular = recipe_body("Dough", [bracketed(crumbs, 100)])
+    reply = company.formulator.put("/recipes/{dough}", circular)
+    expect reply.status() == 409 and reply.text_at("error") == "circular_recipe"
+    expect json.decode<List<Text>>(reply.json_at("cycle")) == [dough, crumbs, bread]
+    expect company.is_at(dough, "approved", 1)
     expect company.formulator.get("/recipes/{dough}").int_at("version") == 1
   })
 }
