@@ -1,6 +1,6 @@
 # Recipe label approval
 
-An HTTP service that computes food labels from nested recipes and records reviewers' approvals. When a supplier revises an ingredient, or a formulator renames one, just the labels that would read differently lose their approval.
+An HTTP service that computes food labels from nested recipes and records reviewers' approvals. When a supplier revises an ingredient, or a formulator renames one, just the labels that would print differently lose their approval.
 
 ## Running it
 

@@ -4,7 +4,7 @@ import ./scene { admin, Company, grams_of, nested, new_company, recipe_body, tab
 
 with scenarios
 
-test "just the labels that would read differently lose their approval" {
+test "just the labels that would print differently lose their approval" {
   with_server(() => {
     company = new_company()
     menu = company.add_menu()

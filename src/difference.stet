@@ -9,7 +9,7 @@ pub Change<T: Json> is Json
 
 pub data NutrientChange { nutrient: Nutrient, from: Text, to: Text }
 
-// What reads the same in both is left out.
+// What prints the same in both is left out.
 pub data Difference is Json {
   name: Change<Text>?,
   serving: Change<Text>?,

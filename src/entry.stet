@@ -1,8 +1,8 @@
-// The entries of an ingredient list, before those that read the same are combined.
+// The entries of an ingredient list, before those that match are combined.
 import ./food { max_part_bytes, max_parts, PartNames }
 
 // A supplier's revision can change what's in brackets, which makes an entry longer, or splits two
-// that read the same. `source` and `max_size` don't change with it, so the workload goes by those.
+// that match. `source` and `max_size` don't change with it, so the workload goes by those.
 pub data Entry {
   text: Text,
   source: Text?,  // the id of what fills its brackets, if it has any

@@ -155,7 +155,7 @@ test "a recipe in brackets keeps its own list, and reopens just the labels that 
   })
 }
 
-test "brackets nest, and combine with whatever reads the same" {
+test "brackets nest, and combine with whatever matches" {
   with_server(() => {
     company = new_company()
     bought = add_chocolate(company.supplier)

@@ -3,8 +3,9 @@ import big { Nat }
 import json { Json }
 import ./entry { Entry }
 import ./food { Allergen, Nutrient, per_nutrient, PerNutrient }
+import ./matching { folded, Keys, match_key }
 import ./mix { Grams, Mix }
-import ./name { join_groups, Name, name_key, sort_key }
+import ./name { Name }
 import ./rounding { RoundingTable }
 import ./typing { all_print_same, prints_same }
 import ./water { rank_in }
@@ -70,12 +71,13 @@ pub fn in_brackets(id: Str, name: Str, made: Mix, listed: [Text]) -> Mix {
 
 // The weight of all the entries that have this key, with added water counted by what's left of it.
 spec fn combined_weight(made: Mix, weights: [MapEntry<Entry, Nat>], key: Str) -> Int {
-  weights.sum(it => if name_key(it.key.text) == key { rank_in(made, it.key, it.value) } else { 0 })
+  weights.sum(it => if match_key(it.key.text) == key { rank_in(made, it.key, it.value) } else { 0 })
 }
 
+// Whether an entry of the list matches this name.
 pub spec fn names(listed: [Text], name: Str) -> Bool {
   opaque
-  any shown in listed { name_key(shown) == name_key(name) }
+  any shown in listed { match_key(shown) == match_key(name) }
 }
 
 spec fn has_text(weights: Map<Entry, Nat>, text: Str) -> Bool {
@@ -94,12 +96,12 @@ pub spec fn lists_ingredients(listed: [Text], made: Mix) -> Bool {
 
 spec fn comes_before(a: Str, b: Str, made: Mix) -> Bool {
   weights = made.ingredients.entry_list()
-  of_a = combined_weight(made, weights, name_key(a))
-  of_b = combined_weight(made, weights, name_key(b))
-  name_key(a) != name_key(b) and (of_a > of_b or (of_a == of_b and sort_key(a) <= sort_key(b)))
+  of_a = combined_weight(made, weights, match_key(a))
+  of_b = combined_weight(made, weights, match_key(b))
+  match_key(a) != match_key(b) and (of_a > of_b or (of_a == of_b and folded(a) <= folded(b)))
 }
 
-data Combined { name: Text, sort_key: Text, weight: Nat }
+data Combined { name: Text, tie_key: Text, weight: Nat }
 
 // Heaviest first, and ties by name.
 pub fn ingredient_list(made: Mix) -> List<Text> {
@@ -108,7 +110,7 @@ pub fn ingredient_list(made: Mix) -> List<Text> {
   var listed = combine(made).entry_list()
   listed.sort_with((a, b) => {
     order = a.value.weight.compare(b.value.weight)
-    order > 0 or (order == 0 and a.value.sort_key < b.value.sort_key)
+    order > 0 or (order == 0 and a.value.tie_key < b.value.tie_key)
   })
 
   listed.map(group => group.value.name)
@@ -121,14 +123,14 @@ fn is_preferred(spelling: Str, other: Str) -> Bool {
   order < 0 or (order == 0 and spelling < other)
 }
 
-// Names that read the same, such as two suppliers' sugar, make one entry, or else splitting an
+// Entries that match, such as two suppliers' sugar, are listed as one, or else splitting an
 // ingredient would move it down the list.
 fn combine(made: Mix) -> Map<Text, Combined> {
-  claim every it, _ in made.ingredients { result.has(name_key(it.text)) }
+  claim every it, _ in made.ingredients { result.has(match_key(it.text)) }
   claim every key, group in result {
     has_text(made.ingredients, group.name)
-      and name_key(group.name) == key
-      and sort_key(group.name) == group.sort_key
+      and match_key(group.name) == key
+      and folded(group.name) == group.tie_key
       and group.weight.value() == combined_weight(made, made.ingredients.entry_list(), key)
   }
 
@@ -140,11 +142,11 @@ fn combine(made: Mix) -> Map<Text, Combined> {
     invariant done + _rest.size() == weights.size
 
     // Each entry so far has a group, even if it weighs nothing.
-    invariant every i in 0..done { entries.has(name_key(weights.entry_list()[i].key.text)) }
+    invariant every i in 0..done { entries.has(match_key(weights.entry_list()[i].key.text)) }
     invariant every key, group in entries {
       has_text(weights, group.name)
-        and name_key(group.name) == key
-        and sort_key(group.name) == group.sort_key
+        and match_key(group.name) == key
+        and folded(group.name) == group.tie_key
     }
 
     invariant every key: Text {
@@ -152,9 +154,8 @@ fn combine(made: Mix) -> Map<Text, Combined> {
         == if entries.get(key) is some(group) { group.weight.value() } else { 0 }
     }
 
-    alone = Combined { name: listed.text, sort_key: sort_key(listed.text), weight: Nat.zero() }
-    matched_by = join_groups(alone.sort_key)
-    prove name_key(listed.text) == matched_by
+    Keys { for_matching, for_ties } = matching.keys_of(listed.text)
+    alone = Combined { name: listed.text, tie_key: for_ties, weight: Nat.zero() }
     rank = added_water.rank(listed, weight)
     prove rank.value() == rank_in(made, listed, weight)
 
@@ -162,10 +163,10 @@ fn combine(made: Mix) -> Map<Text, Combined> {
     prove every key: Text {
       combined_weight(made, weights.entry_list()[..done + 1], key)
         == combined_weight(made, weights.entry_list()[..done], key)
-          + if key == matched_by { rank.value() } else { 0 }
+          + if key == for_matching { rank.value() } else { 0 }
     }
 
-    edit group = entries.get_or_insert(matched_by, alone)
+    edit group = entries.get_or_insert(for_matching, alone)
     if is_preferred(alone.name, group.name) { group = Combined { ..alone, weight: group.weight } }
     group.weight = group.weight.add(rank)
     spec done += 1

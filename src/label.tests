@@ -59,7 +59,7 @@ fn are_combined(one: Str, other: Str) -> Bool {
   listed.size == 2 and listed[1] == "Oats"
 }
 
-test "names that read the same are one ingredient" {
+test "names that match are one ingredient" {
   for it in chars_with("White_Space") {
     for name in ["Cane{it}sugar", "cane {it}sugar"] { expect are_combined("Cane sugar", name) }
   }
@@ -71,7 +71,7 @@ test "names that read the same are one ingredient" {
   }
 }
 
-test "names that read differently are never one ingredient" {
+test "names that don't match are never one ingredient" {
   (one, other) = each(("Pâte", "Pâté"), ("Pea nut", "Peanut"), ("E 1.1", "E 11"), ("米", "麦"))
   expect label_of([(one, 3), ("Oats", 4), (other, 2)]).ingredients == ["Oats", one, other]
 }

@@ -32,7 +32,7 @@ test "a nested recipe's numbers are used before they're rounded" {
   })
 }
 
-test "a supplier's revision gives a new version to just the labels that read differently" {
+test "a supplier's revision gives a new version to just the labels that print differently" {
   with_server(() => {
     company = new_company()
     menu = company.add_menu()

@@ -12,59 +12,6 @@ fn is_name(text: Str) -> Bool {
     and not text.char_list().any(char => char.is_unsafe_to_print())
 }
 
-// Entries combine if they have the same key.
-pub spec fn name_key(name: Str) -> Text {
-  opaque
-  join_groups(sort_key(name))
-}
-
-// The name without regard to case, to how its spaces and accents were typed, or to characters that
-// print as nothing. Equal weights are listed in its order.
-pub fn sort_key(name: Str) -> Text {
-  var seen = ""
-  for char in name.chars {
-    if char.is_space() {
-      if not seen.ends_with(" ") { seen.push(' ') }
-    } else if not unicode.is_default_ignorable(char) {
-      seen.push_char(char)
-    }
-  }
-
-  unicode.name_key(seen)
-}
-
-// Counts each of three groups as one character: Turkish's four i's, since a name's language is
-// unknown, the apostrophes and the hyphens. In a sort key, İ has become an i and a dot above.
-pub fn join_groups(sort_key: Str) -> Text {
-  if not has_grouped(sort_key) { return sort_key }
-
-  var joined = "", letter: Char = ' '
-  for char in sort_key.chars {
-    if char == dot_above and unicode.nfd("{letter}").starts_with("i") { continue }
-    if unicode.category(char) is not :nonspacing_mark { letter = counts_as(char) }
-    joined.push_char(counts_as(char))
-  }
-
-  unicode.nfc(joined)
-}
-
-const dot_above: Char = '\u{307}'
-
-table counts_as(char: Char) -> Char {
-  'ı'                                   => 'i'
-  '\u{2018}' or '\u{2019}' or '\u{2bc}' => '\''
-  '\u{2010}' or '\u{2011}'              => '-'
-  else                                  => char
-}
-
-fn has_grouped(sort_key: Str) -> Bool {
-  for char in sort_key.chars {
-    if char == dot_above or counts_as(char) != char { return true }
-  }
-
-  false
-}
-
 // Unicode has no list of the characters that print as a blank, so a name needs one that doesn't.
 pub fn is_visible(name: Str) -> Bool {
   name.char_list().any(char => {

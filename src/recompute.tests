@@ -51,8 +51,7 @@ fn retyped(edit rng: random.Rng, text: Str) -> Text {
   }
 }
 
-// Only what began as jam has parts. There are few to choose from, so the two jams often read the
-// same.
+// Only what began as jam has parts. There are few to choose from, so the two jams often match.
 fn random_parts(edit rng: random.Rng, name: Str) -> List<Text> {
   if name != "Jam" { return [] }
   List.filled_by(1 + rng.below(2), _ => {

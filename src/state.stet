@@ -255,12 +255,12 @@ pub State is saved_state.Stored {
     kept_is_recorded = tx.keeps_rule("a recipe is the last of its versions", is_recorded)
     proved require kept_is_recorded
 
-    reads_differently = labels.all_changes(before.labels, ((id, version), _, added) => {
+    prints_differently = labels.all_changes(before.labels, ((id, version), _, added) => {
       row = added else return false
       version == before.labels.count_under(id) + 1 and not is_shown(before.labels, id, row.label)
     })
 
-    tx.guard_rule("a label gets a new version only if it reads differently", reads_differently)
+    tx.guard_rule("a label gets a new version only if it prints differently", prints_differently)
 
     only_names_differ = labels.all_changes(before.labels, ((id, version), _, added) => {
       row = added else return true

@@ -122,11 +122,11 @@ test "a recipe is the last of its versions" {
   }).contains("the last of")
 }
 
-test "a label gets a new version only if it reads differently" {
+test "a label gets a new version only if it prints differently" {
   expect broken_rule("mill", :supplier, it => print_bread(edit it, "Loaf")) == ""
   same = each("Bread", "Bre\u{200b}ad")
   expect broken_rule("mill", :supplier, it => print_bread(edit it, same))
-    .contains("reads differently")
+    .contains("prints differently")
 }
 
 // Gives the bread's label a new version, for a rename, with this slip in it.

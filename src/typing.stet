@@ -1,5 +1,6 @@
 // Texts print the same if they differ only in how an accent was typed, or in the zero-width
-// characters U+200B, U+2060 and U+FEFF.
+// characters U+200B, U+2060 and U+FEFF. A label keeps its approval only if it prints the same.
+// Whether two entries are listed as one is a looser test, in matching.stet.
 import unicode
 
 pub fn prints_same(a: Str, b: Str) -> Bool { a == b or compare(a, b) == 0 }
