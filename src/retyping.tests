@@ -1,4 +1,4 @@
-// Which changes of text cost a label its approval.
+// A label whose texts are only retyped prints the same, and so keeps its approval.
 import server/scenarios { kill, start }
 import ./scene {
   add_ingredient, bracketed, grams_of, new_company, post_ingredient, with_parts, with_server,
