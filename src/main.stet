@@ -44,9 +44,18 @@ fn reprint_saved_labels() {
   database.change(rules.no_caller(), (state, tx) => recompute.reprint_all(edit state, tx.now))
 }
 
+// The workload limit keeps changes small. But an earlier release may have saved recipes that are
+// past it, and their labels still have to be reprinted.
+pub const store_options = saved_state.Options { max_change_bytes: system.no_limit }
+
 fn main() {
   claim before http.serve { reprint_saved_labels returned _ }
 
+  run(store_options)
+}
+
+// The whole server. A test can pass it a store with lower limits.
+pub fn run(options: saved_state.Options) {
   system.private_file_modes()  // Recipes are trade secrets.
   host = settings.host("HOST") else "127.0.0.1"
   port = settings.port("PORT") else 8080
@@ -54,14 +63,9 @@ fn main() {
   daily_limit = DailyLimit.from_settings()
   http_config = http.Config { max_body: 65_536, logged_params: ["id"] }
 
-  // The workload limit keeps changes small. But an earlier release may have saved recipes that are
-  // past it, and their labels still have to be reprinted.
-  store_options = saved_state.Options { max_change_bytes: system.no_limit }
-
   // Check the settings first, since opening the data may upgrade it, and that can't be undone.
   http_config.validate(host)
-  with saved_state.Store = database.open(store_options),
-      settings.Given = settings.give(daily_limit) {
+  with saved_state.Store = database.open(options), settings.Given = settings.give(daily_limit) {
     reprint_saved_labels()
     cores.each(config.core_count(port), _ => {
       http.serve(

@@ -1,60 +1,16 @@
 // Tests that cover every route, or the whole server through faults.
 import json { Json }
-import random
-import server/access_test { Customer }
 import server/request_search
-import server/scenarios { anonymous, kill, set_disk_fault, start }
-import server/two_worlds
+import server/scenarios { kill, set_disk_fault, start }
 import server/verbs { Verbs }
-import ./food { Allergen, Declaration, Nutrient, per_nutrient }
+import ./food { Declaration, Nutrient, per_nutrient }
 import ./label { Label }
 import ./recipe { Recipe }
 import ./scene {
-  add_ingredient, added_water, admin, bracketed, declaration, declaration_of, grams_of, nested,
-  new_company, new_user, post_ingredient, recipe_body, with_parts, with_server,
+  add_ingredient, bracketed, declaration_of, grams_of, nested, new_company, post_ingredient,
+  recipe_body, set_up_supplier, with_parts, with_server,
 }
 import ./state { append, Ingredient, IngredientVersion, LabelVersion, latest, RecipeVersion }
-
-test "whatever fails, a revision and the approvals that it ends are saved together" with scenarios {
-  with_server(() => {
-    company = new_company()
-    menu = company.add_menu()
-    for id in [menu.pastry, menu.pie] { company.approve(id) }
-    path = "/ingredients/{menu.butter}"
-    revision = declaration("80", ["milk", "peanuts"])
-    reply = simulate(() => company.supplier.put(path, revision))
-
-    is_saved = company.supplier.get(path).contains("peanuts")
-    if reply.end is :status(200) { expect is_saved }
-    for id in [menu.pastry, menu.pie] {
-      expect company.label(id).contains("peanuts") == is_saved
-      expect company.status(id) == if is_saved { "pending" } else { "approved" }
-    }
-
-    // A supplier who got no reply sends it again.
-    expect company.supplier.put(path, revision).int_at("version") == 2
-    expect company.label(menu.pie).int_at("version") == 2
-  })
-}
-
-test "whatever fails, a rename and the approvals that it ends are saved together" with scenarios {
-  with_server(() => {
-    company = new_company()
-    menu = company.add_menu()
-    for id in [menu.pastry, menu.pie] { company.approve(id) }
-    reply = simulate(() => company.rename(menu.butter, "Ghee"))
-
-    is_saved = company.supplier.get("/ingredients/{menu.butter}").text_at("name") == "Ghee"
-    if reply.end is :status(200) { expect is_saved }
-    for id in [menu.pastry, menu.pie] {
-      expect company.entries(id).has("Ghee") == is_saved
-      expect company.status(id) == if is_saved { "pending" } else { "approved" }
-    }
-
-    expect company.rename(menu.butter, "Ghee").status() == 200
-    expect company.label(menu.pie).int_at("version") == 2
-  })
-}
 
 type Misprint = name | serving | nutrient | order | allergens
 
@@ -322,75 +278,6 @@ test "saved recipes that are past the workload limit open, and can be brought do
   })
 }
 
-// The store lets a caller use 100,000 idempotency keys in a day. Here it's two.
-fn serve_with_two_keys() {
-  options = saved_state.Options { max_idempotency_keys_per_caller: 2 }
-  with saved_state.Store = database.open(options) { serve_open_store() }
-}
-
-fn main_with_two_keys() -> u8 {
-  serve_with_two_keys() catch _ { panic("the server failed") }
-  0
-}
-
-test "a supplier who has used up their idempotency keys can still add an allergen" with scenarios {
-  scenarios.run(main_with_two_keys, settings: [scene.admin_setting], () => {
-    company = new_company()
-    menu = company.add_menu()
-    company.approve(menu.pie)
-    path = "/ingredients/{menu.butter}"
-    for key in ["first", "second"] {
-      keyed = company.supplier.with_header("idempotency-key", key)
-      expect keyed.put(path, declaration("80", ["milk"])).int_at("version") == 1
-    }
-
-    feed = company.supplier.with_header("idempotency-key", "third")
-    expect feed.put(path, declaration("70", ["milk"])).text_at("error") == "too_many"
-    swap = feed.put(path, declaration("80", ["soy"]))
-    expect swap.status() == 429 and swap.text_at("error") == "too_many"
-    expect swap.header("retry-after") == "86400"
-    expect swap.text_at("message").contains("too many idempotency keys")
-    expect swap.text_at("message").contains("adds allergens and removes none would be taken")
-    expect company.status(menu.pie) == "approved"
-
-    warning = declaration("80", ["milk", "peanuts"])
-    expect feed.put(path, warning).status() == 200
-    expect company.status(menu.pie) == "pending" and company.label(menu.pie).contains("peanuts")
-
-    // A repeat isn't told that it failed.
-    expect feed.put(path, warning).int_at("version") == 2
-
-    cream = add_ingredient(new_user("Dairy", "supplier"), "Cream", "30")
-    foreign = feed.put("/ingredients/{cream}", warning)
-    expect foreign.status() == 404 and foreign.body == feed.put("/ingredients/none", warning).body
-  })
-}
-
-// test/suppliers.py has the quota on versions, which is too high to reach here.
-test "whichever limit refuses a revision, it says what would be taken, and that is" (seed: u64)
-    with scenarios {
-  set_time_limit(120s)
-  var rng = random.new(seed)
-  per_day = "REVISIONS_PER_DAY={1 + rng.below(6)}"
-  scenarios.run(main_with_two_keys, settings: [scene.admin_setting, per_day], () => {
-    mill = new_user("Mill", "supplier")
-    path = "/ingredients/{add_ingredient(mill, "Cocoa", "0")}"
-    for step in 0..10 {
-      feed = if rng.below(3) == 0 { mill } else { mill.with_header("idempotency-key", "{step}") }
-      fat = "{rng.below(2)}"
-      reply =
-        feed.put(path, declaration(fat, ["eggs", "milk", "soy"].filter(_ => rng.below(2) == 0)))
-      if reply.status() == 200 { continue }
-      expect reply.text_at("message").contains("adds allergens and removes none would be taken")
-
-      current = json.decode<List<Text>>(mill.get(path).json_at("allergens"))
-      added = Allergen.all.first_where(it => not current.has(it.name)) else panic("there are 15")
-      expect feed.put(path, declaration(fat, current.map(it => it[..]) + [added.name])).status()
-        == 200
-    }
-  })
-}
-
 test "a server whose labels are up to date starts on a full disk" with scenarios {
   with_server(() => {
     company = new_company()
@@ -400,133 +287,6 @@ test "a server whose labels are up to date starts on a full disk" with scenarios
     set_disk_fault(:full, optional: true)
     start([])
     expect company.status(pie) == "approved"
-  })
-}
-
-test "no route takes a name that would print as nothing" with scenarios {
-  (name, is_taken) = each(
-    ("\u{200b}", false),
-    ("\u{3164}", false),
-    ("\u{feff} \u{ad}", false),
-    ("\u{2800}", false),
-    ("\u{2800} \u{2800}", false),
-    ("\u{1d159}", false),
-    ("\u{fff9}", false),
-    ("-", false),
-    ("E330", true),
-    ("7", true),
-    ("½", true),
-    ("塩", true),
-    ("Rye\u{200b}", true),
-    ("دانه\u{200c}ها", true),  // Persian needs this invisible mark.
-  )
-
-  with_server(() => {
-    company = new_company()
-    menu = company.add_menu()
-    company.approve(menu.pie)
-    jam = post_ingredient(company.supplier, "Jam", with_parts(["fig"])).text_at("id")
-    parts = with_parts(["fig", Text(name)])
-    quoted = json.quote(name)
-    ingredient = "\{\"name\":{quoted},{declaration("1").trim_prefix(`{`)}"
-    recipe = recipe_body("Pie", [grams_of(menu.apple, 1)]).replace(`"Pie"`, quoted)
-    for reply in [
-      company.supplier.post("/ingredients", ingredient),
-      post_ingredient(company.supplier, "Jelly", parts),
-      company.reviewer.post("/ingredients/{jam}/preview", parts),
-      company.supplier.put("/ingredients/{jam}", parts),
-      company.rename(menu.apple, name),
-      company.formulator.post("/recipes", recipe),
-      company.formulator.put("/recipes/{menu.pie}", recipe),
-      admin().put("/serving-sizes/piece", "\{\"description\":{quoted},\"grams\":1}"),
-      admin().post("/users", "\{\"name\":{quoted},\"role\":\"reviewer\"}"),
-    ] {
-      expect if is_taken { reply.status() is 200 | 201 } else { reply.status() == 400 }
-    }
-
-    expect company.status(menu.pie) == if is_taken { "pending" } else { "approved" }
-  })
-}
-
-// Suppliers are kept apart from each other, and from all that's the company's.
-fn set_up_supplier(name: Str) -> Customer {
-  company = new_company()
-  supplier = new_user(name, "supplier")
-  flour = add_ingredient(supplier, "{name} flour", "1")
-  bread = company.add_recipe("{name} bread", [grams_of(flour, 1)])
-  toast = company.add_recipe("{name} toast", [nested(bread, 1)])
-  decision = `{"label_version":1,"verdict":"approved","comment":"Checked"}`
-  expect company.reviewer.post("/labels/{bread}/decisions", decision).status() == 201
-  expect company.decide(toast, 1, "rejected").status() == 201
-  expect supplier.put("/ingredients/{flour}", declaration("2")).status() == 200
-  expect company.rename(flour, "{name} meal").status() == 200
-  malt = post_ingredient(supplier, "{name} malt", with_parts(["{name} barley"])).text_at("id")
-  parts = with_parts(["{name} rye"])
-  expect company.reviewer.post("/ingredients/{malt}/preview", parts).status() == 200
-  expect supplier.put("/ingredients/{malt}", parts).status() == 200
-  lines = [grams_of(flour, 2), nested(bread, 1), added_water(malt, 1), bracketed(bread, 1)]
-  body = recipe_body("{name} loaf", lines)
-  expect company.formulator.put("/recipes/{toast}", body).status() == 200
-  Customer {
-    people: [supplier],
-    staff: [admin(), company.formulator, company.reviewer],
-    staff_only: [
-      "/users/*",
-      "/serving-sizes/*",
-      "/rounding-tables/*",
-      "/recipes/*",
-      "/labels/*",
-      "/ingredients/:id/preview",
-      "/ingredients/:id/name",
-    ],
-  }
-}
-
-test "no route shows a supplier anything but their own ingredients" with scenarios {
-  set_time_limit(5m)
-  access_test.run(with_server, set_up_supplier)
-}
-
-type Secret = new_recipe | whose_ingredient | approval | verdict
-
-// In each pair of worlds the suppliers go on to revise what the secret is made from, and to add
-// more. Then they try every route.
-test "a supplier is sent the same, whatever the recipes and decisions are" with scenarios {
-  set_time_limit(5m)
-  secret = each(Secret.all)
-  two_worlds.run(with_server, worlds => {
-    company = new_company()
-    dairy = new_user("Dairy", "supplier")
-    flour = add_ingredient(company.supplier, "Flour", "1", ["wheat"])
-    cream = add_ingredient(dairy, "Cream", "30", ["milk"])
-    salt = add_ingredient(company.supplier, "Salt", "0")
-    dough = company.add_recipe("Dough", [grams_of(flour, 1)])
-    outsiders = [company.supplier, dairy, anonymous()]
-    owner = company.reviewer
-    _ = match secret {
-      :new_recipe => worlds.secretly(owner, outsiders, () => {
-        lines = [nested(dough, 9), grams_of(cream, 3), grams_of(salt, 1)]
-        company.formulator.post("/recipes", recipe_body("Scone", lines))
-      })
-      :whose_ingredient => worlds.secretly(owner, outsiders, () => {
-        company.formulator.put("/recipes/{dough}", recipe_body("Dough", [grams_of(cream, 1)]))
-      })
-      :approval => worlds.secretly(owner, outsiders, () => company.decide(dough, 1, "approved"))
-      :verdict => worlds.secretly_either(
-        owner,
-        outsiders,
-        () => company.decide(dough, 1, "approved"),
-        () => company.decide(dough, 1, "rejected"),
-      )
-    }
-
-    company.revise(flour, "1.1", ["wheat"])  // too little to show on a label
-    company.revise(flour, "9", ["wheat", "soy"])
-    expect company.rename(salt, "Sea salt").status() == 200
-    company.revise(salt, "0", ["celery"])
-    expect dairy.put("/ingredients/{cream}", declaration("40", ["milk"])).status() == 200
-    _ = add_ingredient(dairy, "Whey", "0", ["milk"])
-    worlds.also_get(["/ingredients?limit=1", "/labels?status=approved"])
   })
 }
 

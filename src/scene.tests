@@ -1,5 +1,6 @@
 // Helpers for the tests that run the whole server on a simulated network, disk and clock.
 import json
+import server/access_test { Customer }
 import server/scenarios { Reply, TestClient, as_user }
 import ./food { Millionths, Nutrient }
 import ./main
@@ -141,4 +142,39 @@ pub fn Company.decide(self, id: Str, version: Int, verdict: Str, replaces: Int? 
 
 pub fn Company.approve(self, id: Str) {
   expect @decide(id, @label(id).int_at("version"), "approved").status() == 201
+}
+
+// A supplier with some of everything, for the tests that try every route. Suppliers are kept apart
+// from each other, and from all that's the company's.
+pub fn set_up_supplier(name: Str) -> Customer {
+  company = new_company()
+  supplier = new_user(name, "supplier")
+  flour = add_ingredient(supplier, "{name} flour", "1")
+  bread = company.add_recipe("{name} bread", [grams_of(flour, 1)])
+  toast = company.add_recipe("{name} toast", [nested(bread, 1)])
+  decision = `{"label_version":1,"verdict":"approved","comment":"Checked"}`
+  expect company.reviewer.post("/labels/{bread}/decisions", decision).status() == 201
+  expect company.decide(toast, 1, "rejected").status() == 201
+  expect supplier.put("/ingredients/{flour}", declaration("2")).status() == 200
+  expect company.rename(flour, "{name} meal").status() == 200
+  malt = post_ingredient(supplier, "{name} malt", with_parts(["{name} barley"])).text_at("id")
+  parts = with_parts(["{name} rye"])
+  expect company.reviewer.post("/ingredients/{malt}/preview", parts).status() == 200
+  expect supplier.put("/ingredients/{malt}", parts).status() == 200
+  lines = [grams_of(flour, 2), nested(bread, 1), added_water(malt, 1), bracketed(bread, 1)]
+  body = recipe_body("{name} loaf", lines)
+  expect company.formulator.put("/recipes/{toast}", body).status() == 200
+  Customer {
+    people: [supplier],
+    staff: [admin(), company.formulator, company.reviewer],
+    staff_only: [
+      "/users/*",
+      "/serving-sizes/*",
+      "/rounding-tables/*",
+      "/recipes/*",
+      "/labels/*",
+      "/ingredients/:id/preview",
+      "/ingredients/:id/name",
+    ],
+  }
 }
