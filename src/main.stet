@@ -22,7 +22,7 @@ import ./standards
 import ./state { database }
 import ./users
 
-fn add_routes(edit router: http.Router<Text>) {
+pub fn add_routes(edit router: http.Router<Text>) {
   users.add_routes(edit router)
   labels.add_routes(edit router)
   decisions.add_routes(edit router)
