@@ -1,12 +1,12 @@
 // What today's release does with the data that an earlier one saved.
 import json
-import server/scenarios { kill }
+import server/scenarios { kill, start }
 import ./earlier_release { save_butter, save_label, save_recipe, upgrade, with_earlier_release }
-import ./food { Nutrient }
+import ./food { Nutrient, per_nutrient }
 import ./label { Label }
 import ./scene {
-  add_ingredient, bracketed, declaration_of, grams_of, nested, new_company, post_ingredient,
-  recipe_body, with_parts,
+  add_ingredient, bracketed, Company, declaration_of, grams_of, nested, new_company,
+  post_ingredient, recipe_body, with_parts,
 }
 
 with scenarios
@@ -137,32 +137,91 @@ test "a blank part that an earlier release saved stays in use, and holds up no a
   })
 }
 
-// These labels come to over 80 MB, and the upgrade has to reprint all but one.
+test "a blank recipe name that an earlier release saved stays in use, but can't be sent again" {
+  with_earlier_release(() => {
+    company = new_company()
+    oats = add_ingredient(company.supplier, "Oats", "0")
+    body = recipe_body("-", [grams_of(oats, 100)])
+    dash = save_recipe(company, body)
+    save_label(company, dash, printed => {
+      printed.serving = "1 piece (100 g)"
+      printed.nutrients = per_nutrient(it => "0 {it.unit}")
+      printed.ingredients = ["Oats"]
+    })
+
+    box = company.add_recipe("Box", [bracketed(dash, 100)])
+    for id in [dash, box] { company.approve(id) }
+
+    upgrade()
+    expect [dash, box].all(id => company.status(id) == "approved")
+    expect company.entries(box) == ["- (Oats)"]
+    expect company.formulator.put("/recipes/{dash}", body).status() == 400
+
+    company.revise(oats, "0", ["gluten"])
+    expect [dash, box].all(id => company.status(id) == "pending")
+    company.revise_recipe(dash, "Flakes", [grams_of(oats, 100)])
+    expect company.entries(box) == ["Flakes (Oats)"]
+  })
+}
+
+fn salt_with(allergens: [Str]) -> Text {
+  declaration_of(Nutrient.all.map(it => (it, "1")), allergens)
+}
+
+// Plain is just salt, and is approved. `top` ends a chain of 400 low yields, `b` is that in
+// brackets, and `bar` is the last of 3,000 recipes that are made of `b`.
+data Overload { salt: Text, plain: Text, top: Text, b: Text, bar: Text }
+
+// These labels come to over 80 MB, and an upgrade has to reprint nearly all of them.
+fn save_overload(company: Company) -> Overload {
+  salt = post_ingredient(company.supplier, "Salt", salt_with([])).text_at("id")
+  plain = company.add_recipe("Plain", [grams_of(salt, 100)])
+  company.approve(plain)
+  var top = company.add_recipe("Brine", [grams_of(salt, 100)])
+  for _ in 0..400 {
+    top = save_recipe(company, recipe_body("Brine", [nested(top, 100)], 0.000001))
+  }
+
+  b = save_recipe(company, recipe_body("B", [bracketed(top, 100)]))
+  bar = save_recipe(company, recipe_body("Bar", [nested(b, 100)]), copies: 3_000)
+  Overload { salt, plain, top, b, bar }
+}
+
 test "saved recipes that are past the workload limit open, and can be brought down" {
   set_time_limit(5m)
   with_earlier_release(() => {
     company = new_company()
-    ones = Nutrient.all.map(it => (it, "1"))
-    salt = post_ingredient(company.supplier, "Salt", declaration_of(ones)).text_at("id")
-    plain = company.add_recipe("Plain", [grams_of(salt, 100)])
-    company.approve(plain)
-    var top = company.add_recipe("Brine", [grams_of(salt, 100)])
-    for _ in 0..400 {
-      top = save_recipe(company, recipe_body("Brine", [nested(top, 100)], 0.000001))
-    }
-
-    b = save_recipe(company, recipe_body("B", [bracketed(top, 100)]))
-    of_b = recipe_body("Bar", [nested(b, 100)])
-    bar = save_recipe(company, of_b, copies: 3_000)
+    Overload { salt, plain, top, b, bar } = save_overload(company)
 
     upgrade()
     expect company.status(plain) == "approved" and company.entries(bar) == ["Brine (Salt)"]
+    of_b = recipe_body("Bar", [nested(b, 100)])
     expect company.formulator.post("/recipes", of_b).status() == 409
 
     company.revise_recipe(top, "Brine", [grams_of(salt, 100)])
-    warning = declaration_of(ones, ["peanuts"])
-    expect company.supplier.put("/ingredients/{salt}", warning).status() == 200
+    expect company.supplier.put("/ingredients/{salt}", salt_with(["peanuts"])).status() == 200
     expect company.status(plain) == "pending" and company.label(plain).contains("peanuts")
     expect company.formulator.post("/recipes", of_b).status() == 201
+  })
+}
+
+test "saved recipes that are past the workload limit hold up no allergen, only a longer name" {
+  set_time_limit(5m)
+  with_earlier_release(() => {
+    company = new_company()
+    Overload { salt, plain, bar, .. } = save_overload(company)
+
+    upgrade()
+    expect company.supplier.put("/ingredients/{salt}", salt_with(["peanuts"])).status() == 200
+    kill()
+    start([])
+    expect company.status(plain) == "pending"
+    last = company.label(bar)
+    expect last.json_at("label.allergens") == `["peanuts"]`
+    expect last.text_at("cause.ingredient.id") == salt
+    expect last.int_at("cause.ingredient.version") == 2
+
+    expect company.rename(salt, "Salts").status() == 409
+    expect company.rename(salt, "Sale").status() == 200
   })
 }
