@@ -1,4 +1,6 @@
-// The stored data, and the rules that every change to it has to follow.
+// The stored data. The rules that every change to it has to follow are in state_rules.stet.
+part state_rules
+
 import error
 import server/saved_state { Tx }
 import server/store
@@ -174,148 +176,5 @@ pub fn State.has_source(self, line: Line) -> Bool {
   match line.kind {
     :ingredient => @ingredients.has(line.id)
     :recipe => @recipes.has(line.id)
-  }
-}
-
-pub State is saved_state.Stored {
-  // A token can be revoked while a request that used it is waiting for its turn.
-  fn check_caller(self, user: saved_state.AppUser, _now: Moment) {
-    hash = user.key_hash else return
-    if @users.get(user.id)?.token_hash != some(hash) { fail error.new(401, code: "token_revoked") }
-  }
-
-  // Every rule but the last two is checked at each change. Those with a `proved require` are proved
-  // of every route. The ones about roles aren't, since a proof doesn't link `tx.role` to a caller.
-  fn rules(before: State, after: State, edit tx: Tx) {
-    // A new table won't compile until it's listed here.
-    State {
-      users,
-      ingredients,
-      ingredient_versions,
-      renames,
-      serving_sizes,
-      rounding_tables,
-      recipes,
-      recipe_versions,
-      labels,
-      decisions,
-      workloads,
-      total_workload,
-    } = after
-
-    is_admin = tx.role == Role.admin.rank
-    by_admin = users.all_changes(before.users, (_, _, _) => is_admin)
-      and serving_sizes.all_changes(before.serving_sizes, (_, _, _) => is_admin)
-      and rounding_tables.all_changes(before.rounding_tables, (_, _, _) => is_admin)
-    tx.guard_rule("only an admin changes users and standards", by_admin)
-
-    history_is_kept = ingredients.all_old_rows(before.ingredients, _ => false)
-      and ingredient_versions.all_old_rows(before.ingredient_versions, _ => false)
-      and renames.all_old_rows(before.renames, _ => false)
-      and rounding_tables.all_old_rows(before.rounding_tables, _ => false)
-      and recipe_versions.all_old_rows(before.recipe_versions, _ => false)
-      and labels.all_old_rows(before.labels, _ => false)
-      and decisions.all_old_rows(before.decisions, _ => false)
-    kept_history = tx.keeps_rule("history is never changed or lost", history_is_kept)
-    proved require kept_history
-
-    // A past decision can't be read without its reviewer.
-    none_is_removed = users.all_changes(before.users, (_, _, saved) => saved is not none)
-      and serving_sizes.all_changes(before.serving_sizes, (_, _, saved) => saved is not none)
-    kept_rows = tx.keeps_rule("no user or serving size is removed", none_is_removed)
-    proved require kept_rows
-
-    is_own = ingredients.all_changes(before.ingredients, (_, _, added) => {
-      tx.role == Role.supplier.rank and added?.supplier == some(tx.user_id)
-    })
-
-    tx.guard_rule("only a supplier adds an ingredient, in their own name", is_own)
-
-    by_its_supplier = ingredient_versions.all_changes(
-      before.ingredient_versions,
-      ((id, _), _, _) => {
-        tx.role == Role.supplier.rank and ingredients.get(id)?.supplier == some(tx.user_id)
-      },
-    )
-    tx.guard_rule("only its supplier revises an ingredient", by_its_supplier)
-
-    is_formulator = tx.role == Role.formulator.rank
-    by_formulator = recipes.all_changes(before.recipes, (_, _, _) => is_formulator)
-      and recipe_versions.all_changes(before.recipe_versions, (_, _, _) => is_formulator)
-    tx.guard_rule("only a formulator writes recipes", by_formulator)
-
-    renamed_by_formulator = renames.all_changes(before.renames, (_, _, _) => is_formulator)
-    tx.guard_rule("only a formulator renames an ingredient", renamed_by_formulator)
-
-    is_recorded = recipes.all_changes(before.recipes, (id, _, saved) => {
-      saved is not none
-        and saved == recipe_versions.get((id, recipe_versions.count_under(id)))?.recipe
-    })
-
-    kept_is_recorded = tx.keeps_rule("a recipe is the last of its versions", is_recorded)
-    proved require kept_is_recorded
-
-    prints_differently = labels.all_changes(before.labels, ((id, version), _, added) => {
-      row = added else return false
-      version == before.labels.count_under(id) + 1 and not is_shown(before.labels, id, row.label)
-    })
-
-    tx.guard_rule("a label gets a new version only if it prints differently", prints_differently)
-
-    only_names_differ = labels.all_changes(before.labels, ((id, version), _, added) => {
-      row = added else return true
-      if row.cause is not :renamed(_) { return true }
-      before.labels.get((id, version - 1)) is some(earlier)
-        and row.label.prints_like(Label { ..earlier.label, ingredients: row.label.ingredients })
-    })
-
-    tx.guard_rule("a rename changes only a label's ingredient list", only_names_differ)
-
-    by_reviewer = decisions.all_changes(before.decisions, (_, _, added) => {
-      tx.role == Role.reviewer.rank and added?.reviewer == some(tx.user_id)
-    })
-
-    tx.guard_rule("only a reviewer decides, in their own name", by_reviewer)
-
-    on_current_version = decisions.all_changes(before.decisions, ((id, _), _, added) => {
-      added?.label_version == some(labels.count_under(id))
-    })
-
-    kept_on_current_version =
-      tx.keeps_rule("a decision is about the label's current version", on_current_version)
-    proved require kept_on_current_version
-
-    adds_up = workloads.total_change(before.workloads, amount => amount)
-      == i128(total_workload) - i128(before.total_workload)
-    kept_adds_up = tx.keeps_rule("the workloads add up", adds_up)
-    proved require kept_adds_up
-
-    // A formulator's request can break these two, and then gets 409 with the message. Nothing else
-    // is refused for them, since a release may find that the saved recipes are over the limit.
-    has_room = total_workload <= workload.limit or total_workload <= before.total_workload
-    fits = recipes.all_changes(before.recipes, (_, _, _) => has_room)
-    tx.guard_rule("one change can recompute every label", fits, message: workload.refusal)
-    name_fits = renames.all_changes(before.renames, (_, _, _) => has_room)
-    tx.guard_rule("a new name leaves room for that", name_fits, message: workload.rename_refusal)
-
-    // No label is ever out of date. This one is only proved, since checking it would mean computing
-    // the labels twice. Every start makes it so, and package.stet lets no route skip the proof.
-    if not tx.skips_proof {
-      proved require if is_up_to_date(before.labels, sources(before)) {
-        is_up_to_date(labels, sources(after))
-      }
-    }
-
-    // No change gives an ingredient values that contradict each other, unless it already had them.
-    values_agree = ingredient_versions.all_changes(
-      before.ingredient_versions,
-      ((id, _), _, added) => {
-        values = added?.declared.per_100g else return true
-        earlier = before.ingredient_versions.get((id, before.ingredient_versions.count_under(id)))
-        contradiction(values) is none or earlier?.declared.per_100g == some(values)
-      },
-    )
-
-    proved require values_agree
   }
 }
