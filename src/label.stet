@@ -60,7 +60,10 @@ pub fn print(name: Str, made: Mix, size: ServingSize, tables: PerNutrient<Roundi
   }
 }
 
-// A recipe as one entry, which has its own ingredient list, `listed`, in brackets.
+// A recipe as one entry, which has its own ingredient list in brackets. `listed` has to be
+// `ingredient_list(made)`. It's passed in because it's slow to work out, and the recipe's own label
+// usually has it already. The mix is still needed for its numbers, and for how long its entries
+// could become once those that match are split.
 pub fn in_brackets(id: Str, name: Str, made: Mix, listed: [Text]) -> Mix {
   claim result.denominator == made.denominator and result.nutrients == made.nutrients
   claim result.allergens == made.allergens

@@ -2,21 +2,37 @@
 // so there's no cached number to go stale.
 import error { Sentence }
 import ./approval
-import ./entry
 import ./freshness { current_label, is_up_to_date, Sources, sources, stands_for }
+import ./kitchen { Kitchen }
 import ./label { Label }
-import ./mix { Mix, Part }
 import ./nesting
-import ./recipe { Line, Lines }
-import ./state { append, Cause, is_shown, LabelVersion, latest, State }
+import ./state { append, Cause, is_shown, LabelVersion, State }
 import ./workload
 
 pub data Computed { label: Label, workload: Int }
-pub data Budget { most: Int, refusal: Sentence }
 
-// The label that each of these recipes should have now. A recipe that several share is cooked once.
-// It fails as soon as their workloads pass `budget`, if there is one.
-pub fn labels_of(state: State, ids: [Text], budget: Budget? = none) -> Map<Text, Computed> {
+// How much more workload a change may take on before it's refused.
+pub data Budget { left: Int, refusal: Sentence }
+
+// Each level of brackets can multiply a label's length, so a change that `State.rules` would refuse
+// has to be stopped sooner, before its labels fill the memory.
+fn budget_for(state: State, cause: Cause) -> Budget? {
+  left = max(workload.limit, state.total_workload)
+  match cause {
+    :recipe(_) => Budget { left, refusal: workload.refusal }
+    :renamed(_) => Budget { left, refusal: workload.rename_refusal }
+    else => none
+  }
+}
+
+fn Budget.spend(edit self, cost: Int) {
+  if cost > @left { fail error.conflict(@refusal) }
+  @left -= cost
+}
+
+// The label that each of these recipes should have now. It fails as soon as their workloads pass
+// `budget`, if there is one.
+pub fn labels_of(state: State, ids: [Text], take budget: Budget? = none) -> Map<Text, Computed> {
   claim if succeeds {
     every id in ids { result.has(id) }
   }
@@ -25,7 +41,7 @@ pub fn labels_of(state: State, ids: [Text], budget: Budget? = none) -> Map<Text,
     every id, computed in result { sources(state).gives(id, computed.label) }
   }
 
-  claim if budget is none { succeeds }
+  claim if (old budget) is none { succeeds }
 
   var labels = Map<Text, Computed>()
   if ids.is_empty() { return labels }
@@ -34,110 +50,28 @@ pub fn labels_of(state: State, ids: [Text], budget: Budget? = none) -> Map<Text,
     else panic("the rounding tables are set before the first recipe")
   :sorted(order) = nesting.cooking_order(state, ids) else panic("no recipe contains itself")
   wanted = Set.of(ids)
-  var kitchen = Kitchen {}, spent = 0
-  for id in order {
-    for line in nesting.stored_recipe(state, id).lines {
-      if line.kind is :recipe { kitchen.uses_left.increment((line.id, line.brackets)) }
-    }
-  }
-
+  var kitchen = Kitchen(state, order)
   for depth, id in order {
     invariant kitchen.agrees_with(sources(state), depth)
     invariant every done, computed in labels { sources(state).gives(done, computed.label) }
 
     recipe = nesting.stored_recipe(state, id)
-    parts = kitchen.parts_for(state, recipe.lines, proof_only(depth))
-    made = Frozen.of(mix.cook(parts, recipe.yield))
-    prove identical(sources(state).recipe_mix(id, depth + 1), some(made))
+    (parts, made) = kitchen.cook(state, id, recipe, proof_only(depth))
     if wanted.has(id) {
       cost = workload.of_recipe(parts, made)
-      spent += cost
-      if budget is some(it) and spent > it.most { fail error.conflict(it.refusal) }
-
+      if edit budget is some(it) { it.spend(cost) }
       size = state.serving_sizes.get(recipe.serving_size) else panic("a size is never removed")
       printed = label.print(recipe.name, made, size, tables)
       prove sources(state).label(id, depth + 1) == some(printed)
+      kitchen.keep(state, id, recipe, made, printed.ingredients, proof_only(depth + 1))
       labels[id] = Computed { label: printed, workload: cost }
+    } else {
+      kitchen.keep(state, id, recipe, made, none, proof_only(depth + 1))
     }
-
-    prove every key, cooked in kitchen.cooked {
-      identical(sources(state).inner_mix(key.0, key.1, depth + 1), some(cooked))
-    } by {
-      freshness.deeper_is_same(sources(state), key.0, depth, depth + 1)
-    }
-
-    if kitchen.uses_left.has((id, true)) {
-      listed = if wanted.has(id) {
-        labels[id].label.ingredients
-      } else {
-        label.ingredient_list(made)
-      }
-
-      prove label.ingredient_list(made) returns _ and identical(label.ingredient_list(made), listed)
-      kitchen.cooked[(id, true)] = Frozen.of(label.in_brackets(id, recipe.name, made, listed))
-    }
-
-    if kitchen.uses_left.has((id, false)) { kitchen.cooked[(id, false)] = made }
   }
 
   if not ids.all(id => labels.has(id)) { panic("the cooking order has every recipe") }
   labels
-}
-
-// The mixes that have been made so far, by a line's id and its mark. A cooked one is dropped after
-// its last use, since those of deeply nested recipes are large.
-type Kitchen {
-  raw: Map<(Text, Bool), Frozen<Mix>> = Map(),
-  cooked: Map<(Text, Bool), Frozen<Mix>> = Map(),
-  uses_left: Map<(Text, Bool), Int> = Map(),
-}
-
-// Whether each mix is the one that cooking from scratch would give.
-spec fn Kitchen.agrees_with(self, from: Sources, depth: Int) -> Bool {
-  (every key, made in @raw { identical(from.raw_mix(key.0, key.1), some(made)) })
-    and every key, made in @cooked { identical(from.inner_mix(key.0, key.1, depth), some(made)) }
-}
-
-fn Kitchen.parts_for(edit self, state: State, lines: Lines, depth: ProofOnly<Int>) -> List<Part> {
-  proved require @agrees_with(sources(state), depth)
-  claim @agrees_with(sources(state), depth)
-  claim sources(state).parts(lines, depth) is some(parts) and identical(parts, result)
-
-  var parts = List<Part>()
-  for at, line in lines {
-    invariant sources(state).parts(lines[..at], depth) is some(earlier)
-      and identical(earlier, parts)
-
-    parts.push(Part { grams: line.grams, mix: @mix_for(state, line, depth) })
-  }
-
-  parts
-}
-
-fn Kitchen.mix_for(edit self, state: State, line: Line, depth: ProofOnly<Int>) -> Frozen<Mix> {
-  proved require @agrees_with(sources(state), depth)
-  claim @agrees_with(sources(state), depth)
-  claim identical(sources(state).line_mix(line, depth), some(result))
-
-  match line.kind {
-    :recipe => {
-      key = (line.id, line.brackets)
-      edit left = @uses_left.get(key) else panic("every use was counted")
-      left -= 1
-      found = if left == 0 { @cooked.swap_remove(key) } else { @cooked.get(key) }
-      found else panic("a recipe is cooked after those inside it")
-    }
-    :ingredient =>
-      @raw.get_or_insert_by((line.id, line.water), () => raw_mix(state, line.id, line.water))
-  }
-}
-
-fn raw_mix(state: State, id: Str, water: Bool) -> Frozen<Mix> {
-  claim identical(sources(state).raw_mix(id, water), some(result))
-
-  (_, current) = latest(state.ingredient_versions, id)
-  listed = entry.of_ingredient(id, state.current_name(id), current.declared.parts, water)
-  Frozen.of(mix.of_ingredient(listed, current.declared))
 }
 
 // Gives each label that `cause` has changed a new version, and leaves the others as they are. Call
@@ -154,16 +88,7 @@ pub fn reprint(edit state: State, before: ProofOnly<Sources>, cause: Cause, now:
   reached = nesting.reached_by(state, cause)
   proof freshness.unreached_labels_stand(state.labels, before, sources(state), cause, reached)
 
-  // Each level of brackets can multiply a label's length, so a change that `State.rules` would
-  // refuse has to be stopped sooner, before its labels fill the memory.
-  most = max(workload.limit, state.total_workload)
-  budget = match cause {
-    :recipe(_) => some(Budget { most, refusal: workload.refusal })
-    :renamed(_) => some(Budget { most, refusal: workload.rename_refusal })
-    else => none
-  }
-
-  recomputed = labels_of(state, reached, budget)
+  recomputed = labels_of(state, reached, budget_for(state, cause))
   for id, computed in recomputed {
     invariant identical(sources(state), sources(old state))
     invariant every it: Text {
