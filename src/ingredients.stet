@@ -12,7 +12,7 @@ import ./freshness { is_up_to_date, sources }
 import ./name { check_visible, Name }
 import ./paging { Page, Wanted }
 import ./recompute
-import ./revision_limits { DailyLimit }
+import ./revision_limits { DailyLimit, Limits }
 import ./state {
   Versioned, append, database, last_row, latest, History, Ingredient, IngredientVersion, State,
 }
@@ -153,29 +153,28 @@ pub fn add(
 }
 
 fn revise(caller: Supplier, request: Request, id: Str, sent: Declaration) -> Response {
-  limit = settings.Given<DailyLimit>.get()
+  daily = settings.Given<DailyLimit>.get()
   database.write(request, caller.by, (state, tx) => {
-    http.json_of(200, save_revision(edit state, caller.by, id, sent, tx.now, limit, none))
+    http.json_of(200, save_revision(edit state, caller.by, id, sent, tx.now, Limits { daily }))
   }) catch refusal {
     // The store limits a caller's idempotency keys. Past that, a warning is saved without its key.
     if refusal.server_kind() is not :too_many_keys { fail refusal }
+    limits = Limits { daily, key_wait: refusal.wait() }
     saved = database.change(caller.by, (state, tx) => {
-      save_revision(edit state, caller.by, id, sent, tx.now, limit, refusal)
+      save_revision(edit state, caller.by, id, sent, tx.now, limits)
     })
 
     http.json_of(200, saved)
   }
 }
 
-// `over_key_limit` is the store's refusal, if the supplier has used too many idempotency keys.
 pub fn save_revision(
   edit state: State,
   by: SignedIn<Text>,
   id: Str,
   sent: Declaration,
   now: Moment,
-  limit: DailyLimit,
-  over_key_limit: error.Error?,
+  limits: Limits,
 ) -> IngredientView {
   // A supplier is never told that a revision was taken while any of it was dropped.
   claim if succeeds { declares(state, id, sent.per_100g, sent.allergens) }
@@ -199,7 +198,7 @@ pub fn save_revision(
   claim identical(state.renames, (old state).renames)
 
   _ = access.ingredient(state, by, id)
-  admitted = admit_revision(state.ingredient_versions, id, sent, now, limit, over_key_limit)
+  admitted = admit_revision(state.ingredient_versions, id, sent, now, limits)
   if admitted is some(declared) {
     before = freshness.snapshot(state)
     row = IngredientVersion { declared, at: now, renames: state.renames.count_under(id) }
@@ -217,16 +216,11 @@ fn admit_revision(
   id: Str,
   sent: Declaration,
   now: Moment,
-  limit: DailyLimit,
-  over_key_limit: error.Error?,
+  limits: Limits,
 ) -> Declaration? {
   (_, current) = latest(versions, id)
   declared = current.declared.revised_by(sent)
   if declared == current.declared { return none }
-  if not declared.is_warning_after(current.declared) {
-    revision_limits.check(versions, id, now, limit)
-    if over_key_limit is some(refusal) { fail revision_limits.too_many_keys(refusal) }
-  }
-
+  if not declared.is_warning_after(current.declared) { limits.check(versions, id, now) }
   declared
 }

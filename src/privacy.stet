@@ -5,7 +5,7 @@ import server/http { SignedIn }
 import ./food { Declaration }
 import ./ingredients { IngredientView, NewIngredient }
 import ./paging { Page, Wanted }
-import ./revision_limits { DailyLimit }
+import ./revision_limits { Limits }
 import ./state { State }
 
 // Every request that a supplier may make. Add a case for each new one.
@@ -13,13 +13,7 @@ pub type Call =
   | list(Wanted)
   | show(id: Text, version: Int?)
   | create(id: Text, new: NewIngredient, now: Moment)
-  | revise(
-    id: Text,
-    sent: Declaration,
-    now: Moment,
-    limit: DailyLimit,
-    over_key_limit: error.Error?,
-  )
+  | revise(id: Text, sent: Declaration, now: Moment, limits: Limits)
 
 type Outcome = page(Page<IngredientView>) | one(IngredientView) | refused(error.Error)
 
@@ -28,8 +22,8 @@ fn reply_to(edit state: State, by: SignedIn<Text>, call: Call) -> Outcome {
     :list(wanted) => :page(ingredients.visible_page(state, by, wanted))
     :show(id, version) => :one(ingredients.visible(state, by, id, version))
     :create(id, new, now) => :one(ingredients.add(edit state, by.id, id, new, now))
-    :revise(id, sent, now, limit, over_key_limit) =>
-      :one(ingredients.save_revision(edit state, by, id, sent, now, limit, over_key_limit))
+    :revise(id, sent, now, limits) =>
+      :one(ingredients.save_revision(edit state, by, id, sent, now, limits))
   }
 }
 

@@ -17,36 +17,45 @@ pub fn DailyLimit.from_settings() -> DailyLimit {
   DailyLimit { revisions: settings.int("REVISIONS_PER_DAY", 1, 10_000) else 10 }
 }
 
+// The limits as they stand for one request. The store counts idempotency keys itself, so if it has
+// refused this request's, `key_wait` is how long it said to wait.
+pub data Limits { daily: DailyLimit, key_wait: Duration? = none }
+
 // Fails unless the ingredient may have another revision now.
-pub fn check(versions: History<IngredientVersion>, id: Str, now: Moment, limit: DailyLimit) {
-  version = versions.count_under(id)
-  if version >= max_versions {
+pub fn Limits.check(self, versions: History<IngredientVersion>, id: Str, now: Moment) {
+  if versions.count_under(id) >= max_versions {
     fail error.conflict("it has too many versions, but {exemption()}", code: "quota")
   }
 
-  if version <= limit.revisions { return }  // It has too few revisions for their times to matter.
-  if limit.deciding_time(revision_times(versions, id)) is some(at) and now - at < 24h {
+  if @daily.wait(versions, id, now) is some(wait) {
     refusal = error.new(
       429,
       "it was revised too often in the last 24 hours, but {exemption()}",
       code: "too_often",
     )
-    fail error.with_retry_after(refusal, at + 24h - now)
+    fail error.with_retry_after(refusal, wait)
   }
-}
 
-// The store's refusal of one more idempotency key, in words that a supplier can act on.
-pub fn too_many_keys(refusal: error.Error) -> error.Error {
-  explained = error.new(
-    429,
-    "too many idempotency keys were used in the last 24 hours, but {exemption()}",
-    code: "too_many",
-  )
-  error.with_retry_after(explained, refusal.wait())
+  if @key_wait is some(wait) {
+    refusal = error.new(
+      429,
+      "too many idempotency keys were used in the last 24 hours, but {exemption()}",
+      code: "too_many",
+    )
+    fail error.with_retry_after(refusal, wait)
+  }
 }
 
 fn exemption() -> Sentence {
   "a revision that adds allergens and removes none would be taken"
+}
+
+// How long it is until there's room for another revision, or none if there's room now.
+fn DailyLimit.wait(self, versions: History<IngredientVersion>, id: Str, now: Moment) -> Duration? {
+  // It may have too few revisions for their times to matter.
+  if versions.count_under(id) <= @revisions { return none }
+  at = try @deciding_time(revision_times(versions, id))
+  if now - at < 24h { at + 24h - now } else { none }
 }
 
 // The first version is the ingredient's creation, and isn't a revision.
