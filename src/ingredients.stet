@@ -43,12 +43,11 @@ pub data IngredientView is Json {
   at: Moment,
 }
 
-// Shows the name after this many `renames`. With none, it's the name that the version was saved
-// under.
-pub fn view(state: State, id: Str, version: Int, renames: Int?) -> IngredientView {
+// Shows a version under the name that the ingredient had after this many `renames`.
+pub fn view(state: State, id: Str, version: Int, renames: Int) -> IngredientView {
   supplier = error.found(state.ingredients.get(id)).supplier
   saved = error.found(state.ingredient_versions.get((id, version)))
-  name = state.name_after(id, renames else saved.renames)
+  name = state.name_after(id, renames)
   Declaration { per_100g, allergens, parts } = saved.declared
   IngredientView { id, name, supplier, version, per_100g, allergens, parts, at: saved.at }
 }
@@ -74,17 +73,23 @@ pub fn visible_page(state: State, by: SignedIn<Text>, wanted: Wanted) -> Page<In
 }
 
 fn show(caller: AnyUser, request: Request, id: Str) -> IngredientView {
-  database.read(request, state => visible(state, caller.by, id, none))
+  database.read(request, state => visible_current(state, caller.by, id))
+}
+
+pub fn visible_current(state: State, by: SignedIn<Text>, id: Str) -> IngredientView {
+  _ = access.ingredient(state, by, id)
+  current_view(state, id)
 }
 
 fn show_version(caller: AnyUser, request: Request, id: Str, version: Int) -> IngredientView {
-  database.read(request, state => visible(state, caller.by, id, version))
+  database.read(request, state => visible_version(state, caller.by, id, version))
 }
 
-// With no version, it's the current one.
-pub fn visible(state: State, by: SignedIn<Text>, id: Str, version: Int?) -> IngredientView {
+// A version keeps the name that it was saved under.
+pub fn visible_version(state: State, by: SignedIn<Text>, id: Str, version: Int) -> IngredientView {
   _ = access.ingredient(state, by, id)
-  if version is some(number) { view(state, id, number, none) } else { current_view(state, id) }
+  saved = error.found(state.ingredient_versions.get((id, version)))
+  view(state, id, version, saved.renames)
 }
 
 // Whether the ingredient's current version has just these values and allergens.

@@ -11,7 +11,8 @@ import ./state { State }
 // Every request that a supplier may make. Add a case for each new one.
 pub type Call =
   | list(Wanted)
-  | show(id: Text, version: Int?)
+  | show(id: Text)
+  | show_version(id: Text, version: Int)
   | create(id: Text, new: NewIngredient, now: Moment)
   | revise(id: Text, sent: Declaration, now: Moment, limits: Limits)
 
@@ -20,7 +21,8 @@ type Outcome = page(Page<IngredientView>) | one(IngredientView) | refused(error.
 fn reply_to(edit state: State, by: SignedIn<Text>, call: Call) -> Outcome {
   match call {
     :list(wanted) => :page(ingredients.visible_page(state, by, wanted))
-    :show(id, version) => :one(ingredients.visible(state, by, id, version))
+    :show(id) => :one(ingredients.visible_current(state, by, id))
+    :show_version(id, version) => :one(ingredients.visible_version(state, by, id, version))
     :create(id, new, now) => :one(ingredients.add(edit state, by.id, id, new, now))
     :revise(id, sent, now, limits) =>
       :one(ingredients.save_revision(edit state, by, id, sent, now, limits))
