@@ -1,6 +1,6 @@
 import tasks
 import server/scenarios { kill, start }
-import ./scene { admin, Company, grams_of, nested, new_company, recipe_body, tables, with_server }
+import ./scene { admin, Company, grams_of, nested, new_company, tables, with_server }
 
 with scenarios
 
@@ -122,13 +122,12 @@ test "a decision records the recipes and rounding tables of its own time" {
     // None of these changes the pie's label, so the versions come from the time of the decision,
     // and not from when the label was printed.
     for grams in [20, 30] {
-      body = recipe_body("Pie", [nested(menu.pastry, grams), grams_of(menu.apple, 9 * grams)], 0.8)
-      expect company.formulator.put("/recipes/{menu.pie}", body).status() == 200
+      scaled = [nested(menu.pastry, grams), grams_of(menu.apple, 9 * grams)]
+      company.revise_recipe(menu.pie, "Pie", scaled, 0.8)
     }
 
     lines = [grams_of(menu.flour, 1), grams_of(menu.butter, 1)]
-    expect company.formulator.put("/recipes/{menu.pastry}", recipe_body("Crust", lines)).status()
-      == 200
+    company.revise_recipe(menu.pastry, "Crust", lines)
     for step in ["0.5", "5", "2.5"] {
       expect admin().put("/rounding-tables", tables(step)).status() == 200
     }

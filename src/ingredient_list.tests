@@ -3,8 +3,8 @@ import json
 import server/scenarios { TestClient }
 import ./recipe { Line }
 import ./scene {
-  add_ingredient, added_water, bracketed, Company, declaration, declaration_of, grams_of, nested,
-  new_company, new_user, post_ingredient, recipe_body, with_daily_limit, with_parts, with_server,
+  add_ingredient, added_water, bracketed, Company, declaration, grams_of, nested, new_company,
+  new_user, post_ingredient, recipe_body, with_daily_limit, with_parts, with_server,
 }
 
 with scenarios
@@ -51,14 +51,10 @@ test "an entry has its supplier's current parts, and combines by its whole text"
 
 fn Company.add_plain(self, name: Str) -> Text { add_ingredient(@supplier, name, "0") }
 
-fn Company.add_sugar(self) -> Text {
-  post_ingredient(@supplier, "Sugar", declaration_of([(:carbohydrate, "100")])).text_at("id")
-}
-
 test "added water is ranked by what's left of it, and is listed even if that's nothing" {
   with_server(() => {
     company = new_company()
-    (sugar, water) = (company.add_sugar(), company.add_plain("Water"))
+    (sugar, water) = (company.add_sweetener("Sugar"), company.add_plain("Water"))
     unmarked = [grams_of(sugar, 300), grams_of(water, 700)]
     syrup = company.add_recipe("Syrup", unmarked, 0.4)
     expect company.entries(syrup) == ["Water", "Sugar"]
@@ -126,7 +122,7 @@ test "a recipe in brackets keeps its own list, and reopens just the labels that 
       grams_of(chocolate, 50),
     ]
     pastry = company.add_recipe("Pastry", pastry_lines)
-    syrup_lines = [grams_of(company.add_sugar(), 300), added_water(water, 700)]
+    syrup_lines = [grams_of(company.add_sweetener("Sugar"), 300), added_water(water, 700)]
     syrup = company.add_recipe("Syrup", syrup_lines, 0.4)
     apple = company.add_plain("Apple")
     lines = [grams_of(apple, 500), bracketed(pastry, 450), nested(syrup, 400), grams_of(butter, 50)]
@@ -159,7 +155,7 @@ test "brackets nest, and combine with whatever matches" {
   with_server(() => {
     company = new_company()
     bought = add_chocolate(company.supplier)
-    (sugar, cocoa) = (company.add_sugar(), company.add_plain("Cocoa mass"))
+    (sugar, cocoa) = (company.add_sweetener("Sugar"), company.add_plain("Cocoa mass"))
     own = company.add_recipe("Chocolate", [grams_of(sugar, 2), grams_of(cocoa, 1)])
     chips = company.add_recipe("Chips", [grams_of(bought, 3), bracketed(own, 3), nested(own, 6)])
     cookie = company.add_recipe("Cookie", [bracketed(chips, 1)])

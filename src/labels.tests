@@ -1,7 +1,7 @@
 import server/scenarios
 import ./scene {
-  add_ingredient, admin, Company, grams_of, Menu, nested, new_company, recipe_body, serving_size,
-  tables, with_server,
+  add_ingredient, admin, Company, grams_of, Menu, nested, new_company, serving_size, tables,
+  with_server,
 }
 
 with scenarios
@@ -58,8 +58,8 @@ test "revising a recipe, a serving size or the rounding tables reprints labels t
   with_server(() => {
     company = new_company()
     menu = company.add_menu()
-    body = recipe_body("Pastry", [grams_of(menu.butter, 1), grams_of(menu.butter, 2)])
-    expect company.formulator.put("/recipes/{menu.pastry}", body).status() == 200
+    lines = [grams_of(menu.butter, 1), grams_of(menu.butter, 2)]
+    company.revise_recipe(menu.pastry, "Pastry", lines)
     expect versions(company, menu) == [2, 2, 1]
     expect admin().put("/rounding-tables", tables("20")).status() == 200
     expect versions(company, menu) == [2, 3, 1]
@@ -75,13 +75,11 @@ test "a label follows the serving size that its recipe has now, and no other" {
     expect admin().put("/serving-sizes/sheet", serving_size("200")).status() == 200
     expect versions(company, menu) == [1, 1, 1]
 
-    body = recipe_body("Pastry", [grams_of(menu.butter, 1)])
-    expect company.formulator.put("/recipes/{menu.pastry}", body).status() == 200
+    company.revise_recipe(menu.pastry, "Pastry", [grams_of(menu.butter, 1)])
     for id in [menu.pastry, menu.pie] { company.approve(id) }
 
     // The pie contains the pastry, but has a serving size of its own.
-    moved = recipe_body("Pastry", [grams_of(menu.butter, 1)], size: "sheet")
-    expect company.formulator.put("/recipes/{menu.pastry}", moved).status() == 200
+    company.revise_recipe(menu.pastry, "Pastry", [grams_of(menu.butter, 1)], size: "sheet")
     expect company.label(menu.pastry).text_at("label.nutrients.fat") == "160 g"
     expect company.status(menu.pastry) == "pending" and company.status(menu.pie) == "approved"
     expect versions(company, menu) == [3, 2, 1]
@@ -99,8 +97,7 @@ test "a comparison has what differs between two versions, and nothing else" {
     company = new_company()
     menu = company.add_menu()
     company.revise(menu.butter, "60", ["soy"])
-    body = recipe_body("Crust", [grams_of(menu.butter, 1)])
-    expect company.formulator.put("/recipes/{menu.pastry}", body).status() == 200
+    company.revise_recipe(menu.pastry, "Crust", [grams_of(menu.butter, 1)])
     expect admin().put("/serving-sizes/piece", serving_size("50")).status() == 200
 
     path = "/labels/{menu.pastry}/compare"

@@ -47,10 +47,9 @@ test "no route takes a name that would print as nothing" with scenarios {
     jam = post_ingredient(company.supplier, "Jam", with_parts(["fig"])).text_at("id")
     parts = with_parts(["fig", Text(name)])
     quoted = json.quote(name)
-    ingredient = "\{\"name\":{quoted},{declaration("1").trim_prefix(`{`)}"
     recipe = recipe_body("Pie", [grams_of(menu.apple, 1)]).replace(`"Pie"`, quoted)
     for reply in [
-      company.supplier.post("/ingredients", ingredient),
+      post_ingredient(company.supplier, name, declaration("1")),
       post_ingredient(company.supplier, "Jelly", parts),
       company.reviewer.post("/ingredients/{jam}/preview", parts),
       company.supplier.put("/ingredients/{jam}", parts),

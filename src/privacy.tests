@@ -36,7 +36,7 @@ test "a supplier is sent the same, whatever the recipes and decisions are" {
         company.formulator.post("/recipes", recipe_body("Scone", lines))
       })
       :whose_ingredient => worlds.secretly(owner, outsiders, () => {
-        company.formulator.put("/recipes/{dough}", recipe_body("Dough", [grams_of(cream, 1)]))
+        company.put_recipe(dough, "Dough", [grams_of(cream, 1)])
       })
       :approval => worlds.secretly(owner, outsiders, () => company.decide(dough, 1, "approved"))
       :verdict => worlds.secretly_either(

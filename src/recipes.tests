@@ -66,7 +66,7 @@ test "a recipe that would contain itself is refused, with the cycle" {
     bread = company.add_recipe("Bread", [nested(dough, 100)])
     crumbs = company.add_recipe("Crumbs", [nested(bread, 100)])
     for (inner, length) in [(dough, 1), (crumbs, 3)] {
-      reply = company.formulator.put("/recipes/{dough}", recipe_body("Dough", [nested(inner, 1)]))
+      reply = company.put_recipe(dough, "Dough", [nested(inner, 1)])
       expect reply.status() == 409 and reply.text_at("error") == "circular_recipe"
       expect reply.int_at("cycle.size") == length and reply.contains(inner)
     }
@@ -84,8 +84,7 @@ test "a cycle through brackets is refused too, in order, and costs no approval" 
     bread = company.add_recipe("Bread", [bracketed(dough, 100)])
     crumbs = company.add_recipe("Crumbs", [nested(bread, 100)])
 
-    circular = recipe_body("Dough", [bracketed(crumbs, 100)])
-    reply = company.formulator.put("/recipes/{dough}", circular)
+    reply = company.put_recipe(dough, "Dough", [bracketed(crumbs, 100)])
     expect reply.status() == 409 and reply.text_at("error") == "circular_recipe"
     expect json.decode<List<Text>>(reply.json_at("cycle")) == [dough, crumbs, bread]
     expect company.is_at(dough, "approved", 1)
@@ -99,8 +98,7 @@ test "two formulators can't each make half of a cycle" {
     flour = add_ingredient(company.supplier, "Flour", "1")
     ids = ["A", "B"].map(name => company.add_recipe(name, [grams_of(flour, 1)]))
     statuses = simulate(only: [], () => tasks.map_index(2, i => {
-      company.formulator.put("/recipes/{ids[i]}", recipe_body("C", [nested(ids[1 - i], 1)]))
-        .status()
+      company.put_recipe(ids[i], "C", [nested(ids[1 - i], 1)]).status()
     }))
 
     expect statuses.has(200) and statuses.has(409)

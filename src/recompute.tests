@@ -6,7 +6,8 @@ import ./food { Millionths }
 import ./model { coarse_from, coarse_step, Dish, Food, Model, nutrients, Printed, Table }
 import ./recipe { Line }
 import ./scene {
-  admin, Company, grams_of, nested, new_company, recipe_body, serving_size, with_daily_limit,
+  admin, Company, grams_of, nested, new_company, post_ingredient, recipe_body, serving_size,
+  with_daily_limit,
 }
 
 const food_names: List<Text> = [
@@ -96,10 +97,10 @@ fn by_nutrient(values: [Text]) -> Text {
   "\{{members.join(",")}}"
 }
 
-fn declared_members(food: Food) -> Text {
+fn declaration_for(food: Food) -> Text {
   values = by_nutrient(food.values.map(tenths => "{tenths / 10}.{tenths % 10}"))
   parts = if food.parts.is_empty() { "" } else { ",\"parts\":{json.encode(food.parts)}" }
-  "\"per_100g\":{values},\"allergens\":{json.encode(food.allergens)}{parts}"
+  "\{\"per_100g\":{values},\"allergens\":{json.encode(food.allergens)}{parts}}"
 }
 
 fn World.body_of(self, dish: Dish) -> Text {
@@ -131,8 +132,8 @@ fn new_world(edit rng: random.Rng) -> World {
   world.send_size(1)
   for name in food_names {
     food = random_food(edit rng, name)
-    body = "\{\"name\":\"{name}\",{declared_members(food)}}"
-    world.food_ids.push(world.company.supplier.post("/ingredients", body).text_at("id"))
+    created = post_ingredient(world.company.supplier, name, declaration_for(food))
+    world.food_ids.push(created.text_at("id"))
     world.model.foods.push(food)
   }
 
@@ -159,7 +160,7 @@ fn World.revise_food(edit self, edit rng: random.Rng) {
   sends_parts = rng.below(3) > 0
   if sends_parts { food.parts = random_parts(edit rng, food_names[at]) }
   sent = if sends_parts { food } else { Food { ..food, parts: [] } }
-  body = "\{{declared_members(sent)}}"
+  body = declaration_for(sent)
   path = "/ingredients/{@food_ids[at]}"
   preview = @company.reviewer.post("{path}/preview", body)
   if food.is_refused() {

@@ -1,15 +1,11 @@
 import tasks
 import server/scenarios { anonymous, kill, start }
 import ./scene {
-  add_ingredient, admin, bracketed, Company, declaration, declaration_of, grams_of, new_company,
-  post_ingredient, with_daily_limit, with_parts, with_server,
+  add_ingredient, admin, bracketed, Company, declaration, grams_of, new_company, post_ingredient,
+  with_daily_limit, with_member, with_parts, with_server,
 }
 
 with scenarios
-
-fn Company.add_sweetener(self, name: Str) -> Text {
-  post_ingredient(@supplier, name, declaration_of([(:carbohydrate, "100")])).text_at("id")
-}
 
 data Snacks { sugar: Text, oats: Text, bar: Text, box: Text, porridge: Text }
 
@@ -142,7 +138,7 @@ test "a rename by another role, or to a bad name, changes nothing" {
     expect company.formulator.put("{path}/name", `{}`).status() == 400
     bad_names: List<Text> = ["", "x".repeat(201), " Sugar", "\u{200b}"]
     for name in bad_names { expect company.rename(sugar, name).status() == 400 }
-    with_name = `{"name":"Sugar",` + declaration("0").trim_prefix(`{`)
+    with_name = with_member(declaration("0"), "name", `"Sugar"`)
     expect company.supplier.put(path, with_name).status() == 400
 
     expect company.supplier.get(path).body == before

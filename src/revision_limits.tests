@@ -1,6 +1,6 @@
 import random
 import tasks
-import server/scenarios { checkpoint, kill, move_clock, Reply, run_command, start }
+import server/scenarios { checkpoint, kill, move_clock, Reply, start }
 import ./main
 import ./scene {
   add_ingredient, Company, declaration_of, grams_of, new_company, with_daily_limit, with_server,

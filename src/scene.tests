@@ -40,13 +40,18 @@ pub fn declaration(fat: Str, allergens: [Str] = []) -> Text {
   declaration_of([(:fat, fat)], allergens)
 }
 
+// A JSON object with one more member. It isn't parsed, so its numbers stay as they're written.
+pub fn with_member(body: Str, name: Str, value_json: Str) -> Text {
+  "\{{json.quote(name)}:{value_json},{body.trim_prefix(`{`)}"
+}
+
 // A declaration of these parts, in which every value is zero.
 pub fn with_parts(parts: [Text], allergens: [Str] = []) -> Text {
-  "\{\"parts\":{json.encode(parts)},{declaration("0", allergens).trim_prefix(`{`)}"
+  with_member(declaration("0", allergens), "parts", json.encode(parts))
 }
 
 pub fn post_ingredient(supplier: TestClient, name: Str, declared: Str) -> Reply {
-  supplier.post("/ingredients", "\{\"name\":{json.quote(name)},{declared.trim_prefix(`{`)}")
+  supplier.post("/ingredients", with_member(declared, "name", json.quote(name)))
 }
 
 // Returns the new ingredient's id.
@@ -98,8 +103,31 @@ pub fn Company.add_recipe(self, name: Str, lines: [Line], yield: Yield = 1) -> T
   reply.text_at("id")
 }
 
-pub fn Company.revise_recipe(self, id: Str, name: Str, lines: [Line], yield: Yield = 1) {
-  expect @formulator.put("/recipes/{id}", recipe_body(name, lines, yield)).status() == 200
+pub fn Company.put_recipe(
+  self,
+  id: Str,
+  name: Str,
+  lines: [Line],
+  yield: Yield = 1,
+  size: Str = "piece",
+) -> Reply {
+  @formulator.put("/recipes/{id}", recipe_body(name, lines, yield, size))
+}
+
+pub fn Company.revise_recipe(
+  self,
+  id: Str,
+  name: Str,
+  lines: [Line],
+  yield: Yield = 1,
+  size: Str = "piece",
+) {
+  expect @put_recipe(id, name, lines, yield, size).status() == 200
+}
+
+// Adds an ingredient that's all carbohydrate, and returns its id.
+pub fn Company.add_sweetener(self, name: Str) -> Text {
+  post_ingredient(@supplier, name, declaration_of([(:carbohydrate, "100")])).text_at("id")
 }
 
 pub fn Company.revise(self, ingredient: Str, fat: Str, allergens: [Str] = []) {
@@ -162,8 +190,7 @@ pub fn set_up_supplier(name: Str) -> Customer {
   expect company.reviewer.post("/ingredients/{malt}/preview", parts).status() == 200
   expect supplier.put("/ingredients/{malt}", parts).status() == 200
   lines = [grams_of(flour, 2), nested(bread, 1), added_water(malt, 1), bracketed(bread, 1)]
-  body = recipe_body("{name} loaf", lines)
-  expect company.formulator.put("/recipes/{toast}", body).status() == 200
+  company.revise_recipe(toast, "{name} loaf", lines)
   Customer {
     people: [supplier],
     staff: [admin(), company.formulator, company.reviewer],
