@@ -9,8 +9,7 @@ import sys
 import time
 
 sys.path.insert(0, os.path.join(os.path.dirname(__file__), "..", "test"))
-from full_size import ADMIN, SERVING_GRAMS, Company
-from long_entries import doubled, in_brackets
+from harness import ADMIN, SERVING_GRAMS, run
 
 # 500 bytes, mostly of a musical note, which is three characters when names are compared.
 SLOWEST_PARTS = ["a" + "\U0001d160" * 4] * 29 + ["abc\U0001d160"]
@@ -39,9 +38,7 @@ def lopsided(company):
     salt, *others = [company.add_ingredient(f"ingredient {i}") for i in range(100)]
     reduced, blended = company.add_recipe([salt] + others), company.add_recipe([salt])
     for _ in range(400):
-        body = {**company.recipe([reduced]), "yield": 0.000001}
-        reduced = company.call(company.formulator, "POST", "/recipes", body)["id"]
-        company.recipes[reduced] = body
+        reduced = company.add_recipe([reduced], cooked=0.000001)
     for _ in range(900):
         blended = company.add_recipe([blended, salt])
     company.check_revision(salt, company.fill(lambda: company.recipe([blended] + [reduced] * 99)))
@@ -73,7 +70,7 @@ def nested_brackets(company):
     """Each recipe is the one before, in brackets."""
     jam = company.add_ingredient("Jam", parts=["a"])
     company.add_recipe([jam])
-    top = company.fill(lambda: {**in_brackets(company, [next(reversed(company.recipes))]), "name": "é" * 100})
+    top = company.fill(lambda: {**company.in_brackets([company.newest_recipe()]), "name": "é" * 100})
     grow_parts(company, jam, top)
 
 
@@ -81,7 +78,7 @@ def huge_entries(company):
     """Labels double in length, until they're megabytes of one ingredient's parts."""
     jam = company.add_ingredient("Jam", parts=["a"])
     company.add_recipe([jam])
-    grow_parts(company, jam, company.fill(lambda: doubled(company)))
+    grow_parts(company, jam, company.fill(company.doubled))
 
 
 def repeated_entries(company):
@@ -89,10 +86,8 @@ def repeated_entries(company):
     jam = company.add_ingredient("Jam", parts=["a"])
     inner = company.add_recipe([jam])
     for _ in range(8):
-        body = doubled(company)
-        inner = company.call(company.formulator, "POST", "/recipes", body)["id"]
-        company.recipes[inner] = body
-    grow_parts(company, jam, company.fill(lambda: in_brackets(company, [inner] * 100)))
+        inner = company.post_recipe(company.doubled())
+    grow_parts(company, jam, company.fill(lambda: company.in_brackets([inner] * 100)))
 
 
 def watered(company):
@@ -100,8 +95,8 @@ def watered(company):
     jam = company.add_ingredient("Jam", parts=["a"])
     body = company.recipe([company.add_ingredient(f"ingredient {i}") for i in range(99)] + [jam])
     body["lines"][0]["water"] = True
-    company.recipes[company.call(company.formulator, "POST", "/recipes", body)["id"]] = body
-    grow_parts(company, jam, company.fill(lambda: company.recipe([next(reversed(company.recipes)), jam])))
+    company.post_recipe(body)
+    grow_parts(company, jam, company.fill(lambda: company.recipe([company.newest_recipe(), jam])))
 
 
 def rename_everywhere(company):
@@ -111,13 +106,9 @@ def rename_everywhere(company):
     started = time.monotonic()
     assert company.rename(id, name)[0] == 200
     print(f"{len(company.recipes)} labels got a new name in {time.monotonic() - started:.2f} s")
-    shown = company.label(next(reversed(company.recipes)))
+    shown = company.label(company.newest_recipe())
     assert shown["cause"] == {"renamed": id} and name in "".join(shown["label"]["ingredients"])
 
 
-random.seed(1)
-for scene in (many, tangled, lopsided, crowded, nested_brackets, huge_entries, repeated_entries, watered):
-    with Company() as company:
-        company.set_up()
-        scene(company)
-        rename_everywhere(company)
+run(many, tangled, lopsided, crowded, nested_brackets, huge_entries, repeated_entries, watered,
+    after_each=rename_everywhere)

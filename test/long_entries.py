@@ -1,10 +1,9 @@
 #!/usr/bin/env python3
 """Runs the built server with entries as long as the workload limit lets them get."""
-import random
 import sys
 
 sys.dont_write_bytecode = True
-from full_size import Company
+from harness import run
 
 LONGEST_PARTS = ["x" * 17] * 20 + ["x" * 16] * 10
 FIVE_ALLERGENS = ["celery", "eggs", "fish", "milk", "soy"]
@@ -24,26 +23,14 @@ def parts_grow(company):
                                        for it in company.pending_labels())
 
 
-def in_brackets(company, ids):
-    body = company.recipe(ids)
-    return {**body, "lines": [{**line, "brackets": True} for line in body["lines"]]}
-
-
-def doubled(company):
-    """The newest recipe, both flattened and in brackets, which makes a label twice as long."""
-    newest = [next(reversed(company.recipes))]
-    body = in_brackets(company, newest)
-    return {**body, "lines": body["lines"] + company.recipe(newest)["lines"]}
-
-
 def brackets_double(company):
     """The labels would be gigabytes long if the innermost recipe grew. Its parts still may."""
     jams = [company.add_ingredient(f"{i:x<200}", parts=LONGEST_PARTS) for i in range(100)]
     jam = company.add_ingredient("Jam", parts=["a"])
     base = company.add_recipe([jam])
-    top = company.fill(lambda: doubled(company))
+    top = company.fill(company.doubled)
     for method, path, body in (("PUT", f"/recipes/{base}", company.recipe(jams)),
-                               ("POST", "/recipes", in_brackets(company, [top] * 100))):
+                               ("POST", "/recipes", company.in_brackets([top] * 100))):
         status, reply = company.send(company.formulator, method, path, body)
         assert (status, reply["error"]) == (409, "conflict") and "too many recipes" in reply["message"], reply
 
@@ -94,12 +81,7 @@ def name_doubles(company):
     """The labels would be over a gigabyte long if the innermost name grew."""
     salt = company.add_ingredient("s")
     company.add_recipe([salt])
-    check_too_long(company, salt, company.fill(lambda: doubled(company)))
+    check_too_long(company, salt, company.fill(company.doubled))
 
 
-if __name__ == "__main__":
-    random.seed(1)
-    for scene in (parts_grow, brackets_double, names_grow, name_doubles):
-        with Company() as company:
-            company.set_up()
-            scene(company)
+run(parts_grow, brackets_double, names_grow, name_doubles)

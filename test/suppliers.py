@@ -1,5 +1,6 @@
 #!/usr/bin/env python3
-"""Runs the built server against the two things that stop a supplier: quotas, and a revoked token."""
+"""Runs the built server against what limits a supplier: the quotas, which a warning gets past, a
+revoked token, and the setting for the daily limit."""
 import json
 import os
 import socket
@@ -8,7 +9,7 @@ import sys
 import tempfile
 
 sys.dont_write_bytecode = True
-from full_size import ADMIN, UNITS, Company
+from harness import ADMIN, UNITS, run
 
 
 def quotas(company):
@@ -36,15 +37,12 @@ def quotas(company):
 
 def warning_past_the_last_version(company):
     """An ingredient that has had its 10,000 versions still takes a new allergen, and nothing else."""
-    table = {"bands": [{"from": 0, "step": 1}]}
-    company.call(ADMIN, "PUT", "/rounding-tables", dict.fromkeys(UNITS, table))
-    company.call(ADMIN, "PUT", "/serving-sizes/bar", {"description": "1 bar", "grams": 100})
+    company.set_standards(step=1, serving_grams=100)
 
     def declared(sodium, *allergens):
         return {"per_100g": {**dict.fromkeys(UNITS, 0), "sodium": sodium}, "allergens": allergens}
 
-    body = {"name": "Cocoa", **declared(1, "milk")}
-    cocoa = company.call(company.supplier, "POST", "/ingredients", body)["id"]
+    cocoa = company.add_ingredient("Cocoa", **declared(1, "milk"))
 
     def revise(*sent):
         status, reply = company.send(company.supplier, "PUT", f"/ingredients/{cocoa}", declared(*sent))
@@ -56,10 +54,8 @@ def warning_past_the_last_version(company):
     refusals = []
     for version in range(2, 10_001):
         assert revise(version, "milk") == (200, version)
-    body = {**company.recipe([cocoa]), "yield": 1}
-    bar = company.call(company.formulator, "POST", "/recipes", body)["id"]
-    decision = {"label_version": 1, "verdict": "approved"}
-    company.call(company.reviewer, "POST", f"/labels/{bar}/decisions", decision)
+    bar = company.add_recipe([cocoa], cooked=1)
+    company.approve(bar)
 
     assert revise(7, "milk") == (409, "quota")
     assert revise(10_000, "peanuts") == (409, "quota")
@@ -108,7 +104,4 @@ def bad_daily_limit(value):
 for value in ("0", "10001", "ten", "-1", "1.5", "", " "):
     bad_daily_limit(value)
 
-for scene in (quotas, warning_past_the_last_version, revoked_meanwhile):
-    with Company(REVISIONS_PER_DAY="10000") as company:
-        company.set_up()
-        scene(company)
+run(quotas, warning_past_the_last_version, revoked_meanwhile, REVISIONS_PER_DAY="10000")
